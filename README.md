@@ -1,0 +1,3 @@
+# reefer
+
+Plans the movable walls and the load of a refrigerated trailer. examples/summer.json is a job.

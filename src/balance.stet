@@ -1,0 +1,114 @@
+// Finds the temperatures at which a row of compartments settles.
+//
+// Heat reaches a compartment from outside, from its produce and through the walls from its
+// neighbors. If that would take it above its thermostat, the evaporator removes the surplus. If
+// not, the evaporator is idle, and the compartment sinks until its gains and losses cancel, which
+// is how a frozen neighbor overchills it.
+//
+// The answer is exact. Conductances are in mW per degree and temperatures in tenths of a degree, so
+// heat is in tenths of a mW.
+import ./temperature { Celsius, Degrees }
+
+pub const heat_per_watt = 10_000
+
+// These are above all that the trailer's own ranges allow, and keep every product within an i128.
+pub type Conductance = Int where 1 <= it <= 40_000_000
+pub type ProduceHeat = Int where 0 <= it <= 100_000_000_000
+
+// A compartment. An empty one has no thermostat, and its evaporator is off.
+pub data Cell { to_outside: Conductance, produce: ProduceHeat, thermostat: Celsius? }
+
+pub type Cells = List<Cell> where 1 <= it.size <= 3
+
+// The compartments from front to rear, the wall between each two, and the weather.
+pub data Network { cells: Cells, wall: Conductance, outside: Celsius }
+
+// Compartment i is at scaled[i] / scale tenths of a degree.
+pub data Temperatures { scaled: [i128; 3], scale: i128 }
+
+// Returns the heat that flows into a compartment, multiplied by the scale.
+pub fn Network.inflow(self, at: Temperatures, index: Size) -> i128 {
+  require index < @cells.size
+
+  cell = @cells[index]
+  own = at.scaled[index]
+  var inflow = (at.scale * @outside.units - own) * cell.to_outside + at.scale * cell.produce
+  if index > 0 { inflow += (at.scaled[index - 1] - own) * @wall }
+  if index + 1 < @cells.size { inflow += (at.scaled[index + 1] - own) * @wall }
+  inflow
+}
+
+// Either the heat balances with the evaporator idle, or the evaporator holds the compartment at its
+// thermostat by cooling. It never heats.
+pub fn Network.is_steady(self, at: Temperatures, index: Size) -> Bool {
+  require index < @cells.size
+
+  inflow = @inflow(at, index)
+  thermostat = @cells[index].thermostat else return inflow == 0
+  setting = at.scale * thermostat.units
+  if inflow == 0 { at.scaled[index] <= setting } else { inflow > 0 and at.scaled[index] == setting }
+}
+
+// Says that own × T[i] = front × T[i - 1] + rear × T[i + 1] + constant.
+data Equation { own: i128, front: i128 = 0, rear: i128 = 0, constant: i128 }
+
+fn Network.equation(self, index: Size, is_idle: Bool) -> Equation {
+  cell = @cells.get(index) else return Equation { own: 1, constant: 0 }
+  if not is_idle and cell.thermostat is some(thermostat) {
+    return Equation { own: 1, constant: thermostat.units }
+  }
+
+  front = if index > 0 { @wall } else { 0 }
+  rear = if index + 1 < @cells.size { @wall } else { 0 }
+  Equation {
+    own: cell.to_outside + front + rear,
+    front,
+    rear,
+    constant: cell.to_outside * @outside.units + cell.produce,
+  }
+}
+
+// Cramer's rule, for the front, the middle and the rear.
+fn solve(a: Equation, b: Equation, c: Equation) -> Temperatures {
+  front_pair = a.own * b.own - a.rear * b.front
+  rear_pair = b.own * c.own - b.rear * c.front
+  Temperatures {
+    scaled: [
+      a.constant * rear_pair + a.rear * (b.constant * c.own + b.rear * c.constant),
+      (a.own * b.constant + b.front * a.constant) * c.own + a.own * b.rear * c.constant,
+      c.constant * front_pair + c.front * (b.constant * a.own + b.front * a.constant),
+    ],
+    scale: c.own * front_pair - a.own * b.rear * c.front,
+  }
+}
+
+// Starts with every compartment at its thermostat, and lets go of one that would need heating.
+// That can only cool the others, so none that's been let go has to be held again.
+pub fn Network.settle(self) -> Temperatures {
+  claim result.scale > 0
+  claim every index in 0..@cells.size { @is_steady(result, index) }
+
+  var idle = [false; 3]
+  for _ in 0..=@cells.size {
+    at = solve(@equation(0, idle[0]), @equation(1, idle[1]), @equation(2, idle[2]))
+    var is_settled = true
+    for index in 0..@cells.size {
+      if not @is_steady(at, index) {
+        idle[index] = true
+        is_settled = false
+      }
+    }
+
+    if is_settled and at.scale > 0 { return at }
+  }
+
+  panic("each round lets go of a compartment, until the rest are steady")
+}
+
+// Rounding down keeps a comparison with the bottom of a range exact.
+pub fn Temperatures.rounded_down(self, index: Size) -> Degrees {
+  require index < 3 and @scale > 0
+  claim result.units * @scale <= @scaled[index] < (result.units + 1) * @scale
+
+  Degrees.units(Int(@scaled[index].floor_div(@scale)))
+}

@@ -1,0 +1,84 @@
+// A compartment that gains `to_outside` W per degree, with `produce` W of produce heat.
+fn cell(to_outside: Int, thermostat: Celsius?, produce: Int = 0) -> Cell {
+  Cell { to_outside: to_outside * 1000, produce: produce * heat_per_watt, thermostat }
+}
+
+// Returns each compartment's temperature, and the watts that its evaporator removes.
+fn settled(take cells: Cells, outside: Celsius) -> List<(Degrees, Int)> {
+  network = Network { cells, wall: 10_000, outside }
+  at = network.settle()
+  List.filled_by(network.cells.size, index => {
+    (at.rounded_down(index), Int(network.inflow(at, index) / (at.scale * heat_per_watt)))
+  })
+}
+
+test "a lone compartment is cooled in warm weather, and follows cold weather down" {
+  expect settled([cell(20, 4.0, produce: 100)], 30.0) == [(4.0, 620)]
+  expect settled([cell(20, 4.0, produce: 100)], -10.0) == [(-5.0, 0)]
+}
+
+test "frozen goods take over part of their neighbor's cooling" {
+  expect settled([cell(20, -20.0), cell(20, 4.0)], 30.0) == [(-20.0, 1240), (4.0, 280)]
+}
+
+test "frozen goods pull an idle neighbor below its thermostat" {
+  // 10 × (30 - T) = 10 × (T + 20)
+  expect settled([cell(20, -20.0), cell(10, 14.0)], 30.0) == [(-20.0, 1250), (5.0, 0)]
+}
+
+test "an overchilled compartment can overchill the next one" {
+  // With the middle at its thermostat, the rear would need 20 W of cooling.
+  expect settled([cell(20, -30.0), cell(10, 10.0), cell(10, 14.0)], 20.0)
+    == [(-30.0, 1300), (0.0, 0), (10.0, 0)]
+}
+
+test "an empty compartment settles between its neighbors and the weather" {
+  expect settled([cell(20, -20.0), cell(10, none), cell(20, 14.0)], 30.0)
+    == [(-20.0, 1280), (8.0, 0), (14.0, 260)]
+}
+
+test "every network settles" (network: Network) { _ = network.settle() }
+
+test "the largest and smallest numbers settle" {
+  extreme = Cell {
+    to_outside: each(1, 40_000_000),
+    produce: each(0, 100_000_000_000),
+    thermostat: each(none, -80.0, 80.0),
+  }
+
+  empty = Cell { to_outside: each(1, 40_000_000), produce: 0, thermostat: none }
+  cells: Cells = [empty, extreme, empty]
+  _ = Network { cells, wall: each(1, 40_000_000), outside: each(-80.0, 80.0) }.settle()
+}
+
+data ModestCell { to_outside: Int, produce: u8, thermostat: Celsius? } where 2 <= to_outside <= 40
+
+// The model lets time pass: each compartment warms by the heat that reaches it, and a thermostat
+// cuts off the top.
+test "agrees with a trailer that's left running" (
+  first: ModestCell,
+  others: [ModestCell; 2],
+  count: u8,
+  outside: Celsius,
+) {
+  given = [first, others[0], others[1]][..1 + count % 3].map(each => each)
+  weather = F64(outside.units) / 10.0
+  var degrees = List.filled(given.size, weather)
+  for _ in 0..1000 {
+    for index, one in given {
+      var watts = F64(one.to_outside) * (weather - degrees[index]) + F64(one.produce)
+      for neighbor in [index - 1, index + 1] {
+        if degrees.get(neighbor) is some(beside) { watts += 10.0 * (beside - degrees[index]) }
+      }
+
+      degrees[index] += watts / 60.0
+      if one.thermostat is some(top) { degrees[index] = min(degrees[index], F64(top.units) / 10.0) }
+    }
+  }
+
+  cells = given.map(one => cell(one.to_outside, one.thermostat, one.produce))
+  at = Network { cells, wall: 10_000, outside }.settle()
+  for index, expected in degrees {
+    expect (F64(at.scaled[index]) / F64(at.scale) / 10.0 - expected).abs() < 0.000001
+  }
+}

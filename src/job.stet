@@ -1,0 +1,34 @@
+// All that the dispatcher enters.
+import json { Json }
+import ./temperature { Range }
+import ./trailer { Trailer }
+import ./unit { Unit }
+
+pub type Name = Text where not it.is_blank(), "can't be blank"
+pub type PalletCount = Int where 0 <= it <= 1_000_000
+
+// The watts that one pallet of produce gives off.
+pub type ProduceHeat = Decimal(1) where 0.0 <= it <= 10_000.0
+
+// Pallets that are all alike.
+pub data Goods { name: Name, pallets: PalletCount, range: Range, heat: ProduceHeat = 0.0 }
+
+pub type Manifest = List<Goods> where has_distinct_names(it), "has the same name twice"
+
+pub data Job { forecast: Range, goods: Manifest, trailer: Trailer, unit: Unit }
+  where forecast.max <= unit.hottest_rated(),
+    "forecast_c.max is above the last of unit.outside_c, so the unit's capacity isn't known"
+
+pub Goods is Json {
+  range as "range_c"
+  heat as "heat_w"
+}
+
+pub Job is Json { forecast as "forecast_c" }
+
+fn has_distinct_names(goods: [Goods]) -> Bool {
+  Set.of(goods.map(each => each.name.trim())).size == goods.size
+}
+
+// An unknown field is refused, since a misspelled heat_w would otherwise count as no heat.
+pub fn read(source: [u8]) -> Job { json.decode_strict<Job>(source) }

@@ -1,0 +1,40 @@
+const summer: [u8] = embed "../examples/summer.json"
+
+// Returns what's wrong with the example after one change to its text.
+fn complaint(original: Str, replacement: Str) -> Text {
+  expect summer.contains(original)
+  _ = read(summer.replace(original, replacement)) catch e { return "{e}" }
+  "nothing"
+}
+
+test "reads the example" {
+  job = read(summer)
+  expect job.goods[2]
+    == Goods { name: "bananas", pallets: 6, range: Range { min: 13.0, max: 14.5 }, heat: 45.0 }
+  expect job.goods[0].heat == 0.0
+  expect job.trailer.length == 13.4
+  expect job.unit.evaporators[1].capacity[2][0] == 1100
+}
+
+test "a mistake in the goods is refused, with its place" {
+  expect complaint(`"min": 1,`, `"min": 5,`) == `"goods[1].range_c": has its min above its max`
+  expect complaint(`"pallets": 8`, `"pallets": -1`) == `"goods[1].pallets": must be 0 to 1000000`
+  expect complaint("14.5", "14.55")
+    == `"goods[2].range_c.max": must have at most 1 digits after the point`
+  expect complaint("heat_w", "heat")
+    == `"goods[2]": line 6: heat isn't allowed here. Did you mean heat_w?`
+  expect complaint("milk", "bananas ") == `"goods": has the same name twice`
+  expect complaint("milk", " ") == `"goods[1].name": can't be blank`
+}
+
+test "a mistake in the trailer or the unit is refused, with its place" {
+  expect complaint("13.4", "1340") == `"trailer.length_m": must be 0.4 to 30.0`
+  expect complaint("13.4", "0.9") == `"trailer": is shorter than one row of pallets`
+  expect complaint("[20, 35, 50]", "[20, 50, 35]")
+    == `"unit.outside_c": must list one or more temperatures, from cold to warm`
+  expect complaint("[20, 35, 50]", "[]")
+    == `"unit.outside_c": must list one or more temperatures, from cold to warm`
+  expect complaint("3000, 4400,", "3000,")
+    == `"unit": needs a row in each capacity_w for each outside_c, with a number for each inside_c`
+  expect complaint(`"max": 32`, `"max": 50.1`).starts_with("forecast_c.max is above the last")
+}

@@ -1,0 +1,34 @@
+fn sample() -> Unit {
+  Unit {
+    outside: [20.0, 40.0, 50.0],
+    inside: [-20.0, 0.0],
+    evaporators: [Evaporator { capacity: [[4000, 8000], [3000, 6000], [1001, 5000]] }],
+  }
+}
+
+test "the table's own entries come back as they are" {
+  unit = sample()
+  row = each(0..3)
+  column = each(0..2)
+  expect unit.capacity(0, unit.outside[row], unit.inside[column])
+    == unit.evaporators[0].capacity[row][column]
+}
+
+test "between entries, capacity is interpolated and rounded down" {
+  expect sample().capacity(0, 25.0, -20.0) == 3750
+  expect sample().capacity(0, 20.0, -5.0) == 7000
+  expect sample().capacity(0, 30.0, -10.0) == 5250
+  expect sample().capacity(0, 45.0, -20.0) == 2000
+}
+
+test "easier conditions than the table's use its edge, and harder ones give nothing" {
+  expect sample().capacity(0, -10.0, 14.0) == 8000
+  expect sample().capacity(0, 50.1, 0.0) == 0
+  expect sample().capacity(0, 20.0, -20.1) == 0
+}
+
+test "a table may have a single entry" {
+  unit = Unit { outside: [38.0], inside: [2.0], evaporators: [Evaporator { capacity: [[900]] }] }
+  expect unit.capacity(0, 38.0, 2.0) == 900
+  expect unit.capacity(0, 10.0, 13.0) == 900
+}
