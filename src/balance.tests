@@ -37,7 +37,7 @@ test "an empty compartment settles between its neighbors and the weather" {
     == [(-20.0, 1280), (8.0, 0), (14.0, 260)]
 }
 
-test "every network settles" (network: Network) { _ = network.settle() }
+test "every network settles" (network: Network) { expect network.settle().scale > 0 }
 
 test "the largest and smallest numbers settle" {
   extreme = Cell {
@@ -48,7 +48,7 @@ test "the largest and smallest numbers settle" {
 
   empty = Cell { to_outside: each(1, 40_000_000), produce: 0, thermostat: none }
   cells: Cells = [empty, extreme, empty]
-  _ = Network { cells, wall: each(1, 40_000_000), outside: each(-80.0, 80.0) }.settle()
+  expect Network { cells, wall: each(1, 40_000_000), outside: each(-80.0, 80.0) }.settle().scale > 0
 }
 
 data ModestCell { to_outside: Int, produce: u8, thermostat: Celsius? } where 2 <= to_outside <= 40

@@ -1,6 +1,7 @@
 // The trailer's size and insulation. The ranges here are wider than any road trailer needs, so
 // that they only catch a slip such as centimeters for meters.
 import json { Json }
+import ./balance { Conductance }
 
 pub type Meters = Decimal(3)
 
@@ -32,4 +33,54 @@ pub Trailer is Json {
   row_length as "row_length_m"
   wall_thickness as "wall_thickness_m"
   insulation as "insulation_w_m2k"
+}
+
+// Returns how many rows of pallets fit beside the walls that make this many compartments.
+pub fn Trailer.rows(self, compartments: Int) -> Size {
+  require 1 <= compartments <= 3
+  claim result == 0 or @row_length * result + @wall_thickness * (compartments - 1) <= @length
+  claim @row_length * (result + 1) + @wall_thickness * (compartments - 1) > @length
+
+  floor = @length - @wall_thickness * (compartments - 1)
+  if floor < 0.0 { 0 } else { floor.units / @row_length.units }
+}
+
+// Where a compartment begins and ends, measured from the nose.
+pub data Span { from: Meters, to: Meters }
+
+// Takes each compartment's rows, from front to rear. Each wall stands right behind a row, so the
+// last compartment has any length that's left over.
+pub fn Trailer.spans(self, rows: [Size]) -> List<Span> {
+  require 1 <= rows.size <= 3 and rows.sum() == @rows(rows.size) and rows.all(count => count > 0)
+  claim result.size == rows.size
+  claim result[0].from == 0.0 and result[rows.size - 1].to == @length
+  claim every i in 1..rows.size { result[i].from == result[i - 1].to + @wall_thickness }
+  claim every i in 0..rows.size { result[i].to - result[i].from >= @row_length * rows[i] }
+
+  List.filled_by(rows.size, index => {
+    from = @row_length * rows[..index].sum() + @wall_thickness * index
+    Span {
+      from,
+      to: if index + 1 == rows.size { @length } else { from + @row_length * rows[index] },
+    }
+  })
+}
+
+// Returns what passes through an area in square millimeters, rounded up to a mW per degree.
+fn conductance(area: Int, insulation: UValue) -> Int {
+  (area * insulation.units).ceil_div(1_000_000)
+}
+
+fn Trailer.cross_section(self) -> Int { @width.units * @height.units }
+
+pub fn Trailer.through_wall(self) -> Conductance {
+  conductance(@cross_section(), @insulation.walls)
+}
+
+pub fn Trailer.to_outside(self, span: Span) -> Conductance {
+  girth = (@width + @height).units * 2
+  nose = if span.from == 0.0 { @cross_section() } else { 0 }
+  doors = if span.to == @length { @cross_section() } else { 0 }
+  conductance(girth * (span.to - span.from).units + nose, @insulation.body)
+    + conductance(doors, @insulation.doors)
 }
