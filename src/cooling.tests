@@ -1,0 +1,51 @@
+import ./unit { Evaporator, RunningTime }
+
+// Each evaporator has the same capacity at any temperature from -20 °C up.
+fn flat_unit(running_time: RunningTime = 100.0) -> Unit {
+  evaporators = [4000, 2000].map(watts => Evaporator { capacity: [[watts]] })
+  Unit { running_time, outside: [50.0], inside: [-20.0], evaporators }
+}
+
+// Both zones gain 20 W per degree from outside, and the wall passes 10.
+fn pair(front: Range?, rear: Range?, rear_watts: Int = 0) -> Load {
+  Load {
+    zones: [
+      Zone { to_outside: 20_000, produce: 0, range: front },
+      Zone { to_outside: 20_000, produce: rear_watts * heat_per_watt, range: rear },
+    ],
+    wall: 10_000,
+  }
+}
+
+const fish = Range { min: -25.0, max: -20.0 }
+const milk = Range { min: 1.0, max: 4.0 }
+const bananas = Range { min: 13.0, max: 14.0 }
+
+test "each evaporator's share is its heat over its own capacity" {
+  expect pair(fish, milk).hold(flat_unit(), 30.0) == [
+    Duty { temperature: -20.0, watts: 1240, share: 31.0 },
+    Duty { temperature: 4.0, watts: 280, share: 14.0 },
+  ]
+}
+
+test "shares that each fit are rejected if together they don't" {
+  expect pair(fish, milk).hold(flat_unit(45.0), 30.0).size == 2
+  expect pair(fish, milk).hold(flat_unit(44.99), 30.0) fails Trouble.overloaded(45.0)
+}
+
+test "a share is rounded up" {
+  // The front needs 1333⅓ W of 4000.
+  expect pair(fish, none).hold(flat_unit(), 30.0)[0].share == 33.34
+}
+
+test "bananas beside fish are overchilled, unless their own heat saves them" {
+  expect pair(fish, bananas).hold(flat_unit(), 29.5)[1]
+    == Duty { temperature: 13.0, watts: 0, share: 0.0 }
+  expect pair(fish, bananas).hold(flat_unit(), 29.4) fails Trouble.overchilled(1, 12.9)
+  expect pair(fish, bananas, 2).hold(flat_unit(), 29.4)[1].temperature == 13.0
+}
+
+test "goods that are colder than the table can't be cooled" {
+  ice_cream = Range { min: -30.0, max: -20.1 }
+  expect pair(milk, ice_cream).hold(flat_unit(), 30.0) fails Trouble.no_capacity(1)
+}
