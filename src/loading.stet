@@ -1,0 +1,89 @@
+// Where the walls and the pallets are. Pallets only move through `Loading.put`, which keeps the
+// rules about slots and sharing. Whether the unit can cool them is for the plan module to say.
+import ./balance { heat_per_watt }
+import ./cooling { Load, Zone }
+import ./job { Goods, Job }
+import ./temperature { Range }
+import ./trailer { Span }
+
+// `pallets` has the position in the job's goods of each slot's pallet, row by row from the front.
+// The slots past its end are empty.
+pub data Compartment { span: Span, rows: Size, pallets: List<Size>, zone: Zone }
+
+// `outer` allows every temperature that `inner` does.
+spec fn covers(outer: Range, inner: Range) -> Bool {
+  outer.min <= inner.min and inner.max <= outer.max
+}
+
+spec fn is_sound(compartment: Compartment, job: Job) -> Bool {
+  compartment.pallets.size <= compartment.rows * job.trailer.pallets_per_row
+    and every goods in compartment.pallets {
+      goods < job.goods.size
+        and compartment.zone.range is some(shared)
+        and covers(job.goods[goods].range, shared)
+    }
+}
+
+pub type Loading {
+  pub readonly job: Frozen<Job>,
+  pub readonly compartments: List<Compartment>,
+  pub readonly left_behind: List<Size>,  // How many pallets, for each of the job's goods.
+}
+  claim 1 <= @compartments.size <= @job.unit.evaporators.size
+  claim @left_behind.size == @job.goods.size
+
+  // Every pallet is in one slot or is left behind.
+  claim every goods in 0..@job.goods.size {
+    @compartments.sum(each => each.pallets.count(pallet => pallet == goods)) + @left_behind[goods]
+      == @job.goods[goods].pallets
+  }
+
+  // No compartment has more pallets than slots, and its range suits every one of them.
+  claim every compartment in @compartments { is_sound(compartment, @job) }
+
+pub type Refusal = no_free_slot | no_overlap
+
+// Returns an empty trailer, with this many rows in each compartment from front to rear.
+pub fn Loading.new(job: Frozen<Job>, rows: [Size]) -> Loading {
+  require 1 <= rows.size <= job.unit.evaporators.size
+  claim identical(result.job, job)
+
+  spans = job.trailer.spans(rows)
+  compartments = List.filled_by(rows.size, index => {
+    span = spans[index]
+    zone = Zone { to_outside: job.trailer.to_outside(span), produce: 0, range: none }
+    Compartment { span, rows: rows[index], pallets: [], zone }
+  })
+
+  Loading { job, compartments, left_behind: job.goods.map(goods => goods.pallets) }
+}
+
+// Returns the zone with one more pallet, or none if no temperature would suit all of them.
+pub fn with_pallet(zone: Zone, goods: Goods) -> Zone? {
+  range = if zone.range is some(shared) { try shared.overlap(goods.range) } else { goods.range }
+  Zone { ..zone, range, produce: zone.produce + goods.heat.units * (heat_per_watt / 10) }
+}
+
+// Moves a pallet that's left behind into a compartment's next free slot.
+pub fn Loading.put(edit self, goods: Size, index: Size) {
+  require goods < @left_behind.size and @left_behind[goods] > 0 and index < @compartments.size
+  claim identical(@job, old @job)
+  claim if fails { identical(self, old self) }
+
+  edit compartment = @compartments[index]
+  if compartment.pallets.size >= compartment.rows * @job.trailer.pallets_per_row {
+    fail Refusal.no_free_slot
+  }
+
+  compartment.zone = with_pallet(compartment.zone, @job.goods[goods]) else fail Refusal.no_overlap
+  compartment.pallets.push(goods)
+  @left_behind[goods] -= 1
+}
+
+pub fn Loading.pallet_count(self) -> Int { @compartments.sum(each => each.pallets.size) }
+
+pub fn Loading.load(self) -> Load {
+  claim result.zones == @compartments.map(each => each.zone)
+
+  Load { zones: @compartments.map(each => each.zone), wall: @job.trailer.through_wall() }
+}
