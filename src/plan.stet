@@ -1,0 +1,96 @@
+// A loading that the unit can hold through the forecast, and the weather that it withstands. Only
+// `approve` makes one, so no mistake in the search can put a bad plan in print.
+import ./cooling { Duty, Load, Trouble, keeps_up, stays_in_range }
+import ./loading { Loading }
+import ./temperature { Celsius, Degrees, Range }
+import ./unit { Unit }
+
+const step: Degrees = 0.1
+
+pub fn holds(load: Load, unit: Unit, outside: Celsius) -> Bool {
+  require load.zones.size <= unit.evaporators.size
+
+  // Nothing is too warm or too cold.
+  claim if result {
+    every zone in 0..load.zones.size { stays_in_range(load, outside, zone) }
+  }
+
+  // The evaporators keep up, within the running time that the unit has.
+  claim if result {
+    duties = load.duties(unit, outside)
+    duties.sum(each => each.share) <= unit.running_time and every zone in 0..load.zones.size {
+      keeps_up(unit, load.network(outside), zone, duties[zone].share)
+    }
+  }
+
+  _ = load.hold(unit, outside) catch _ { return false }
+  true
+}
+
+spec fn holds_throughout(load: Load, unit: Unit, coldest: Degrees, hottest: Degrees) -> Bool {
+  every outside: Celsius {
+    if coldest <= outside <= hottest { holds(load, unit, outside) }
+  }
+}
+
+pub type Plan {
+  pub readonly loading: Loading,
+  pub readonly duties: List<Duty>,  // At the forecast's high.
+  pub readonly withstands: Range,
+}
+  claim @withstands.min <= @loading.job.forecast.min
+    and @loading.job.forecast.max <= @withstands.max
+  claim holds_throughout(@loading.load(), @loading.job.unit, @withstands.min, @withstands.max)
+
+// Fails with what goes wrong at the hottest temperature of the forecast at which anything does.
+//
+// It tries every tenth of a degree, since a capacity table may dip anywhere.
+pub fn check_forecast(load: Load, unit: Unit, forecast: Range) {
+  require load.zones.size <= unit.evaporators.size
+  claim if succeeds { holds_throughout(load, unit, forecast.min, forecast.max) }
+
+  var outside: Degrees = forecast.max
+  while outside >= forecast.min {
+    invariant outside <= forecast.max and holds_throughout(load, unit, outside + step, forecast.max)
+
+    _ = load.hold(unit, outside)
+    outside -= step
+  }
+}
+
+// Widens a range of weather in which the load holds, for as long as it still does.
+fn widen(load: Load, unit: Unit, known: Range) -> Range {
+  require load.zones.size <= unit.evaporators.size
+  proved require holds_throughout(load, unit, known.min, known.max)
+  claim result.min <= known.min and known.max <= result.max
+  claim holds_throughout(load, unit, result.min, result.max)
+
+  // The hottest weather isn't understated either.
+  claim result.max >= unit.hottest_rated() or not holds(load, unit, result.max + step)
+
+  var coldest = known.min, hottest = known.max
+  while hottest < unit.hottest_rated() and holds(load, unit, hottest + step) {
+    invariant hottest >= known.max and holds_throughout(load, unit, known.min, hottest)
+
+    hottest += step
+  }
+
+  while coldest > temperature.lowest and holds(load, unit, coldest - step) {
+    invariant coldest <= known.min and holds_throughout(load, unit, coldest, hottest)
+
+    coldest -= step
+  }
+
+  Range { min: coldest, max: hottest }
+}
+
+// Fails if anything goes wrong in weather that the forecast allows.
+pub fn approve(loading: Loading) -> Plan fails Trouble {
+  claim if succeeds { identical(result.loading, loading) }
+
+  load = loading.load()
+  unit = loading.job.unit
+  forecast = loading.job.forecast
+  check_forecast(load, unit, forecast)
+  Plan { loading, duties: load.hold(unit, forecast.max), withstands: widen(load, unit, forecast) }
+}

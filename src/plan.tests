@@ -1,0 +1,42 @@
+import ./job { Job }
+import ./samples { carrying, goods, summer }
+import ./unit { Evaporator }
+
+// Loads all of each of the job's goods into the compartment that `into` names for it.
+fn loaded(job: Job, rows: [Size], into: [Size]) -> Loading {
+  var loading = Loading(Frozen.of(job), rows)
+  for index, compartment in into {
+    for _ in 0..job.goods[index].pallets {
+      loading.put(index, compartment) catch _ { panic("the test's goods fit") }
+    }
+  }
+
+  loading
+}
+
+// The trailer gains 76.79 W per degree, and the evaporator has these capacities at 20, 30 and 80
+// °C.
+fn milk_run(capacities: [Int; 3]) -> Loading {
+  evaporator = Evaporator { capacity: capacities.map(watts => [watts]) }
+  unit = Unit { outside: [20.0, 30.0, 80.0], inside: [0.0], evaporators: [evaporator] }
+  loaded(Job { ..carrying([goods("milk", 26, 1.0, 4.0)]), unit }, [13], [0])
+}
+
+test "the hottest weather uses up the running time, and the coldest freezes the goods" {
+  // 4 + 3000 / 76.79 is 43.07.
+  expect approve(milk_run([3000, 3000, 3000])).withstands == Range { min: 1.0, max: 43.0 }
+}
+
+test "no weather is promised beyond the capacity table" {
+  expect approve(loaded(carrying([]), [13], [])).withstands == Range { min: -80.0, max: 50.0 }
+}
+
+test "a dip in capacity inside the forecast rejects the plan" {
+  // At 16 °C and at 32 °C there's enough.
+  expect approve(milk_run([3000, 1900, 9000])) fails :overloaded(_)
+}
+
+test "milk between the fish and the bananas works, and bananas beside the fish don't" {
+  expect approve(loaded(summer(), [5, 5, 3], [0, 1, 2])).withstands.max > 32.0
+  expect approve(loaded(summer(), [5, 3, 5], [0, 2, 1])) fails :overchilled(1, _)
+}
