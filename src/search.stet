@@ -1,0 +1,178 @@
+// Looks for the plan that loads the most pallets, and among those needs the least running time.
+//
+// It tries every number of compartments, every order of the goods' ranges in them and every
+// position of the walls. Each of those is filled, and then trimmed until the unit can hold it.
+import ./cooling { Load, Trouble, running_time }
+import ./draft { Draft, Room }
+import ./job { Goods, Job }
+import ./loading { Loading, with_pallet }
+import ./plan { Plan }
+import ./temperature { Range }
+import ./unit { Percent }
+
+// One position of the walls, with nothing loaded yet.
+data Layout { rows: List<Size>, empty: Load }
+
+// Returns each way to divide `rows` among `count` compartments, so that each has at least one.
+fn divisions(rows: Size, count: Int) -> List<List<Size>> {
+  if count == 1 {
+    return if rows > 0 { [[rows]] } else { [] }
+  }
+
+  var all = List<List<Size>>()
+  for last in 1..rows {
+    for front in divisions(rows - last, count - 1) { all.push(front + [last]) }
+  }
+
+  all
+}
+
+fn layouts(job: Frozen<Job>, count: Int) -> List<Layout> {
+  divisions(job.trailer.rows(count), count)
+    .map(rows => Layout { rows, empty: Loading(job, rows).load() })
+}
+
+// Calls `visit` with each way to give the remaining compartments an anchor, or leave them empty.
+// Of the goods that have the same range, only the first with a pallet to spare is tried.
+fn each_anchoring(
+  manifest: [Goods],
+  order: [Size],
+  count: Int,
+  chosen: [Size?],
+  visit: fn([Size?]),
+) {
+  if chosen.size == count { return visit(chosen) }
+
+  var seen = Set<Range>()
+  for index in order {
+    goods = manifest[index]
+    if chosen.count(anchor => anchor == index) < goods.pallets and not seen.has(goods.range) {
+      seen.add(goods.range)
+      each_anchoring(manifest, order, count, chosen + [some(index)], visit)
+    }
+  }
+
+  each_anchoring(manifest, order, count, chosen + [none], visit)
+}
+
+type Search {
+  job: Frozen<Job>,
+  coolest_first: List<Size>,  // The goods, by their produce heat.
+  best: Plan,
+}
+
+fn Search.would_improve(self, pallets: Int, time: Percent) -> Bool {
+  (-pallets, time) < (-@best.loading.pallet_count(), running_time(@best.duties))
+}
+
+fn Search.load(self, layout: Layout, draft: Draft) -> Load {
+  var load = copy layout.empty
+  for index, edit zone in load.zones {
+    for goods, counts in draft.counts {
+      for _ in 0..counts[index] {
+        zone =
+          with_pallet(zone, @job.goods[goods]) else panic("a room's goods share its thermostat")
+      }
+    }
+  }
+
+  load
+}
+
+fn Search.offer(edit self, layout: Layout, draft: Draft) {
+  var loading = Loading(@job, layout.rows)
+  for goods, counts in draft.counts {
+    for room, count in counts {
+      for _ in 0..count {
+        loading.put(goods, room) catch _ { panic("a draft keeps to its slots and ranges") }
+      }
+    }
+  }
+
+  @best = plan.approve(loading) catch _ { return }
+}
+
+// Takes out the pallet that gives off the most heat. Returns false if that wouldn't help.
+fn Search.remove_hottest(self, edit draft: Draft) -> Bool {
+  for goods in reverse @coolest_first {
+    if @job.goods[goods].heat == 0.0 { break }
+    for room in 0..draft.rooms.size {
+      if draft.can_remove(goods, room) {
+        draft.remove(goods, room)
+        return true
+      }
+    }
+  }
+
+  false
+}
+
+// Takes out pallets until the unit can keep up, and offers the draft if it beats the best so far.
+// It fails if a room is overchilled.
+fn Search.trim(edit self, layout: Layout, take draft: Draft) {
+  while @would_improve(draft.pallet_count(), 0.0) {
+    load = @load(layout, draft)
+    duties = load.duties(@job.unit, @job.forecast.max) catch _ {
+      if @remove_hottest(edit draft) { continue }
+      return
+    }
+
+    if not @would_improve(draft.pallet_count(), running_time(duties)) { return }
+
+    _ = load.hold(@job.unit, @job.forecast.min)
+    return @offer(layout, draft)
+  }
+}
+
+// When a room is overchilled, fills it again with only the goods that can stand that.
+fn Search.try_rooms(edit self, layout: Layout, take rooms: List<Room>) {
+  warmest_first = List
+    .filled_by(rooms.size, index => Size(index))
+    .sorted_by(index => -rooms[index].temperatures.max)
+  loop {
+    var draft = Draft(rooms, @job.goods.size)
+    draft.fill(@job.goods, @coolest_first, warmest_first)
+    @trim(layout, draft) catch trouble {
+      :overchilled(index, reached) = trouble else return
+      edit room = rooms[index]
+      room.temperatures.min = reached
+      if room.admits(@job.goods[room.anchor else panic("an empty room is never too cold")]) {
+        continue
+      }
+    }
+
+    return
+  }
+}
+
+fn Search.room(self, anchor: Size?, rows: Size) -> Room {
+  thermostat = if anchor is some(goods) { @job.goods[goods].range.max } else { temperature.highest }
+  Room {
+    slots: rows * @job.trailer.pallets_per_row,
+    anchor,
+    temperatures: Range { min: thermostat, max: thermostat },
+  }
+}
+
+pub fn best_plan(job: Frozen<Job>) -> Plan {
+  empty = plan.approve(Loading(job, [job.trailer.rows(1)])) catch _ {
+    panic("an empty trailer needs no cooling")
+  }
+
+  coolest_first =
+    List.filled_by(job.goods.size, index => Size(index)).sorted_by(index => job.goods[index].heat)
+  var search = Search { job, coolest_first, best: empty }
+  for count in 1..=job.unit.evaporators.size {
+    walls = layouts(job, count)
+    each_anchoring(job.goods, coolest_first, count, [], anchors => {
+      for layout in walls {
+        search.try_rooms(
+          layout,
+          List.filled_by(count, index => search.room(anchors[index], layout.rows[index])),
+        )
+      }
+    })
+  }
+
+  search.best
+}

@@ -1,0 +1,113 @@
+import random
+import ./job { ProduceHeat }
+import ./samples { carrying, goods, summer }
+import ./trailer { Trailer }
+import ./unit { Evaporator, Unit }
+
+fn planned(job: Job) -> Plan { best_plan(Frozen.of(job)) }
+
+// The names of the goods in each compartment, from front to rear.
+fn contents(plan: Plan) -> List<Text> {
+  plan.loading.compartments.map(compartment => {
+    Set.of(compartment.pallets.map(index => plan.loading.job.goods[index].name)).keys().join(", ")
+  })
+}
+
+test "the milk rides between the fish and the bananas" {
+  plan = planned(summer())
+  expect contents(plan) == ["frozen fish", "milk", "bananas"]
+  expect plan.loading.left_behind == [0, 0, 0]
+}
+
+test "an empty compartment keeps the fish from overchilling the bananas" {
+  job = carrying([goods("fish", 8, -25.0, -18.0), goods("bananas", 8, 13.0, 14.5, heat: 20.0)])
+  expect contents(planned(job)) == ["fish", "", "bananas"]
+}
+
+test "walls are left out when they would cost slots" {
+  var job = carrying([goods("milk", 25, 1.0, 4.0), goods("fish", 1, -25.0, -18.0)])
+  job.trailer.length = 13.0
+  expect planned(job).loading.left_behind == [0, 1]
+}
+
+test "produce is left behind until the unit can keep up" {
+  // 85% of 6000 W, less 76.79 W for each of 28 degrees, leaves 2949 W.
+  var job = carrying([goods("asparagus", 26, 1.0, 4.0, heat: 400.0)])
+  job.unit.evaporators = [Evaporator { capacity: List.filled(3, List.filled(4, 6000)) }]
+  expect planned(job).loading.left_behind == [19]
+}
+
+test "a job with no pallets, or none that can be held, gets an empty trailer" {
+  job = carrying(each([], [goods("milk", 0, 1.0, 4.0)], [goods("vaccine", 3, -80.0, -60.0)]))
+  expect contents(planned(job)) == [""]
+}
+
+// A trailer of up to four slots' length, and three kinds of goods, whose ranges often overlap.
+fn small_job(seed: Int, max_heat: Int) -> Job {
+  var rng = random.new(seed), job = summer()
+  job.trailer.length = trailer.Meters.units(rng.between(3000, 4400))
+  job.trailer.pallets_per_row = rng.between(1, 2)
+  job.trailer.insulation.walls = trailer.UValue.units(rng.between(100, 1500))
+  job.unit.running_time = Percent.units(rng.between(500, 6000))
+  job.unit.evaporators = copy job.unit.evaporators[..rng.between(2, 3)]
+  job.forecast.min = temperature.Degrees.units(rng.between(50, 320))
+  job.goods = ["a", "b", "c"].map(name => {
+    low = [-250, -10, 20, 60, 120][rng.below(5)]
+    high = low + [20, 50, 150][rng.below(3)]
+    heat = ProduceHeat.units(rng.below(2) * rng.between(0, max_heat * 10))
+    goods(
+      name,
+      rng.between(1, 3),
+      temperature.Degrees.units(low),
+      temperature.Degrees.units(high),
+      heat,
+    )
+  })
+
+  job
+}
+
+// Lower is better.
+fn score(plan: Plan) -> (Int, Percent) { (-plan.loading.pallet_count(), running_time(plan.duties)) }
+
+// Tries every way to add pallets. `first_move` keeps it from trying the same ones in another order.
+fn try_every_loading(loading: Loading, first_move: Int, edit best: (Int, Percent)) {
+  job = loading.job
+  count = loading.compartments.size
+  {
+    time = running_time(loading.load().hold(job.unit, job.forecast.max))
+    if (-loading.pallet_count(), time) < best {
+      plan.check_forecast(loading.load(), job.unit, job.forecast)
+      best = (-loading.pallet_count(), time)
+    }
+  } catch _ {}
+
+  for move in first_move..job.goods.size * count {
+    if loading.left_behind[move / count] == 0 { continue }
+    var next = copy loading
+    next.put(move / count, move % count) catch _ { continue }
+    try_every_loading(next, move, edit best)
+  }
+}
+
+fn best_possible(job: Job) -> (Int, Percent) {
+  var best: (Int, Percent) = (0, 0.0)
+  for front in 1..=4 {
+    for middle in 0..=4 {
+      for rear in 0..=4 {
+        rows: List<Size> =
+          [front, middle, rear].filter(count => count > 0).map(count => Size(count))
+        if rows.size <= job.unit.evaporators.size and rows.sum() == job.trailer.rows(rows.size) {
+          try_every_loading(Loading(Frozen.of(job), rows), 0, edit best)
+        }
+      }
+    }
+  }
+
+  best
+}
+
+test "without produce heat, no plan is better" (seed: Int) {
+  job = small_job(seed, max_heat: 0)
+  expect score(planned(job)) == best_possible(job)
+}
