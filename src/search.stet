@@ -125,13 +125,13 @@ fn Search.trim(edit self, layout: Layout, take draft: Draft) {
 }
 
 // When a room is overchilled, fills it again with only the goods that can stand that.
-fn Search.try_rooms(edit self, layout: Layout, take rooms: List<Room>) {
+fn Search.try_rooms(edit self, layout: Layout, take rooms: List<Room>, order: [Size]) {
   warmest_first = List
     .filled_by(rooms.size, index => Size(index))
     .sorted_by(index => -rooms[index].temperatures.max)
   loop {
     var draft = Draft(rooms, @job.goods.size)
-    draft.fill(@job.goods, @coolest_first, warmest_first)
+    draft.fill(@job.goods, order, warmest_first)
     @trim(layout, draft) catch trouble {
       :overchilled(index, reached) = trouble else return
       edit room = rooms[index]
@@ -154,6 +154,20 @@ fn Search.room(self, anchor: Size?, rows: Size) -> Room {
   }
 }
 
+// Where not all goods fit, those that come earlier in `order` are loaded.
+fn Search.try_all(edit self, order: [Size]) {
+  job = @job
+  for count in 1..=job.unit.evaporators.size {
+    walls = layouts(job, count)
+    each_anchoring(job.goods, order, count, [], anchors => {
+      for layout in walls {
+        rooms = List.filled_by(count, index => @room(anchors[index], layout.rows[index]))
+        @try_rooms(layout, rooms, order)
+      }
+    })
+  }
+}
+
 pub fn best_plan(job: Frozen<Job>) -> Plan {
   empty = plan.approve(Loading(job, [job.trailer.rows(1)])) catch _ {
     panic("an empty trailer needs no cooling")
@@ -162,16 +176,11 @@ pub fn best_plan(job: Frozen<Job>) -> Plan {
   coolest_first =
     List.filled_by(job.goods.size, index => Size(index)).sorted_by(index => job.goods[index].heat)
   var search = Search { job, coolest_first, best: empty }
-  for count in 1..=job.unit.evaporators.size {
-    walls = layouts(job, count)
-    each_anchoring(job.goods, coolest_first, count, [], anchors => {
-      for layout in walls {
-        search.try_rooms(
-          layout,
-          List.filled_by(count, index => search.room(anchors[index], layout.rows[index])),
-        )
-      }
-    })
+
+  // Cool goods spare the unit, but it may take hot ones to keep a compartment from overchilling.
+  search.try_all(coolest_first)
+  if job.goods.any(goods => goods.heat > 0.0) {
+    search.try_all(coolest_first.sorted_by(index => -job.goods[index].heat))
   }
 
   search.best

@@ -111,3 +111,22 @@ test "without produce heat, no plan is better" (seed: Int) {
   job = small_job(seed, max_heat: 0)
   expect score(planned(job)) == best_possible(job)
 }
+
+test "on a cool night, the produce with more heat of its own is the one that can ride" {
+  // The trailer loses 76.79 W for each degree, and has to stay 10 above the weather.
+  var job = carrying([
+    goods("green", 26, 13.0, 14.5, heat: 20.0),
+    goods("ripe", 26, 13.0, 14.5, heat: 35.0),
+  ])
+  job.forecast.min = 3.0
+  expect planned(job).loading.pallet_count() == 26
+}
+
+// With produce heat the search can miss, in about one of 2,000 such jobs. So the seeds are fixed.
+test "with produce heat, these jobs still load as many pallets as any plan could" {
+  max_heat = each(60, 300)
+  for seed in 600..850 {
+    job = small_job(seed, max_heat)
+    expect score(planned(job)).0 == best_possible(job).0
+  }
+}
