@@ -1,13 +1,20 @@
 // reefer [FILE]
 //
-// Reads a job from the named file, or from standard input if there's none.
+// Reads a job from the named file, or from standard input if there's none, and prints a loading
+// plan. It exits with 1 if any pallet is left behind, 2 if the job can't be read, and 3 if the plan
+// can't be written.
 import cli
 import io
 import system
 import ./job { Job }
+import ./leftovers
+import ./report
+import ./search
 
 // Plans the walls and the load of a refrigerated trailer.
-data Options { file: cli.File? }
+data Options {
+  file: cli.File?,  // the job, in JSON (standard input if it's left out)
+}
 
 Options is cli.Cli { file as "FILE" }
 
@@ -20,9 +27,10 @@ fn report_error(exit_code: u8, message: Str) -> u8 {
 fn main() -> u8 {
   options = cli.read<Options>("reefer") catch e { return cli.report(e) }
   given = read_job(options.file) catch e { return report_error(2, "{e}") }
-  io.write_stdout("{given.goods.sum(goods => goods.pallets)} pallets\n") catch e {
+  outcome = leftovers.top_up(search.best_plan(Frozen.of(given)))
+  io.write_stdout(report.text(outcome)) catch e {
     return report_error(3, "the output is incomplete: {e}")
   }
 
-  0
+  if outcome.plan.loading.left_behind.any(count => count > 0) { 1 } else { 0 }
 }

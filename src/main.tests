@@ -1,16 +1,25 @@
 // These tests run the real main on a simulated machine.
-import server/scenarios { CommandResult, run_command }
+import server/scenarios { CommandResult, run_command, start_command }
 
 const summer: Str = embed "../examples/summer.json"
+const summer_plan: Str = embed "../test/summer.txt"
 
 fn with_tool(scene: fn()) {
   scenarios.run(main, autostart: false, files: [("summer.json", summer)], scene)
 }
 
-test "reads a job from a file or from standard input" with scenarios {
+test "plans a job from a file or from standard input" with scenarios {
   with_tool(() => {
-    expect run_command("summer.json") == CommandResult { stdout: "24 pallets\n" }
-    expect run_command("", input: summer) == run_command("summer.json")
+    expect run_command("summer.json") == CommandResult { stdout: summer_plan }
+    expect run_command("", input: summer) == CommandResult { stdout: summer_plan }
+  })
+}
+
+test "a plan that leaves pallets behind exits with 1" with scenarios {
+  with_tool(() => {
+    result = run_command("", input: summer.replace(`"pallets": 8`, `"pallets": 11`))
+    expect result.exit_code == 1
+    expect result.stdout.starts_with("Loaded 26 of 27 pallets, in 3 compartments.\n")
   })
 }
 
@@ -22,5 +31,13 @@ test "input that can't be used exits with 2" with scenarios {
       exit_code: 2,
       stderr: "reefer: \"trailer.length_m\": must be 0.4 to 30.0\n",
     }
+  })
+}
+
+test "a plan that can't be written exits with 3" with scenarios {
+  with_tool(() => {
+    process = start_command("summer.json")
+    process.close_output()
+    expect process.wait_for_exit(1m) == 3
   })
 }

@@ -42,12 +42,14 @@ pub type Plan {
     and @loading.job.forecast.max <= @withstands.max
   claim holds_throughout(@loading.load(), @loading.job.unit, @withstands.min, @withstands.max)
 
-// Fails with what goes wrong at the hottest temperature of the forecast at which anything does.
-//
-// It tries every tenth of a degree, since a capacity table may dip anywhere.
+// Fails with what goes wrong. It tries the two ends first, where the trouble is usually at its
+// worst, and then every tenth of a degree, since a capacity table may dip anywhere.
 pub fn check_forecast(load: Load, unit: Unit, forecast: Range) {
   require load.zones.size <= unit.evaporators.size
   claim if succeeds { holds_throughout(load, unit, forecast.min, forecast.max) }
+
+  _ = load.hold(unit, forecast.max)
+  _ = load.hold(unit, forecast.min)
 
   var outside: Degrees = forecast.max
   while outside >= forecast.min {

@@ -18,10 +18,13 @@ expect_text() {
   grep -qF -- "$2" "$1" || { echo "expected '$2' in $1, but got: $(cat "$1")"; exit 1; }
 }
 
-cp "$(dirname "$0")/../examples/summer.json" in
-echo '24 pallets' > expected
-expect_exit 0 "$PROGRAM" in
-diff expected out
+here=$(dirname "$0")
+expect_exit 0 "$PROGRAM" "$here/../examples/summer.json"
+diff "$here/summer.txt" out
+
+sed 's/"max": 32/"max": 44/' "$here/../examples/summer.json" > heat-wave.json
+expect_exit 1 "$PROGRAM" heat-wave.json
+expect_text out '4 pallets of frozen fish'
 
 expect_exit 2 "$PROGRAM" missing
 expect_text err 'no such file or folder'

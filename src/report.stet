@@ -1,0 +1,145 @@
+// Writes the loading plan for the dispatcher.
+import printf
+import unicode
+import ./cooling { Trouble, running_time }
+import ./leftovers { Obstacle, Outcome }
+import ./loading { Loading }
+import ./plan { Plan }
+import ./temperature { Celsius }
+import ./trailer { Meters }
+
+fn meters(length: Meters) -> Text { "{length.text().without_trailing_zeros()} m" }
+
+fn headline(loading: Loading) -> Text {
+  total = loading.job.goods.sum(goods => goods.pallets)
+  "Loaded {loading.pallet_count()} of {total.with_noun("pallet", "pallets")}, "
+    + "in {loading.compartments.size.with_noun("compartment", "compartments")}.\n"
+}
+
+fn describe_trouble(trouble: Trouble) -> Text {
+  match trouble {
+    :overchilled(zone, reached) => "compartment {zone + 1} would be overchilled, to {reached} °C"
+    :overloaded(time) => "the unit would have to run {time}% of the time"
+    :no_capacity(zone) => "the table has no capacity for compartment {zone + 1} at that temperature"
+  }
+}
+
+// Says what goes wrong just outside the weather that the plan withstands.
+fn beyond(plan: Plan, outside: Celsius) -> Text {
+  _ = plan.loading.load().hold(plan.loading.job.unit, outside) catch trouble {
+    return "At {outside} °C, {describe_trouble(trouble)}."
+  }
+
+  panic("a plan's weather is widened until something goes wrong")
+}
+
+fn weather(plan: Plan) -> Text {
+  range = plan.withstands
+  hottest = if range.max >= plan.loading.job.unit.hottest_rated() {
+    "at least {range.max} °C, where the capacity table ends."
+  } else {
+    "{range.max} °C. {beyond(plan, range.max + 0.1)}"
+  }
+
+  coldest = if range.min == temperature.lowest {
+    "at least as low as {range.min} °C."
+  } else {
+    "{range.min} °C. {beyond(plan, range.min - 0.1)}"
+  }
+
+  "Hottest weather: {hottest}\nColdest weather: {coldest}\n"
+}
+
+fn cooling_table(plan: Plan) -> Text {
+  job = plan.loading.job
+  var rows: List<List<Text>> = [
+    ["Compartment", "Safe range", "Thermostat", "Settles at", "Cooling", "Running time"],
+  ]
+  for index, compartment in plan.loading.compartments {
+    duty = plan.duties[index]
+    rows.push([
+      "{index + 1}",
+      compartment.zone.range.map(range => "{range.min} to {range.max} °C") else "(empty)",
+      compartment.zone.thermostat().map(setting => "{setting} °C") else "off",
+      "{duty.temperature} °C",
+      "{duty.watts} W",
+      "{duty.share}%",
+    ])
+  }
+
+  rows.push(["Total", "", "", "", "", "{running_time(plan.duties)}%"])
+  rows.push(["Available", "", "", "", "", "{job.unit.running_time}%"])
+  "At the forecast's high of {job.forecast.max} °C:\n"
+    + unicode.format_table(rows, [:left, :right, :right, :right, :right, :right])
+}
+
+// Has a line for each row of slots, from left to right, and one for each wall.
+fn floor_plan(loading: Loading) -> Text {
+  across = loading.job.trailer.pallets_per_row
+  var rows = List<List<Text>>()
+  for compartment in loading.compartments {
+    for row in 0..compartment.rows {
+      slots = List.filled_by(across, slot => {
+        compartment.pallets.get(row * across + slot).map(goods => loading.job.goods[goods].name)
+          else "(empty)"
+      })
+
+      rows.push(["Row {rows.size + 1}"] + slots)
+    }
+  }
+
+  // The rows are laid out together, so that they line up from one compartment to the next.
+  table_text = unicode.format_table(rows, [])
+  lines = table_text.lines()
+  var text = "", first_row = 0
+  for index, compartment in loading.compartments {
+    span = compartment.span
+    text.add(
+      if index == 0 {
+        "=== Nose ===\n"
+      } else {
+        "=== Wall, {meters(loading.compartments[index - 1].span.to)} from the nose ===\n"
+      }
+    )
+    text.add("Compartment {index + 1}, {meters(span.to - span.from)} long\n")
+    for line in lines[first_row..first_row + compartment.rows] { text.add("  {line}\n") }
+    first_row += compartment.rows
+  }
+
+  text + "=== Doors ===\n"
+}
+
+fn describe_obstacle(obstacle: Obstacle) -> Text {
+  match obstacle {
+    :refused(:no_free_slot) => "there's no free slot"
+    :refused(:no_overlap) => "the temperature ranges don't overlap"
+    :trouble(trouble) => describe_trouble(trouble)
+  }
+}
+
+fn left_behind(outcome: Outcome) -> Text {
+  loading = outcome.plan.loading
+  if loading.left_behind.all(count => count == 0) { return "Left behind: nothing\n" }
+
+  var text = "Left behind:\n"
+  for goods, count in loading.left_behind {
+    if count == 0 { continue }
+    name = printf.replace_control_chars(loading.job.goods[goods].name)
+    text.add("  {count.with_noun("pallet", "pallets")} of {name}\n")
+    for index, obstacle in outcome.obstacles[goods] {
+      text.add("    Not in compartment {index + 1}: {describe_obstacle(obstacle)}.\n")
+    }
+  }
+
+  text
+}
+
+pub fn text(outcome: Outcome) -> Text {
+  plan = outcome.plan
+  [
+    headline(plan.loading) + weather(plan),
+    floor_plan(plan.loading),
+    cooling_table(plan),
+    left_behind(outcome),
+  ].join("\n")
+}

@@ -1,0 +1,50 @@
+import ./job { Job }
+import ./samples { carrying, goods, summer }
+import ./search
+
+fn printed(job: Job) -> Text { text(leftovers.top_up(search.best_plan(Frozen.of(job)))) }
+
+test "lists what's left behind, with a reason for each compartment" {
+  var job = carrying([goods("fish", 4, -25.0, -18.0), goods("bananas", 3, 13.0, 14.5)])
+  job.unit.evaporators = copy job.unit.evaporators[..2]
+  job.forecast.min = 14.0
+  expect printed(job).ends_with(
+    "Left behind:\n  3 pallets of bananas\n"
+      + "    Not in compartment 1: there's no free slot.\n"
+      + "    Not in compartment 2: compartment 2 would be overchilled, to 9.7 °C.\n"
+  )
+}
+
+test "says so when the table ends before the unit gives out" {
+  expect printed(carrying([goods("wine", 1, -80.0, 16.0)])).contains(
+    "Hottest weather: at least 50.0 °C, where the capacity table ends.\n"
+      + "Coldest weather: at least as low as -80.0 °C.\n"
+  )
+}
+
+test "a name can't add lines to the plan" {
+  report = printed(carrying([goods("milk\nRow 99", 27, 1.0, 4.0)]))
+  expect report.lines().all(line => not line.starts_with("Row 99"))
+}
+
+test "every pallet is printed once, in a slot or as left behind" (
+  pallets: [u8; 3],
+  across: trailer.PalletsPerRow,
+) {
+  var job = summer()
+  job.trailer.pallets_per_row = across
+  for index, edit each in job.goods { each.pallets = pallets[index] % 40 }
+
+  lines = printed(job).lines().map(line => Text(line))
+  rows = lines.filter(line => line.starts_with("  Row "))
+  for row in rows {
+    expect row.count("(empty)") + job.goods.sum(each => row.count(each.name)) == across
+  }
+
+  for each in job.goods {
+    left = lines
+      .filter(line => line.ends_with(" of {each.name}"))
+      .sum(line => line.words().first()?.to_int() else panic("the line starts with a count"))
+    expect rows.sum(row => row.count(each.name)) + left == each.pallets
+  }
+}
