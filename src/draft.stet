@@ -91,3 +91,39 @@ pub fn Draft.fill(edit self, manifest: [Goods], order: [Size], by_preference: [S
     }
   }
 }
+
+// Says how many pallets `fill` would load, without placing any. Entry s is the number of pallets
+// that are admitted by any room of the set s, which has a bit for each room.
+pub type Supply { admitted: [Int; 8] }
+
+// The rooms' slots don't matter here, so one Supply serves every position of the walls.
+pub fn Supply.new(manifest: [Goods], rooms: [Room]) -> Supply {
+  var admitted = [0; 8]
+  for goods in manifest {
+    var admitting = 0
+    for index, room in rooms {
+      if room.admits(goods) { admitting |= 1 << index }
+    }
+
+    for set in 0..8 {
+      if (set & admitting) != 0 { admitted[set] += goods.pallets }
+    }
+  }
+
+  Supply { admitted }
+}
+
+// Some set of rooms runs out of pallets, and the rest run out of slots (Hall's theorem).
+pub fn Supply.most_pallets(self, rooms: [Room]) -> Int {
+  var most = Int.max_value()
+  for set, admitted in @admitted {
+    var pallets = admitted
+    for index, room in rooms {
+      if (set & (1 << index)) == 0 { pallets += room.slots }
+    }
+
+    most = min(most, pallets)
+  }
+
+  most
+}

@@ -34,3 +34,29 @@ test "tolerant goods move along through two rooms to make space" {
   expect filled(manifest, rooms, [3, 4, 0, 1, 2])
     == [[2, 0, 0], [0, 1, 0], [0, 0, 1], [0, 1, 0], [0, 0, 1]]
 }
+
+type Few = Int where 0 <= it <= 4
+
+test "a Supply predicts how many pallets are loaded" (
+  others: List<(Few, Few, Few)>,
+  slots: [Few; 3],
+  is_used: [Bool; 3],
+) {
+  // The first three goods are the anchors, for thermostats at 1, 2 and 3 °C.
+  var manifest = List<Goods>(), rooms = List<Room>()
+  for index in 0..3 {
+    thermostat = Celsius.units(10 * (index + 1))
+    manifest.push(goods("anchor", 1, thermostat, thermostat))
+    rooms.push(room(1 + slots[index], if is_used[index] { index } else { none }, thermostat))
+  }
+
+  for (pallets, low, width) in others {
+    manifest.push(
+      goods("other", pallets, Celsius.units(10 * low), Celsius.units(10 * (low + width)))
+    )
+  }
+
+  var draft = Draft(rooms, manifest.size)
+  draft.fill(manifest, List.filled_by(manifest.size, index => Size(index)), [0, 1, 2])
+  expect Supply(manifest, rooms).most_pallets(rooms) == draft.pallet_count()
+}

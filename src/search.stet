@@ -2,8 +2,8 @@
 //
 // It tries every number of compartments, every order of the goods' ranges in them and every
 // position of the walls. Each of those is filled, and then trimmed until the unit can hold it.
-import ./cooling { Load, Trouble, running_time }
-import ./draft { Draft, Room }
+import ./cooling { Load, Zone, running_time }
+import ./draft { Draft, Room, Supply }
 import ./job { Goods, Job }
 import ./loading { Loading, with_pallet }
 import ./plan { Plan }
@@ -65,14 +65,15 @@ fn Search.would_improve(self, pallets: Int, time: Percent) -> Bool {
   (-pallets, time) < (-@best.loading.pallet_count(), running_time(@best.duties))
 }
 
+fn Search.add_pallet(self, edit zone: Zone, goods: Size) {
+  zone = with_pallet(zone, @job.goods[goods]) else panic("a room's goods share its thermostat")
+}
+
 fn Search.load(self, layout: Layout, draft: Draft) -> Load {
   var load = copy layout.empty
   for index, edit zone in load.zones {
     for goods, counts in draft.counts {
-      for _ in 0..counts[index] {
-        zone =
-          with_pallet(zone, @job.goods[goods]) else panic("a room's goods share its thermostat")
-      }
+      for _ in 0..counts[index] { @add_pallet(edit zone, goods) }
     }
   }
 
@@ -145,12 +146,43 @@ fn Search.try_rooms(edit self, layout: Layout, take rooms: List<Room>, order: [S
   }
 }
 
-fn Search.room(self, anchor: Size?, rows: Size) -> Room {
+// Returns a room that has no slots yet.
+fn Search.room(self, anchor: Size?) -> Room {
   thermostat = if anchor is some(goods) { @job.goods[goods].range.max } else { temperature.highest }
-  Room {
-    slots: rows * @job.trailer.pallets_per_row,
-    anchor,
-    temperatures: Range { min: thermostat, max: thermostat },
+  Room { slots: 0, anchor, temperatures: Range { min: thermostat, max: thermostat } }
+}
+
+// Returns the running time that the anchors need by themselves, which more pallets can only add to.
+// It's none if no running time would be enough.
+fn Search.least_running_time(self, layout: Layout, rooms: [Room]) -> Percent? {
+  var load = copy layout.empty
+  for index, room in rooms {
+    if room.anchor is some(goods) { @add_pallet(edit load.zones[index], goods) }
+  }
+
+  duties = load.duties(@job.unit, @job.forecast.max) catch trouble {
+    return if trouble is :overloaded(time) { time } else { none }
+  }
+
+  running_time(duties)
+}
+
+// Most positions of the walls are ruled out before they're filled.
+fn Search.try_anchors(edit self, anchors: [Size?], walls: [Layout], order: [Size]) {
+  var rooms = anchors.map(anchor => @room(anchor))
+  supply = Supply(@job.goods, rooms)
+  for layout in walls {
+    for index, edit room in rooms {
+      room.slots = layout.rows[index] * @job.trailer.pallets_per_row
+    }
+
+    pallets = supply.most_pallets(rooms)
+    if not @would_improve(pallets, 0.0) { continue }
+
+    time = @least_running_time(layout, rooms) else continue
+    if time <= @job.unit.running_time and @would_improve(pallets, time) {
+      @try_rooms(layout, rooms, order)
+    }
   }
 }
 
@@ -159,12 +191,7 @@ fn Search.try_all(edit self, order: [Size]) {
   job = @job
   for count in 1..=job.unit.evaporators.size {
     walls = layouts(job, count)
-    each_anchoring(job.goods, order, count, [], anchors => {
-      for layout in walls {
-        rooms = List.filled_by(count, index => @room(anchors[index], layout.rows[index]))
-        @try_rooms(layout, rooms, order)
-      }
-    })
+    each_anchoring(job.goods, order, count, [], anchors => @try_anchors(anchors, walls, order))
   }
 }
 
