@@ -7,7 +7,6 @@ import cli
 import io
 import system
 import ./job { Job }
-import ./leftovers
 import ./report
 import ./search
 
@@ -27,10 +26,10 @@ fn report_error(exit_code: u8, message: Str) -> u8 {
 fn main() -> u8 {
   options = cli.read<Options>("reefer") catch e { return cli.report(e) }
   given = read_job(options.file) catch e { return report_error(2, "{e}") }
-  outcome = leftovers.top_up(search.best_plan(Frozen.of(given)))
-  io.write_stdout(report.text(outcome)) catch e {
+  found = search.run(Frozen.of(given))
+  io.write_stdout(report.text(found)) catch e {
     return report_error(3, "the output is incomplete: {e}")
   }
 
-  if outcome.plan.loading.left_behind.any(count => count > 0) { 1 } else { 0 }
+  if found.outcome.plan.loading.left_behind.any(count => count > 0) { 1 } else { 0 }
 }

@@ -5,10 +5,15 @@ import ./cooling { Trouble, running_time }
 import ./leftovers { Obstacle, Outcome }
 import ./loading { Loading }
 import ./plan { Plan }
+import ./search { Found, Rejected }
 import ./temperature { Celsius }
 import ./trailer { Meters }
 
 fn meters(length: Meters) -> Text { "{length.text().without_trailing_zeros()} m" }
+
+fn name_of(loading: Loading, goods: Size) -> Text {
+  printf.replace_control_chars(loading.job.goods[goods].name)
+}
 
 fn headline(loading: Loading) -> Text {
   total = loading.job.goods.sum(goods => goods.pallets)
@@ -80,7 +85,7 @@ fn floor_plan(loading: Loading) -> Text {
   for compartment in loading.compartments {
     for row in 0..compartment.rows {
       slots = List.filled_by(across, slot => {
-        compartment.pallets.get(row * across + slot).map(goods => loading.job.goods[goods].name)
+        compartment.pallets.get(row * across + slot).map(goods => name_of(loading, goods))
           else "(empty)"
       })
 
@@ -124,8 +129,7 @@ fn left_behind(outcome: Outcome) -> Text {
   var text = "Left behind:\n"
   for goods, count in loading.left_behind {
     if count == 0 { continue }
-    name = printf.replace_control_chars(loading.job.goods[goods].name)
-    text.add("  {count.with_noun("pallet", "pallets")} of {name}\n")
+    text.add("  {count.with_noun("pallet", "pallets")} of {name_of(loading, goods)}\n")
     for index, obstacle in outcome.obstacles[goods] {
       text.add("    Not in compartment {index + 1}: {describe_obstacle(obstacle)}.\n")
     }
@@ -134,12 +138,23 @@ fn left_behind(outcome: Outcome) -> Text {
   text
 }
 
-pub fn text(outcome: Outcome) -> Text {
-  plan = outcome.plan
+fn describe_rejected(rejected: Rejected) -> Text {
+  loading = rejected.loading
+  contents = loading.compartments.map(compartment => {
+    names = Set.of(compartment.pallets).keys().map(goods => name_of(loading, goods))
+    if names.is_empty() { "(empty)" } else { names.join(", ") }
+  })
+
+  "\nRejected: {loading.pallet_count().with_noun("pallet", "pallets")}, as {contents.join(" | ")}\n"
+    + "  In that plan, {describe_trouble(rejected.trouble)}.\n"
+}
+
+pub fn text(found: Found) -> Text {
+  plan = found.outcome.plan
   [
     headline(plan.loading) + weather(plan),
     floor_plan(plan.loading),
     cooling_table(plan),
-    left_behind(outcome),
+    left_behind(found.outcome) + (found.rejected.map(describe_rejected) else ""),
   ].join("\n")
 }

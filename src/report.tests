@@ -1,8 +1,7 @@
 import ./job { Job }
 import ./samples { carrying, goods, summer }
-import ./search
 
-fn printed(job: Job) -> Text { text(leftovers.top_up(search.best_plan(Frozen.of(job)))) }
+fn printed(job: Job) -> Text { text(search.run(Frozen.of(job))) }
 
 test "lists what's left behind, with a reason for each compartment" {
   var job = carrying([goods("fish", 4, -25.0, -18.0), goods("bananas", 3, 13.0, 14.5)])
@@ -12,6 +11,8 @@ test "lists what's left behind, with a reason for each compartment" {
     "Left behind:\n  3 pallets of bananas\n"
       + "    Not in compartment 1: there's no free slot.\n"
       + "    Not in compartment 2: compartment 2 would be overchilled, to 9.7 °C.\n"
+      + "\nRejected: 7 pallets, as fish | bananas\n"
+      + "  In that plan, compartment 2 would be overchilled, to 9.7 °C.\n"
   )
 }
 

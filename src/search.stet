@@ -2,13 +2,16 @@
 //
 // It tries every number of compartments, every order of the goods' ranges in them and every
 // position of the walls. Each of those is filled, and then trimmed until the unit can hold it.
-import ./cooling { Load, Zone, running_time }
+import ./cooling { Load, Trouble, Zone, running_time }
 import ./draft { Draft, Room, Supply }
 import ./job { Goods, Job }
+import ./leftovers { Outcome }
 import ./loading { Loading, with_pallet }
 import ./plan { Plan }
 import ./temperature { Range }
 import ./unit { Percent }
+
+fn positions(count: Size) -> List<Size> { List.filled_by(count, index => Size(index)) }
 
 // One position of the walls, with nothing loaded yet.
 data Layout { rows: List<Size>, empty: Load }
@@ -55,11 +58,17 @@ fn each_anchoring(
   each_anchoring(manifest, order, count, chosen + [none], visit)
 }
 
+// Rooms that have slots for this many pallets, whose anchors alone need this running time.
+data Candidate { layout: Layout, rooms: List<Room>, pallets: Int, time: Percent }
+
 type Search {
   job: Frozen<Job>,
   coolest_first: List<Size>,  // The goods, by their produce heat.
   best: Plan,
+  fullest: Candidate? = none,  // Whether or not the unit can hold it.
 }
+  claim identical(@best.loading.job, @job)
+  claim every method { identical(@job, old @job) }
 
 fn Search.would_improve(self, pallets: Int, time: Percent) -> Bool {
   (-pallets, time) < (-@best.loading.pallet_count(), running_time(@best.duties))
@@ -80,7 +89,9 @@ fn Search.load(self, layout: Layout, draft: Draft) -> Load {
   load
 }
 
-fn Search.offer(edit self, layout: Layout, draft: Draft) {
+fn Search.loading(self, layout: Layout, draft: Draft) -> Loading {
+  claim identical(result.job, @job)
+
   var loading = Loading(@job, layout.rows)
   for goods, counts in draft.counts {
     for room, count in counts {
@@ -90,7 +101,7 @@ fn Search.offer(edit self, layout: Layout, draft: Draft) {
     }
   }
 
-  @best = plan.approve(loading) catch _ { return }
+  loading
 }
 
 // Takes out the pallet that gives off the most heat. Returns false if that wouldn't help.
@@ -108,8 +119,8 @@ fn Search.remove_hottest(self, edit draft: Draft) -> Bool {
   false
 }
 
-// Takes out pallets until the unit can keep up, and offers the draft if it beats the best so far.
-// It fails if a room is overchilled.
+// Takes out pallets until the unit can keep up, and keeps the draft if it beats the best so far.
+// It fails if a room is overchilled, or the unit can't keep up in some cooler weather.
 fn Search.trim(edit self, layout: Layout, take draft: Draft) {
   while @would_improve(draft.pallet_count(), 0.0) {
     load = @load(layout, draft)
@@ -120,20 +131,24 @@ fn Search.trim(edit self, layout: Layout, take draft: Draft) {
 
     if not @would_improve(draft.pallet_count(), running_time(duties)) { return }
 
+    // This is much quicker than approval, and is where most drafts fail.
     _ = load.hold(@job.unit, @job.forecast.min)
-    return @offer(layout, draft)
+    @best = plan.approve(@loading(layout, draft))
+    return
   }
+}
+
+fn Search.filled(self, rooms: [Room], order: [Size]) -> Draft {
+  warmest_first = positions(rooms.size).sorted_by(index => -rooms[index].temperatures.max)
+  var draft = Draft(rooms, @job.goods.size)
+  draft.fill(@job.goods, order, warmest_first)
+  draft
 }
 
 // When a room is overchilled, fills it again with only the goods that can stand that.
 fn Search.try_rooms(edit self, layout: Layout, take rooms: List<Room>, order: [Size]) {
-  warmest_first = List
-    .filled_by(rooms.size, index => Size(index))
-    .sorted_by(index => -rooms[index].temperatures.max)
   loop {
-    var draft = Draft(rooms, @job.goods.size)
-    draft.fill(@job.goods, order, warmest_first)
-    @trim(layout, draft) catch trouble {
+    @trim(layout, @filled(rooms, order)) catch trouble {
       :overchilled(index, reached) = trouble else return
       edit room = rooms[index]
       room.temperatures.min = reached
@@ -180,6 +195,10 @@ fn Search.try_anchors(edit self, anchors: [Size?], walls: [Layout], order: [Size
     if not @would_improve(pallets, 0.0) { continue }
 
     time = @least_running_time(layout, rooms) else continue
+    if @fullest is not some(known) or (-pallets, time) < (-known.pallets, known.time) {
+      @fullest = Candidate { layout, rooms, pallets, time }
+    }
+
     if time <= @job.unit.running_time and @would_improve(pallets, time) {
       @try_rooms(layout, rooms, order)
     }
@@ -195,13 +214,28 @@ fn Search.try_all(edit self, order: [Size]) {
   }
 }
 
-pub fn best_plan(job: Frozen<Job>) -> Plan {
+// A loading with more pallets than the best plan, and why the unit can't hold it.
+pub data Rejected { loading: Loading, trouble: Trouble }
+
+fn Search.rejected(self, more_than: Int) -> Rejected? {
+  fullest = try @fullest
+  if fullest.pallets <= more_than { return none }
+
+  loading = @loading(fullest.layout, @filled(fullest.rooms, @coolest_first))
+  _ = plan.approve(loading) catch trouble { return Rejected { loading, trouble } }
+  none
+}
+
+pub data Found { outcome: Outcome, rejected: Rejected? }
+
+pub fn run(job: Frozen<Job>) -> Found {
+  claim identical(result.outcome.plan.loading.job, job)
+
   empty = plan.approve(Loading(job, [job.trailer.rows(1)])) catch _ {
     panic("an empty trailer needs no cooling")
   }
 
-  coolest_first =
-    List.filled_by(job.goods.size, index => Size(index)).sorted_by(index => job.goods[index].heat)
+  coolest_first = positions(job.goods.size).sorted_by(index => job.goods[index].heat)
   var search = Search { job, coolest_first, best: empty }
 
   // Cool goods spare the unit, but it may take hot ones to keep a compartment from overchilling.
@@ -210,5 +244,7 @@ pub fn best_plan(job: Frozen<Job>) -> Plan {
     search.try_all(coolest_first.sorted_by(index => -job.goods[index].heat))
   }
 
-  search.best
+  outcome = leftovers.top_up(search.best)
+  loaded = outcome.plan.loading.pallet_count()
+  Found { outcome, rejected: search.rejected(more_than: loaded) }
 }

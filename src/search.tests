@@ -4,7 +4,7 @@ import ./samples { carrying, goods, summer }
 import ./trailer { Trailer }
 import ./unit { Evaporator, Unit }
 
-fn planned(job: Job) -> Plan { best_plan(Frozen.of(job)) }
+fn planned(job: Job) -> Plan { run(Frozen.of(job)).outcome.plan }
 
 // The names of the goods in each compartment, from front to rear.
 fn contents(plan: Plan) -> List<Text> {
@@ -129,4 +129,27 @@ test "with produce heat, these jobs still load as many pallets as any plan could
     job = small_job(seed, max_heat)
     expect score(planned(job)).0 == best_possible(job).0
   }
+}
+
+test "the fullest loading that the unit can't hold is kept, with its trouble" {
+  var job = summer()
+  expect run(Frozen.of(job)).rejected is none
+
+  job.forecast.max = 44.0
+  expect run(Frozen.of(job)).rejected?.loading.pallet_count() == 24
+  expect run(Frozen.of(job)).rejected is some(Rejected { trouble: :overloaded(_), .. })
+
+  job.forecast = Range { min: 4.0, max: 20.0 }
+  expect run(Frozen.of(job)).rejected is some(Rejected { trouble: :overchilled(_, _), .. })
+}
+
+test "nothing is said to be rejected when only slots are short" {
+  expect run(Frozen.of(carrying([goods("milk", 30, 1.0, 4.0)]))).rejected is none
+}
+
+test "for a colder night, a wall moves to give the bananas less to lose heat through" {
+  var job = summer()
+  expect planned(job).loading.compartments.map(each => each.rows) == [5, 4, 4]
+  job.forecast.min = 6.0
+  expect planned(job).loading.compartments.map(each => each.rows) == [5, 5, 3]
 }
