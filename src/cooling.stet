@@ -101,11 +101,14 @@ pub fn Load.duties(self, unit: Unit, outside: Celsius) -> List<Duty> {
   duties
 }
 
+pub spec fn is_within(at: Temperatures, zone: Size, range: Range) -> Bool {
+  at.scale > 0 and range.min.units * at.scale <= at.scaled[zone] <= range.max.units * at.scale
+}
+
 // The zone's exact steady temperature is in its range.
 pub spec fn stays_in_range(load: Load, outside: Celsius, zone: Size) -> Bool {
-  at = load.network(outside).settle()
   range = load.zones[zone].range else return true
-  range.min.units * at.scale <= at.scaled[zone] <= range.max.units * at.scale
+  is_within(load.network(outside).settle(), zone, range)
 }
 
 // Returns each zone's duty, or fails unless every zone stays in range.

@@ -24,6 +24,15 @@ spec fn is_sound(compartment: Compartment, job: Job) -> Bool {
     }
 }
 
+// The compartment is long enough for its rows, and the unit is told its true insulation and heat.
+spec fn is_measured(compartment: Compartment, job: Job) -> Bool {
+  span = compartment.span
+  heat = compartment.pallets.sum(goods => job.goods.get(goods)?.heat.units else 0)
+  span.to - span.from >= job.trailer.row_length * compartment.rows
+    and compartment.zone.to_outside == job.trailer.to_outside(span)
+    and compartment.zone.produce * 10 == heat * heat_per_watt
+}
+
 pub type Loading {
   pub readonly job: Frozen<Job>,
   pub readonly compartments: List<Compartment>,
@@ -40,6 +49,24 @@ pub type Loading {
 
   // No compartment has more pallets than slots, and its range suits every one of them.
   claim every compartment in @compartments { is_sound(compartment, @job) }
+  claim every compartment in @compartments { is_measured(compartment, @job) }
+
+  // The compartments and their walls run from the nose to the doors.
+  claim @compartments[0].span.from == 0.0
+  claim @compartments[@compartments.size - 1].span.to == @job.trailer.length
+  claim every i in 1..@compartments.size {
+    @compartments[i].span.from == @compartments[i - 1].span.to + @job.trailer.wall_thickness
+  }
+
+pub proof fn only_overlapping_goods_share(loading: Loading) {
+  claim every compartment in loading.compartments {
+    every one in compartment.pallets {
+      every other in compartment.pallets {
+        loading.job.goods[one].range.min <= loading.job.goods[other].range.max
+      }
+    }
+  }
+}
 
 pub type Refusal = no_free_slot | no_overlap
 
@@ -84,6 +111,7 @@ pub fn Loading.pallet_count(self) -> Int { @compartments.sum(each => each.pallet
 
 pub fn Loading.load(self) -> Load {
   claim result.zones == @compartments.map(each => each.zone)
+  claim result.wall == @job.trailer.through_wall()
 
   Load { zones: @compartments.map(each => each.zone), wall: @job.trailer.through_wall() }
 }

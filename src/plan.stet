@@ -1,6 +1,7 @@
 // A loading that the unit can hold through the forecast, and the weather that it withstands. Only
 // `approve` makes one, so no mistake in the search can put a bad plan in print.
-import ./cooling { Duty, Load, Trouble, keeps_up, stays_in_range }
+import ./balance { Temperatures }
+import ./cooling { Duty, Load, Trouble, is_within, keeps_up, stays_in_range }
 import ./loading { Loading }
 import ./temperature { Celsius, Degrees, Range }
 import ./unit { Unit }
@@ -33,6 +34,11 @@ spec fn holds_throughout(load: Load, unit: Unit, coldest: Degrees, hottest: Degr
   }
 }
 
+// Either the capacity table ends here, or a tenth of a degree more is too much.
+spec fn is_the_limit(load: Load, unit: Unit, hottest: Celsius) -> Bool {
+  hottest >= unit.hottest_rated() or not holds(load, unit, hottest + step)
+}
+
 pub type Plan {
   pub readonly loading: Loading,
   pub readonly duties: List<Duty>,  // At the forecast's high.
@@ -41,6 +47,35 @@ pub type Plan {
   claim @withstands.min <= @loading.job.forecast.min
     and @loading.job.forecast.max <= @withstands.max
   claim holds_throughout(@loading.load(), @loading.job.unit, @withstands.min, @withstands.max)
+  claim is_the_limit(@loading.load(), @loading.job.unit, @withstands.max)
+  claim @duties == @loading.load().hold(@loading.job.unit, @loading.job.forecast.max)
+
+// No pallet is ever outside its own range, in any weather that the plan says it withstands.
+pub proof fn nothing_spoils(plan: Plan, outside: Celsius, zone: Size, goods: Size) {
+  require plan.withstands.has(outside)
+  require zone < plan.loading.compartments.size
+    and plan.loading.compartments[zone].pallets.has(goods)
+  claim is_within(
+    plan.loading.load().network(outside).settle(),
+    zone,
+    plan.loading.job.goods[goods].range,
+  )
+
+  load = plan.loading.load()
+  prove holds(load, plan.loading.job.unit, outside)
+  prove stays_in_range(load, outside, zone)
+  if load.zones[zone].range is some(shared) and load.network(outside).settle() returns at {
+    within_wider_range(at, zone, shared, plan.loading.job.goods[goods].range)
+  }
+}
+
+proof fn within_wider_range(at: Temperatures, zone: Size, inner: Range, outer: Range) {
+  require zone < 3
+    and is_within(at, zone, inner)
+    and outer.min <= inner.min
+    and inner.max <= outer.max
+  claim is_within(at, zone, outer)
+}
 
 // Fails with what goes wrong. It tries the two ends first, where the trouble is usually at its
 // worst, and then every tenth of a degree, since a capacity table may dip anywhere.
@@ -66,9 +101,7 @@ fn widen(load: Load, unit: Unit, known: Range) -> Range {
   proved require holds_throughout(load, unit, known.min, known.max)
   claim result.min <= known.min and known.max <= result.max
   claim holds_throughout(load, unit, result.min, result.max)
-
-  // The hottest weather isn't understated either.
-  claim result.max >= unit.hottest_rated() or not holds(load, unit, result.max + step)
+  claim is_the_limit(load, unit, result.max)
 
   var coldest = known.min, hottest = known.max
   while hottest < unit.hottest_rated() and holds(load, unit, hottest + step) {
