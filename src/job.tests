@@ -38,3 +38,15 @@ test "a mistake in the trailer or the unit is refused, with its place" {
     == `"unit": needs a row in each capacity_w for each outside_c, with a number for each inside_c`
   expect complaint(`"max": 32`, `"max": 50.1`).starts_with("forecast_c.max is above the last")
 }
+
+test "a damaged job is read or refused, without a panic" (position: u16, new_byte: u8?) {
+  var input = copy summer
+  index = Int(position) % input.size
+  if new_byte is some(byte) { input[index] = byte } else { input.truncate(index) }
+  damaged = read(input) catch e {
+    expect not "{e}".is_empty()
+    return
+  }
+
+  expect damaged.goods.size == 3
+}

@@ -1,5 +1,6 @@
 import ./job { Job }
 import ./samples { carrying, goods, summer }
+import ./unit
 
 fn printed(job: Job) -> Text { text(search.run(Frozen.of(job))) }
 
@@ -48,4 +49,32 @@ test "every pallet is printed once, in a slot or as left behind" (
       .sum(line => line.words().first()?.to_int() else panic("the line starts with a count"))
     expect rows.sum(row => row.count(each.name)) + left == each.pallets
   }
+}
+
+// The trailer is kept to four rows for speed. test/largest.sh has the longest one.
+test "any trailer, goods, weather and table get a plan" (
+  any_trailer: trailer.Trailer,
+  loads: [(job.PalletCount, temperature.Range, job.ProduceHeat); 3],
+  forecast: temperature.Range,
+  capacities: [[unit.Capacity; 4]; 3],
+  available: unit.RunningTime,
+) {
+  row_length = max(any_trailer.row_length, any_trailer.length.div(4, :down))
+  evaporators = capacities.map(watts => unit.Evaporator { capacity: [watts[..2], watts[2..]] })
+  given = Job {
+    forecast,
+    goods: List.filled_by(3, index => {
+      (pallets, range, heat) = loads[index]
+      job.Goods { name: "goods {index}", pallets, range, heat }
+    }),
+    trailer: trailer.Trailer { ..any_trailer, row_length },
+    unit: unit.Unit {
+      running_time: available,
+      outside: [0.0, 80.0],
+      inside: [-40.0, 20.0],
+      evaporators,
+    },
+  }
+
+  expect printed(given).contains("Hottest weather: ")
 }
