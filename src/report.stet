@@ -122,6 +122,19 @@ fn describe_obstacle(obstacle: Obstacle) -> Text {
   }
 }
 
+fn reasons(obstacles: [Obstacle]) -> Text {
+  if obstacles.all(obstacle => obstacle == obstacles[0]) {
+    return "    Not in any compartment: {describe_obstacle(obstacles[0])}.\n"
+  }
+
+  var text = ""
+  for index, obstacle in obstacles {
+    text.add("    Not in compartment {index + 1}: {describe_obstacle(obstacle)}.\n")
+  }
+
+  text
+}
+
 fn left_behind(outcome: Outcome) -> Text {
   loading = outcome.plan.loading
   if loading.left_behind.all(count => count == 0) { return "Left behind: nothing\n" }
@@ -130,9 +143,7 @@ fn left_behind(outcome: Outcome) -> Text {
   for goods, count in loading.left_behind {
     if count == 0 { continue }
     text.add("  {count.with_noun("pallet", "pallets")} of {name_of(loading, goods)}\n")
-    for index, obstacle in outcome.obstacles[goods] {
-      text.add("    Not in compartment {index + 1}: {describe_obstacle(obstacle)}.\n")
-    }
+    text.add(reasons(outcome.obstacles[goods]))
   }
 
   text

@@ -17,6 +17,13 @@ test "lists what's left behind, with a reason for each compartment" {
   )
 }
 
+test "a reason that every compartment has is given once" {
+  var job = summer()
+  job.goods[0].pallets = 12
+  job.goods[1].pallets = 9
+  expect printed(job).ends_with("    Not in any compartment: there's no free slot.\n")
+}
+
 test "says so when the table ends before the unit gives out" {
   expect printed(carrying([goods("wine", 1, -80.0, 16.0)])).contains(
     "Hottest weather: at least 50.0 °C, where the capacity table ends.\n"
