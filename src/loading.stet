@@ -85,10 +85,10 @@ pub fn Loading.new(job: Frozen<Job>, rows: [Size]) -> Loading {
   Loading { job, compartments, left_behind: job.goods.map(goods => goods.pallets) }
 }
 
-// Returns the zone with one more pallet, or none if no temperature would suit all of them.
-pub fn with_pallet(zone: Zone, goods: Goods) -> Zone? {
+// Returns the zone with more pallets, or none if no temperature would suit all of them.
+pub fn with_pallets(zone: Zone, goods: Goods, count: Size) -> Zone? {
   range = if zone.range is some(shared) { try shared.overlap(goods.range) } else { goods.range }
-  Zone { ..zone, range, produce: zone.produce + goods.heat.units * (heat_per_watt / 10) }
+  Zone { ..zone, range, produce: zone.produce + count * goods.heat.units * (heat_per_watt / 10) }
 }
 
 // Moves a pallet that's left behind into a compartment's next free slot.
@@ -102,7 +102,8 @@ pub fn Loading.put(edit self, goods: Size, index: Size) {
     fail Refusal.no_free_slot
   }
 
-  compartment.zone = with_pallet(compartment.zone, @job.goods[goods]) else fail Refusal.no_overlap
+  compartment.zone =
+    with_pallets(compartment.zone, @job.goods[goods], 1) else fail Refusal.no_overlap
   compartment.pallets.push(goods)
   @left_behind[goods] -= 1
 }

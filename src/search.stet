@@ -6,7 +6,7 @@ import ./cooling { Load, Trouble, Zone, running_time }
 import ./draft { Draft, Room, Supply }
 import ./job { Goods, Job }
 import ./leftovers { Outcome }
-import ./loading { Loading, with_pallet }
+import ./loading { Loading, with_pallets }
 import ./plan { Plan }
 import ./temperature { Range }
 import ./unit { Percent }
@@ -74,15 +74,16 @@ fn Search.would_improve(self, pallets: Int, time: Percent) -> Bool {
   (-pallets, time) < (-@best.loading.pallet_count(), running_time(@best.duties))
 }
 
-fn Search.add_pallet(self, edit zone: Zone, goods: Size) {
-  zone = with_pallet(zone, @job.goods[goods]) else panic("a room's goods share its thermostat")
+fn Search.add_pallets(self, edit zone: Zone, goods: Size, count: Size) {
+  zone =
+    with_pallets(zone, @job.goods[goods], count) else panic("a room's goods share its thermostat")
 }
 
 fn Search.load(self, layout: Layout, draft: Draft) -> Load {
   var load = copy layout.empty
   for index, edit zone in load.zones {
     for goods, counts in draft.counts {
-      for _ in 0..counts[index] { @add_pallet(edit zone, goods) }
+      if counts[index] > 0 { @add_pallets(edit zone, goods, counts[index]) }
     }
   }
 
@@ -172,7 +173,7 @@ fn Search.room(self, anchor: Size?) -> Room {
 fn Search.least_running_time(self, layout: Layout, rooms: [Room]) -> Percent? {
   var load = copy layout.empty
   for index, room in rooms {
-    if room.anchor is some(goods) { @add_pallet(edit load.zones[index], goods) }
+    if room.anchor is some(goods) { @add_pallets(edit load.zones[index], goods, 1) }
   }
 
   duties = load.duties(@job.unit, @job.forecast.max) catch trouble {
