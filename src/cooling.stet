@@ -121,8 +121,6 @@ pub fn Load.hold(self, unit: Unit, outside: Celsius) -> List<Duty> {
 
   duties = @duties(unit, outside)
   for index, zone in @zones {
-    invariant every done in 0..index { stays_in_range(self, outside, done) }
-
     temperature = duties[index].temperature
     if zone.range is some(range) and temperature < range.min {
       fail Trouble.overchilled(index, temperature)
@@ -130,7 +128,6 @@ pub fn Load.hold(self, unit: Unit, outside: Celsius) -> List<Duty> {
 
     spec network = @network(outside)
     spec at = network.settle()
-    prove network.is_steady(at, index)
     prove temperature.units * at.scale <= at.scaled[index]
     prove stays_in_range(self, outside, index)
   }

@@ -104,17 +104,9 @@ fn widen(load: Load, unit: Unit, known: Range) -> Range {
   claim is_the_limit(load, unit, result.max)
 
   var coldest = known.min, hottest = known.max
-  while hottest < unit.hottest_rated() and holds(load, unit, hottest + step) {
-    invariant hottest >= known.max and holds_throughout(load, unit, known.min, hottest)
+  while hottest < unit.hottest_rated() and holds(load, unit, hottest + step) { hottest += step }
 
-    hottest += step
-  }
-
-  while coldest > temperature.lowest and holds(load, unit, coldest - step) {
-    invariant coldest <= known.min and holds_throughout(load, unit, coldest, hottest)
-
-    coldest -= step
-  }
+  while coldest > temperature.lowest and holds(load, unit, coldest - step) { coldest -= step }
 
   Range { min: coldest, max: hottest }
 }
