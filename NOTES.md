@@ -18,3 +18,21 @@
 5. The plan really withstands the hottest weather that's printed, and all weather between that and
    the forecast.
 6. The compartments and their walls fit in the trailer.
+
+## Other rules
+- Walls stand right behind a row, and their thickness can cost a row. Any length that's left over
+  goes to the compartment at the doors. A wall that isn't used takes no space.
+- With fewer compartments than evaporators, the first ones in the list are used.
+- A compartment may be left empty, with its evaporator off, as a buffer or to cool less of the
+  trailer. Axle weights aren't considered.
+- Pallets of the same goods may be split among compartments. Each fills from its front row.
+- Ranges include both ends, so two that only touch overlap.
+- Capacity is interpolated in the table. In cooler weather or a warmer compartment than the table
+  has, its edge is used. In a colder compartment there's no capacity, and a forecast that's hotter
+  than the table is refused.
+- Shares and watts are rounded up, and capacity and printed temperatures down.
+- Of two plans with the same pallet count and running time, the one that's found first wins. Fewer
+  compartments are tried first, so the same job always gives the same plan.
+- A field that isn't known, a name that's used twice and a number with too many decimals are
+  refused. So is a number that no trailer could have, such as a length over 30 m or a temperature
+  beyond ±80 °C, and the message gives the range.

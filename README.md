@@ -1,3 +1,93 @@
 # reefer
 
-Plans the movable walls and the load of a refrigerated trailer. examples/summer.json is a job.
+Finds out whether one cooling unit can hold frozen, chilled and fresh goods in the same trailer. It
+tries each order of up to three compartments and each position of the movable walls. Then it prints
+the plan that loads the most pallets with the least running time, and the hottest and coldest
+weather that the plan withstands.
+
+    stet build -o tmp/reefer
+    tmp/reefer examples/summer.json
+
+```text
+Loaded 24 of 24 pallets, in 3 compartments.
+Hottest weather: 41.0 °C. At 41.1 °C, the unit would have to run 85.19% of the time.
+Coldest weather: 6.8 °C. At 6.7 °C, compartment 3 would be overchilled, to 12.9 °C.
+
+=== Nose ===
+Compartment 1, 5 m long
+  Row 1   frozen fish  frozen fish
+  Row 2   frozen fish  frozen fish
+  Row 3   frozen fish  frozen fish
+  Row 4   frozen fish  frozen fish
+  Row 5   frozen fish  frozen fish
+=== Wall, 5 m from the nose ===
+Compartment 2, 4 m long
+  Row 6   milk         milk
+  Row 7   milk         milk
+  Row 8   milk         milk
+  Row 9   milk         milk
+=== Wall, 9.1 m from the nose ===
+Compartment 3, 4.2 m long
+  Row 10  bananas      bananas
+  Row 11  bananas      bananas
+  Row 12  bananas      bananas
+  Row 13  (empty)      (empty)
+=== Doors ===
+
+At the forecast's high of 32.0 °C:
+Compartment         Safe range  Thermostat  Settles at  Cooling  Running time
+1            -25.0 to -18.0 °C    -18.0 °C    -18.0 °C   1652 W        39.75%
+2                1.0 to 4.0 °C      4.0 °C      4.0 °C    460 W         9.09%
+3              13.0 to 14.5 °C     14.5 °C     14.5 °C    634 W        11.29%
+Total                                                                  60.13%
+Available                                                              85.00%
+
+Left behind: nothing
+```
+
+In a heat wave, it says which pallets stay behind and why. With no file, it reads standard input:
+
+    sed 's/"max": 32/"max": 44/' examples/summer.json | tmp/reefer
+
+It exits with 0 if everything is loaded, 1 if any pallet is left behind, 2 if the job can't be read
+and 3 if the plan can't be written.
+
+## The job
+Start from a copy of [examples/summer.json](examples/summer.json). Temperatures are in °C, to a
+tenth of a degree.
+
+| Field | Meaning |
+|-|-|
+| `forecast_c` | The trip's coldest and hottest weather. The plan has to hold in all of it. |
+| `goods` | For each, a `name`, how many `pallets`, the `range_c` to keep them in, and for produce the `heat_w` that one pallet gives off. |
+| `trailer` | Its inside size, the length of one row of pallets, the pallets in a row, and a movable wall's thickness. |
+| `trailer.insulation_w_m2k` | The U-values of the `body`, the `doors` and the movable `walls`. |
+| `unit.running_time_percent` | The time that's left for cooling after defrosting and any reserve. It's 100 if left out. |
+| `unit.evaporators` | One to three, from front to rear. `capacity_w` is what each removes while it has the compressor to itself, with a row for each of `unit.outside_c` and a column for each of `unit.inside_c`. |
+
+Each thermostat is set as warm as its goods allow, so narrow a range to leave a margin. The unit
+only cools: a compartment that loses more heat than it gains sinks below its thermostat. The model
+is a steady state, with no sun, open doors, fan heat or warm goods to pull down.
+
+## How sure it is
+**Proved** of any plan that the search returns:
+- Every pallet is in one slot or is left behind, and no compartment has more pallets than slots.
+- Goods share a compartment only if their ranges overlap.
+- The compartments are long enough for their rows, and with their walls they fit the trailer.
+
+**Checked for every plan,** by code that's proved to let no other plan through. The check is at each
+tenth of a degree from the plan's coldest weather to its hottest, which takes in the forecast:
+- The heat balances exactly in each compartment, and each pallet is within its own range.
+- Each evaporator's share removes its compartment's heat, and together the shares fit in the
+  unit's running time.
+
+**Only tested:**
+- The formulas that those rules rest on: heat flow (against a simulation), surface areas, and
+  looking up the capacity table.
+- Reading the job, printing the plan, and that a good plan isn't rejected.
+- That the plan is the best one. Without produce heat, it matches a search of every loading on small
+  trailers. With produce heat, it loaded fewer pallets than that search in about one of 2,000 small
+  jobs. So a pallet that's left behind isn't proof that no plan could take it.
+
+A dozen kinds of goods take about a tenth of a second. The time grows with the cube of the number of
+different temperature ranges: 33 take a few seconds at most, and 100 took 20 seconds.
