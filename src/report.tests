@@ -1,5 +1,6 @@
 import ./job { Job }
-import ./samples { carrying, goods, summer }
+import ./page
+import ./samples { carrying, goods, road_job, summer }
 import ./unit
 
 fn printed(job: Job) -> Text { text(search.run(Frozen.of(job))) }
@@ -22,6 +23,60 @@ test "a reason that every compartment has is given once" {
   job.goods[0].pallets = 12
   job.goods[1].pallets = 9
   expect printed(job).ends_with("    Not in any compartment: there's no free slot.\n")
+}
+
+test "reasons are given one by one if any compartment's differs" {
+  odd_one = each(0..3)
+  obstacles = List.filled_by(3, index => {
+    Obstacle.refused(if index == odd_one { :no_overlap } else { :no_free_slot })
+  })
+
+  expected = List.filled_by(3, index => {
+    reason = if index == odd_one {
+      "the temperature ranges don't overlap"
+    } else {
+      "there's no free slot"
+    }
+
+    "    Not in compartment {index + 1}: {reason}.\n"
+  })
+
+  expect reasons(obstacles) == expected.join("")
+}
+
+test "the same trouble with other numbers isn't the same reason" {
+  expect reasons([:trouble(:overloaded(90.0)), :trouble(:overloaded(91.5))])
+    == "    Not in compartment 1: the unit would have to run 90.00% of the time.\n"
+      + "    Not in compartment 2: the unit would have to run 91.50% of the time.\n"
+}
+
+test "goods that are colder than the table are left behind for that reason" {
+  expect printed(carrying([goods("vaccine", 1, -80.0, -60.0)])).contains(
+    "  1 pallet of vaccine\n"
+      + "    Not in any compartment: the table has no capacity for compartment 1 at that temperature.\n"
+  )
+}
+
+test "goods that share a compartment each have their own slots" {
+  var job = carrying([goods("milk", 3, 1.0, 4.0), goods("cheese", 2, 2.0, 8.0)])
+  job.trailer.length = 3.0
+  expect printed(job)
+    .contains("  Row 1  milk    milk\n  Row 2  milk    cheese\n  Row 3  cheese  (empty)\n")
+}
+
+test "a compartment that sinks below its thermostat is printed as it settles" {
+  // The trailer loses 76.79 W for each degree, so 200 W keep it 2.6 above the weather.
+  var job = carrying([goods("wine", 2, 2.0, 16.0, heat: 100.0)])
+  job.unit.evaporators = copy job.unit.evaporators[..1]
+  job.forecast = temperature.Range { min: 5.0, max: 10.0 }
+  expect printed(job).contains("2.0 to 16.0 °C     16.0 °C     12.6 °C      0 W         0.00%\n")
+}
+
+test "a rejected plan names all the goods in each compartment" {
+  var job = carrying([goods("milk", 2, 1.0, 4.0), goods("cheese", 1, 2.0, 8.0)])
+  job.unit.evaporators = copy job.unit.evaporators[..1]
+  job.unit.running_time = 1.0
+  expect printed(job).contains("\nRejected: 3 pallets, as milk, cheese\n")
 }
 
 test "says so when the table ends before the unit gives out" {
@@ -56,6 +111,46 @@ test "every pallet is printed once, in a slot or as left behind" (
       .sum(line => line.words().first()?.to_int() else panic("the line starts with a count"))
     expect rows.sum(row => row.count(each.name)) + left == each.pallets
   }
+}
+
+test "the page says just what the plan does, slot by slot and number by number" (seed: Int) {
+  job = road_job(seed, kinds: 4, max_heat: 200)
+  found = search.run(Frozen.of(job))
+  plan = found.outcome.plan
+  shown = page.read(text(found))
+  expect (shown.coldest, shown.hottest) == (plan.withstands.min, plan.withstands.max)
+  expect shown.compartments.size == plan.loading.compartments.size
+
+  for index, compartment in plan.loading.compartments {
+    one = shown.compartments[index]
+    expect one.wall_in_front == plan.loading.compartments.get(index - 1)?.span.to
+    expect one.length == compartment.span.to - compartment.span.from
+    expect one.rows.map(row => row.size)
+      == List.filled(compartment.rows, job.trailer.pallets_per_row)
+
+    var slots: List<Text> = compartment.pallets.map(each => Text(job.goods[each].name))
+    slots.grow_to(compartment.rows * job.trailer.pallets_per_row, "(empty)")
+    expect one.rows.flat_map(row => row) == slots
+
+    duty = plan.duties[index]
+    expect (one.settles_at, one.watts, one.share) == (duty.temperature, duty.watts, duty.share)
+  }
+
+  var left = List<page.LeftBehind>()
+  for index, pallets in plan.loading.left_behind {
+    if pallets == 0 { continue }
+    why = found.outcome.obstacles[index].map(describe_obstacle)
+    expect why.size == shown.compartments.size
+    lines: List<Text> = if Set.of(why).size == 1 {
+      ["Not in any compartment: {why[0]}."]
+    } else {
+      List.filled_by(why.size, at => "Not in compartment {at + 1}: {why[at]}.")
+    }
+
+    left.push(page.LeftBehind { name: job.goods[index].name, pallets, reasons: lines })
+  }
+
+  expect shown.left_behind == left
 }
 
 // The trailer is kept to four rows for speed. test/largest.sh has the longest one.

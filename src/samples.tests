@@ -1,6 +1,9 @@
 // Jobs that several modules' tests share.
+import random
 import ./job { Goods, Job, Manifest, PalletCount, ProduceHeat }
 import ./temperature { Celsius, Range }
+import ./trailer { Meters, UValue }
+import ./unit { Percent }
 
 const summer_json: [u8] = embed "../examples/summer.json"
 
@@ -21,3 +24,38 @@ pub fn goods(
 
 // The example's trailer, unit and forecast, with other goods.
 pub fn carrying(take manifest: Manifest) -> Job { Job { ..summer(), goods: manifest } }
+
+// A trailer of 6 to 16 rows, with some kinds of goods whose ranges often overlap. Between them,
+// these jobs run out of slots, of running time and of warmth. `max_heat` is in watts.
+pub fn road_job(seed: Int, kinds: Size, max_heat: Int) -> Job {
+  var rng = random.new(seed), given = summer()
+  edit body = given.trailer
+  body.length = Meters.units(rng.between(8000, 16_000))
+  body.width = Meters.units(rng.between(2300, 2600))
+  body.height = Meters.units(rng.between(2200, 2800))
+  body.row_length = Meters.units(rng.between(1000, 1200))
+  body.pallets_per_row = rng.between(1, 3)
+  body.wall_thickness = Meters.units(rng.between(0, 150))
+  body.insulation.body = UValue.units(rng.between(300, 700))
+  body.insulation.doors = UValue.units(rng.between(500, 1200))
+  body.insulation.walls = UValue.units(rng.between(300, 2500))
+  slots = body.length.units / body.row_length.units * body.pallets_per_row
+
+  given.unit.running_time = Percent.units(rng.between(2500, 10_000))
+  given.unit.evaporators = copy given.unit.evaporators[..[1, 2, 2, 3, 3, 3][rng.below(6)]]
+  high = rng.between(150, 450)
+  given.forecast = Range {
+    min: Celsius.units(high - rng.between(0, 200)),
+    max: Celsius.units(high),
+  }
+
+  given.goods = List.filled_by(kinds, index => {
+    low = [-250, -10, 20, 60, 120][rng.below(5)] + rng.below(3) * 5
+    width = [20, 50, 150][rng.below(3)]
+    heat = ProduceHeat.units(rng.below(2) * rng.between(0, max_heat * 10))
+    pallets = rng.between(1, 2 * slots / kinds + 1)
+    goods("goods {index}", pallets, Celsius.units(low), Celsius.units(low + width), heat)
+  })
+
+  given
+}
