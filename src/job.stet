@@ -1,10 +1,17 @@
 // All that the dispatcher enters.
 import json { Json }
+import printf
 import ./temperature { Range }
 import ./trailer { Trailer }
 import ./unit { Unit }
 
-pub type Name = Text where not it.is_blank(), "can't be blank"
+// What the plan prints where there's no pallet.
+pub const empty_label = "(empty)"
+
+pub type Name = Text
+  where not it.is_blank(), "can't be blank",
+    it.trim() != empty_label, "can't be (empty), which marks a slot with no pallet"
+
 pub type PalletCount = Int where 0 <= it <= 1_000_000
 
 // The watts that one pallet of produce gives off.
@@ -26,8 +33,12 @@ pub Goods is Json {
 
 pub Job is Json { forecast as "forecast_c" }
 
+pub fn Goods.printed_name(self) -> Text { printf.replace_control_chars(@name) }
+
+// Names are compared as they're printed too, since that's all that the dock sees.
 fn has_distinct_names(goods: [Goods]) -> Bool {
   Set.of(goods.map(each => each.name.trim())).size == goods.size
+    and Set.of(goods.map(each => Text(each.printed_name().trim()))).size == goods.size
 }
 
 // An unknown field is refused, since a misspelled heat_w would otherwise count as no heat.

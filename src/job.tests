@@ -27,6 +27,20 @@ test "a mistake in the goods is refused, with its place" {
   expect complaint("milk", " ") == `"goods[1].name": can't be blank`
 }
 
+test "names that would mislead the dock are refused" {
+  expect complaint("milk", each("(empty)", " (empty) "))
+    == `"goods[1].name": can't be (empty), which marks a slot with no pallet`
+
+  // Every control character is printed as the same mark.
+  twins = summer.replace("milk", `lot\t7`).replace("bananas", `lot\n7`)
+  _ = read(twins) catch e {
+    expect "{e}" == `"goods": has the same name twice`
+    return
+  }
+
+  panic("both names were accepted")
+}
+
 test "a mistake in the trailer or the unit is refused, with its place" {
   expect complaint("13.4", "1340") == `"trailer.length_m": must be 0.4 to 30.0`
   expect complaint("13.4", "0.9") == `"trailer": is shorter than one row of pallets`

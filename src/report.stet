@@ -1,7 +1,7 @@
 // Writes the loading plan for the dispatcher.
-import printf
 import unicode
 import ./cooling { Trouble, running_time }
+import ./job { empty_label }
 import ./leftovers { Obstacle, Outcome }
 import ./loading { Loading }
 import ./plan { Plan }
@@ -11,9 +11,7 @@ import ./trailer { Meters }
 
 fn meters(length: Meters) -> Text { "{length.text().without_trailing_zeros()} m" }
 
-fn name_of(loading: Loading, goods: Size) -> Text {
-  printf.replace_control_chars(loading.job.goods[goods].name)
-}
+fn name_of(loading: Loading, goods: Size) -> Text { loading.job.goods[goods].printed_name() }
 
 fn headline(loading: Loading) -> Text {
   total = loading.job.goods.sum(goods => goods.pallets)
@@ -64,7 +62,7 @@ fn cooling_table(plan: Plan) -> Text {
     duty = plan.duties[index]
     rows.push([
       "{index + 1}",
-      compartment.zone.range.map(range => "{range.min} to {range.max} °C") else "(empty)",
+      compartment.zone.range.map(range => "{range.min} to {range.max} °C") else empty_label,
       compartment.zone.thermostat().map(setting => "{setting} °C") else "off",
       "{duty.temperature} °C",
       "{duty.watts} W",
@@ -86,7 +84,7 @@ fn floor_plan(loading: Loading) -> Text {
     for row in 0..compartment.rows {
       slots = List.filled_by(across, slot => {
         compartment.pallets.get(row * across + slot).map(goods => name_of(loading, goods))
-          else "(empty)"
+          else empty_label
       })
 
       rows.push(["Row {rows.size + 1}"] + slots)
@@ -153,7 +151,7 @@ fn describe_rejected(rejected: Rejected) -> Text {
   loading = rejected.loading
   contents = loading.compartments.map(compartment => {
     names = Set.of(compartment.pallets).keys().map(goods => name_of(loading, goods))
-    if names.is_empty() { "(empty)" } else { names.join(", ") }
+    if names.is_empty() { empty_label } else { names.join(", ") }
   })
 
   "\nRejected: {loading.pallet_count().with_noun("pallet", "pallets")}, as {contents.join(" | ")}\n"
