@@ -21,7 +21,8 @@
 
 ## Other rules
 - Walls stand right behind a row, and their thickness can cost a row. Any length that's left over
-  goes to the compartment at the doors. A wall that isn't used takes no space.
+  goes to the compartment at the doors. A wall that isn't used takes no space. No heat passes
+  through the strip of the body that a wall's edge covers.
 - With fewer compartments than evaporators, the first ones in the list are used.
 - A compartment may be left empty, with its evaporator off, as a buffer or to cool less of the
   trailer. Axle weights aren't considered.
@@ -30,7 +31,7 @@
 - Capacity is interpolated in the table. In cooler weather or a warmer compartment than the table
   has, its edge is used. In a colder compartment there's no capacity, and a forecast that's hotter
   than the table is refused.
-- Shares and watts are rounded up, and capacity and printed temperatures down.
+- Conductances, shares and watts are rounded up, and capacity and printed temperatures down.
 - Of two plans with the same pallet count and running time, the one that's found first wins. Fewer
   compartments are tried first, so the same job always gives the same plan.
 - Goods can't be named `(empty)`, and two names that would be printed alike count as the same name.

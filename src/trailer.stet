@@ -56,6 +56,7 @@ pub fn Trailer.spans(self, rows: [Size]) -> List<Span> {
   claim result[0].from == 0.0 and result[rows.size - 1].to == @length
   claim every i in 1..rows.size { result[i].from == result[i - 1].to + @wall_thickness }
   claim every i in 0..rows.size { result[i].to - result[i].from >= @row_length * rows[i] }
+  claim every i in 0..rows.size - 1 { result[i].to - result[i].from == @row_length * rows[i] }
 
   List.filled_by(rows.size, index => {
     from = @row_length * rows[..index].sum() + @wall_thickness * index
@@ -73,14 +74,48 @@ fn conductance(area: Int, insulation: UValue) -> Int {
 
 fn Trailer.cross_section(self) -> Int { @width.units * @height.units }
 
+// Square millimeters times a U-value's units give nW per degree.
+const nanowatts_per_milliwatt = 1_000_000
+
+// What passes through a compartment's floor, roof and two sides, and the nose or the doors if it
+// has them. It's exact, in nW per degree.
+spec fn exact_to_outside(trailer: Trailer, span: Span) -> Int {
+  length = span.to.units - span.from.units
+  floor = length * trailer.width.units
+  side = length * trailer.height.units
+  end = trailer.width.units * trailer.height.units
+  (2 * floor + 2 * side) * trailer.insulation.body.units
+    + (if span.from == 0.0 { end * trailer.insulation.body.units } else { 0 })
+    + (if span.to == trailer.length { end * trailer.insulation.doors.units } else { 0 })
+}
+
 pub fn Trailer.through_wall(self) -> Conductance {
+  // It's never understated, and is less than a mW per degree over.
+  spec exact = @width.units * @height.units * @insulation.walls.units
+  claim exact <= result * nanowatts_per_milliwatt < exact + nanowatts_per_milliwatt
+
   conductance(@cross_section(), @insulation.walls)
 }
 
 pub fn Trailer.to_outside(self, span: Span) -> Conductance {
+  // It's never understated. The body and the doors each add less than a mW per degree.
+  spec exact = exact_to_outside(self, span)
+  spec roundings = if span.to == @length { 2 } else { 1 }
+  claim exact <= result * nanowatts_per_milliwatt < exact + roundings * nanowatts_per_milliwatt
+
   girth = (@width + @height).units * 2
   nose = if span.from == 0.0 { @cross_section() } else { 0 }
   doors = if span.to == @length { @cross_section() } else { 0 }
   conductance(girth * (span.to - span.from).units + nose, @insulation.body)
     + conductance(doors, @insulation.doors)
+}
+
+// A wall hides no surface but the strip that its own edge covers. The nose and the doors are each
+// counted once, wherever it stands.
+pub proof fn a_wall_hides_only_its_edge(trailer: Trailer, whole: Span, wall: Span) {
+  require 0.0 <= whole.from < wall.from <= wall.to < whole.to <= trailer.length
+  claim exact_to_outside(trailer, Span { from: whole.from, to: wall.from })
+      + exact_to_outside(trailer, wall)
+      + exact_to_outside(trailer, Span { from: wall.to, to: whole.to })
+    == exact_to_outside(trailer, whole)
 }

@@ -30,6 +30,17 @@ test "the front has the nose to cool too, and the rear has the doors" {
   expect trailer.through_wall() == 7_500
 }
 
+test "a conductance is rounded up" {
+  insulation = Insulation { body: 0.333, doors: 0.777, walls: 1.111 }
+  trailer = Trailer { ..sample(13.4), width: 2.501, insulation }
+
+  // Each end is 5.002 m², and a meter of the body is 9.002 m².
+  expect trailer.through_wall() == 5_558                             // From 5,557.222.
+  expect trailer.to_outside(Span { from: 0.0, to: 2.0 }) == 7_661    // From 7,660.998.
+  expect trailer.to_outside(Span { from: 2.0, to: 5.0 }) == 8_993    // From 8,992.998.
+  expect trailer.to_outside(Span { from: 12.4, to: 13.4 }) == 6_885  // 2,997.666 and 3,886.554.
+}
+
 test "any trailer's conductances are in the solver's range" (trailer: Trailer) {
   expect trailer.to_outside(Span { from: 0.0, to: trailer.length }) > 0
   expect trailer.through_wall() > 0
