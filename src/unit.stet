@@ -39,14 +39,36 @@ pub Unit is Json {
 }
 
 // The table says nothing about hotter weather than this.
-pub fn Unit.hottest_rated(self) -> Celsius { @outside[@outside.size - 1] }
+pub fn Unit.hottest_rated(self) -> Celsius {
+  claim @outside.has(result) and every entry in @outside { entry <= result }
+
+  @outside[@outside.size - 1]
+}
 
 // A place on an axis: `past` tenths of a degree into the `span` between two of its entries.
 data Between { before: Size, after: Size, past: Int, span: Int }
   where 0 <= past <= span and span > 0
 
+// These two entries are on either side of the temperature, or are both the end that it's beyond.
+spec fn surround(axis: Axis, temperature: Celsius, low: Size, high: Size) -> Bool {
+  last = axis.size - 1
+  if temperature < axis[0] { return low == 0 and high == 0 }
+  if temperature >= axis[last] { return low == last and high == last }
+  high == low + 1 and high <= last and axis[low] <= temperature < axis[high]
+}
+
+// Each of two entries counts for as much as the temperature is away from the other one.
+spec fn weights(axis: Axis, temperature: Celsius, low: Size, high: Size) -> (Int, Int) {
+  if low == high { return (1, 0) }
+  (axis[high].units - temperature.units, temperature.units - axis[low].units)
+}
+
 // A temperature beyond either end is put at that end.
 fn locate(axis: Axis, temperature: Celsius) -> Between {
+  claim surround(axis, temperature, result.before, result.after)
+  claim weights(axis, temperature, result.before, result.after)
+    == (result.span - result.past, result.past)
+
   last = axis.size - 1
   after = axis.find_where(entry => entry > temperature)
     else return Between { before: last, after: last, past: 0, span: 1 }
@@ -72,6 +94,7 @@ fn Between.blend(self, entry: fn(Size) -> Int) -> Int {
 // table it's safe to use the edge. Past the other two, nothing can be promised.
 pub fn Unit.capacity(self, evaporator: Size, outside: Celsius, inside: Celsius) -> Int {
   require evaporator < @evaporators.size
+  claim if outside > @outside[@outside.size - 1] or inside < @inside[0] { result == 0 }
 
   if outside > @hottest_rated() or inside < @inside[0] { return 0 }
 
@@ -79,4 +102,138 @@ pub fn Unit.capacity(self, evaporator: Size, outside: Celsius, inside: Celsius) 
   down = locate(@outside, outside)
   across = locate(@inside, inside)
   down.blend(row => across.blend(column => rows[row][column])) / (down.span * across.span)
+}
+
+// The rows and columns of the four entries around a place in the table.
+spec data Corners { top: Size, bottom: Size, left: Size, right: Size }
+
+// The table rates this place, and these are its corners.
+spec fn is_rated(unit: Unit, outside: Celsius, inside: Celsius, corners: Corners) -> Bool {
+  outside <= unit.outside[unit.outside.size - 1]
+    and inside >= unit.inside[0]
+    and surround(unit.outside, outside, corners.top, corners.bottom)
+    and surround(unit.inside, inside, corners.left, corners.right)
+}
+
+// The weighted average of four entries, rounded down.
+spec fn average(down: (Int, Int), across: (Int, Int), upper: (Int, Int), lower: (Int, Int)) -> Int {
+  (top, bottom) = down
+  (left, right) = across
+  whole = (top + bottom) * (left + right)
+  if whole <= 0 { return 0 }
+  ((upper.0 * left + upper.1 * right) * top + (lower.0 * left + lower.1 * right) * bottom) / whole
+}
+
+// Capacity is the weighted average of the four entries around it.
+pub proof fn capacity_is_interpolated(
+  unit: Unit,
+  evaporator: Size,
+  outside: Celsius,
+  inside: Celsius,
+  corners: Corners,
+) {
+  require evaporator < unit.evaporators.size and is_rated(unit, outside, inside, corners)
+
+  spec upper = unit.evaporators[evaporator].capacity[corners.top]
+  spec lower = unit.evaporators[evaporator].capacity[corners.bottom]
+  claim unit.capacity(evaporator, outside, inside) == average(
+    weights(unit.outside, outside, corners.top, corners.bottom),
+    weights(unit.inside, inside, corners.left, corners.right),
+    (upper[corners.left], upper[corners.right]),
+    (lower[corners.left], lower[corners.right]),
+  )
+
+  down = locate(unit.outside, outside)
+  across = locate(unit.inside, inside)
+  prove down.before == corners.top and down.after == corners.bottom
+  prove across.before == corners.left and across.after == corners.right
+  sum = (upper[corners.left] * (across.span - across.past) + upper[corners.right] * across.past)
+      * (down.span - down.past)
+    + (lower[corners.left] * (across.span - across.past) + lower[corners.right] * across.past)
+      * down.past
+  prove unit.capacity(evaporator, outside, inside) == sum / (down.span * across.span)
+  prove average(
+    (down.span - down.past, down.past),
+    (across.span - across.past, across.past),
+    (upper[corners.left], upper[corners.right]),
+    (lower[corners.left], lower[corners.right]),
+  ) == sum / (down.span * across.span)
+}
+
+// The unit is never credited with more than the best of those four, or less than the worst.
+pub proof fn capacity_is_between_its_corners(
+  unit: Unit,
+  evaporator: Size,
+  outside: Celsius,
+  inside: Celsius,
+  corners: Corners,
+  least: Int,
+  most: Int,
+) {
+  require evaporator < unit.evaporators.size and is_rated(unit, outside, inside, corners)
+
+  spec upper = unit.evaporators[evaporator].capacity[corners.top]
+  spec lower = unit.evaporators[evaporator].capacity[corners.bottom]
+
+  require least <= upper[corners.left] <= most and least <= upper[corners.right] <= most
+  require least <= lower[corners.left] <= most and least <= lower[corners.right] <= most
+
+  claim least <= unit.capacity(evaporator, outside, inside) <= most
+
+  capacity_is_interpolated(unit, evaporator, outside, inside, corners)
+  average_is_between(
+    weights(unit.outside, outside, corners.top, corners.bottom),
+    weights(unit.inside, inside, corners.left, corners.right),
+    (upper[corners.left], upper[corners.right]),
+    (lower[corners.left], lower[corners.right]),
+    least,
+    most,
+  )
+}
+
+proof fn average_is_between(
+  down: (Int, Int),
+  across: (Int, Int),
+  upper: (Int, Int),
+  lower: (Int, Int),
+  least: Int,
+  most: Int,
+) {
+  require down.0 > 0 and down.1 >= 0 and across.0 > 0 and across.1 >= 0
+  require least <= upper.0 <= most and least <= upper.1 <= most
+  require least <= lower.0 <= most and least <= lower.1 <= most
+  claim least <= average(down, across, upper, lower) <= most
+
+  width = across.0 + across.1
+  top = upper.0 * across.0 + upper.1 * across.1
+  bottom = lower.0 * across.0 + lower.1 * across.1
+  blend_is_between(across, upper, least, most)
+  blend_is_between(across, lower, least, most)
+  blend_is_between(down, (top, bottom), least * width, most * width)
+  whole = (down.0 + down.1) * width
+  prove whole > 0
+  prove least * whole <= top * down.0 + bottom * down.1 <= most * whole
+}
+
+proof fn blend_is_between(by: (Int, Int), entries: (Int, Int), least: Int, most: Int) {
+  require by.0 >= 0 and by.1 >= 0 and least <= entries.0 <= most and least <= entries.1 <= most
+  claim least * (by.0 + by.1) <= entries.0 * by.0 + entries.1 * by.1 <= most * (by.0 + by.1)
+}
+
+// At the table's own temperatures, capacity is just what the dispatcher entered.
+pub proof fn capacity_matches_the_table(unit: Unit, evaporator: Size, row: Size, column: Size) {
+  require evaporator < unit.evaporators.size
+    and row < unit.outside.size
+    and column < unit.inside.size
+  claim unit.capacity(evaporator, unit.outside[row], unit.inside[column])
+    == unit.evaporators[evaporator].capacity[row][column]
+
+  corners = Corners {
+    top: row,
+    bottom: min(row + 1, unit.outside.size - 1),
+    left: column,
+    right: min(column + 1, unit.inside.size - 1),
+  }
+
+  capacity_is_interpolated(unit, evaporator, unit.outside[row], unit.inside[column], corners)
 }
