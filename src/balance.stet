@@ -9,6 +9,8 @@
 // heat is in tenths of a mW.
 import ./temperature { Celsius, Degrees }
 
+part proofs/balance
+
 pub const heat_per_watt = 10_000
 
 // These are above all that the trailer's own ranges allow, and keep every product within an i128.
@@ -26,9 +28,37 @@ pub data Network { cells: Cells, wall: Conductance, outside: Celsius }
 // Compartment i is at scaled[i] / scale tenths of a degree.
 pub data Temperatures { scaled: [i128; 3], scale: i128 }
 
+// The heat that a compartment gets from the weather and its produce, multiplied by the scale.
+spec fn own_heat(network: Network, at: Temperatures, index: Int) -> Int {
+  cell = network.cells.get(index) else return 0
+  cell.to_outside * (network.outside.units * at.scale - at.scaled[index]) + cell.produce * at.scale
+}
+
+// The heat that passes forward through the wall behind a compartment, if there's one.
+spec fn through_wall_behind(network: Network, at: Temperatures, index: Int) -> Int {
+  if index < 0 or index + 1 >= network.cells.size { return 0 }
+  network.wall * (at.scaled[index + 1] - at.scaled[index])
+}
+
+// What one compartment gains through a wall, the other loses.
+pub spec fn heat_into(network: Network, at: Temperatures, index: Int) -> Int {
+  own_heat(network, at, index)
+    + through_wall_behind(network, at, index)
+    - through_wall_behind(network, at, index - 1)
+}
+
+// The compartment is no warmer than its thermostat, and is only cooled while it's at it.
+pub spec fn is_balanced(network: Network, at: Temperatures, index: Int) -> Bool {
+  heat = heat_into(network, at, index)
+  thermostat = network.cells.get(index)?.thermostat else return heat == 0
+  margin = thermostat.units * at.scale - at.scaled[index]
+  heat >= 0 and margin >= 0 and (heat == 0 or margin == 0)
+}
+
 // Returns the heat that flows into a compartment, multiplied by the scale.
 pub fn Network.inflow(self, at: Temperatures, index: Size) -> i128 {
   require index < @cells.size
+  claim result == heat_into(self, at, index)
 
   cell = @cells[index]
   own = at.scaled[index]
@@ -42,6 +72,7 @@ pub fn Network.inflow(self, at: Temperatures, index: Size) -> i128 {
 // thermostat by cooling. It never heats.
 pub fn Network.is_steady(self, at: Temperatures, index: Size) -> Bool {
   require index < @cells.size
+  claim result == is_balanced(self, at, index)
 
   inflow = @inflow(at, index)
   thermostat = @cells[index].thermostat else return inflow == 0
@@ -87,6 +118,7 @@ fn solve(a: Equation, b: Equation, c: Equation) -> Temperatures {
 pub fn Network.settle(self) -> Temperatures {
   claim result.scale > 0
   claim every index in 0..@cells.size { @is_steady(result, index) }
+  claim every index in 0..@cells.size { is_balanced(self, result, index) }
 
   var idle = [false; 3]
   for _ in 0..=@cells.size {
@@ -111,4 +143,27 @@ pub fn Temperatures.rounded_down(self, index: Size) -> Degrees {
   claim result.units * @scale <= @scaled[index] < (result.units + 1) * @scale
 
   Degrees.units(Int(@scaled[index].floor_div(@scale)))
+}
+
+// There's only one way for the heat to balance, so the temperatures that are checked are the ones
+// that the trailer has.
+pub proof fn there_is_one_steady_state(network: Network, one: Temperatures, other: Temperatures) {
+  require one.scale > 0 and other.scale > 0
+  require every index in 0..network.cells.size {
+    is_balanced(network, one, index) and is_balanced(network, other, index)
+  }
+
+  claim every index in 0..network.cells.size { excess(one, other, index) == 0 }
+
+  steady_is_no_warmer(network, one, other)
+  steady_is_no_warmer(network, other, one)
+}
+
+// How much warmer a compartment is in one set of temperatures, multiplied by both scales.
+spec fn excess(one: Temperatures, other: Temperatures, index: Int) -> Int {
+  if 0 <= index < 3 {
+    one.scaled[index] * other.scale - other.scaled[index] * one.scale
+  } else {
+    0
+  }
 }
