@@ -84,6 +84,8 @@ pub fn Network.is_steady(self, at: Temperatures, index: Size) -> Bool {
 data Equation { own: i128, front: i128 = 0, rear: i128 = 0, constant: i128 }
 
 fn Network.equation(self, index: Size, is_idle: Bool) -> Equation {
+  claim is_dominant(result)
+
   cell = @cells.get(index) else return Equation { own: 1, constant: 0 }
   if not is_idle and cell.thermostat is some(thermostat) {
     return Equation { own: 1, constant: thermostat.units }
@@ -101,9 +103,22 @@ fn Network.equation(self, index: Size, is_idle: Bool) -> Equation {
 
 // Cramer's rule, for the front, the middle and the rear.
 fn solve(a: Equation, b: Equation, c: Equation) -> Temperatures {
+  proved require is_dominant(a) and is_dominant(b) and is_dominant(c)
+  claim never panics
+  claim is_modest(result)
+  claim a.own * result.scaled[0] == a.rear * result.scaled[1] + a.constant * result.scale
+  claim b.own * result.scaled[1]
+    == b.front * result.scaled[0] + b.rear * result.scaled[2] + b.constant * result.scale
+  claim c.own * result.scaled[2] == c.front * result.scaled[1] + c.constant * result.scale
+
   front_pair = a.own * b.own - a.rear * b.front
   rear_pair = b.own * c.own - b.rear * c.front
-  Temperatures {
+  proof scale_is_positive(a, b, c)
+  prove -(1 << 54) <= front_pair <= 1 << 54
+  prove -(1 << 54) <= rear_pair <= 1 << 54
+  prove -(1 << 92) <= a.constant * rear_pair <= 1 << 92
+  prove -(1 << 92) <= c.constant * front_pair <= 1 << 92
+  at = Temperatures {
     scaled: [
       a.constant * rear_pair + a.rear * (b.constant * c.own + b.rear * c.constant),
       (a.own * b.constant + b.front * a.constant) * c.own + a.own * b.rear * c.constant,
@@ -111,20 +126,56 @@ fn solve(a: Equation, b: Equation, c: Equation) -> Temperatures {
     ],
     scale: c.own * front_pair - a.own * b.rear * c.front,
   }
+
+  prove 0 < at.scale
+  prove at.scale <= 1 << 81
+  prove -(1 << 94) <= at.scaled[0] <= 1 << 94
+  prove -(1 << 94) <= at.scaled[1] <= 1 << 94
+  prove -(1 << 94) <= at.scaled[2] <= 1 << 94
+  at
+}
+
+// Returns the temperatures if the idle compartments drift, and the rest are at their thermostats.
+fn Network.solved(self, idle: [Bool; 3]) -> Temperatures {
+  claim never panics
+  claim is_modest(result)
+  claim every index in 0..@cells.size { is_solved(self, idle, result, index) }
+
+  a = @equation(0, idle[0])
+  b = @equation(1, idle[1])
+  c = @equation(2, idle[2])
+  at = solve(a, b, c)
+  prove is_solved(self, idle, at, 0)
+  prove if @cells.size > 1 { is_solved(self, idle, at, 1) }
+  prove if @cells.size > 2 { is_solved(self, idle, at, 2) }
+  at
 }
 
 // Starts with every compartment at its thermostat, and lets go of one that would need heating.
 // That can only cool the others, so none that's been let go has to be held again.
 pub fn Network.settle(self) -> Temperatures {
+  claim never panics
   claim result.scale > 0
   claim every index in 0..@cells.size { @is_steady(result, index) }
   claim every index in 0..@cells.size { is_balanced(self, result, index) }
 
   var idle = [false; 3]
-  for _ in 0..=@cells.size {
-    at = solve(@equation(0, idle[0]), @equation(1, idle[1]), @equation(2, idle[2]))
+  spec var before = Temperatures { scaled: [0; 3], scale: 1 }
+  for round in 0..@cells.size + 1 {
+    invariant round <= idle_count(idle) and every index in @cells.size..3 { not idle[index] }
+    invariant idle_count(idle) == 0 or is_upper_bound(self, idle, before)
+
+    at = @solved(idle)
+    proof stays_below_thermostats(self, idle, before, at)
+    spec was_idle = idle
     var is_settled = true
     for index in 0..@cells.size {
+      invariant every other in 0..3 {
+        idle[other] == (was_idle[other] or (other < index and not is_balanced(self, at, other)))
+      }
+
+      invariant is_settled == every other in 0..index { is_balanced(self, at, other) }
+
       if not @is_steady(at, index) {
         idle[index] = true
         is_settled = false
@@ -132,6 +183,9 @@ pub fn Network.settle(self) -> Temperatures {
     }
 
     if is_settled and at.scale > 0 { return at }
+
+    proof one_more_is_let_go(self, was_idle, idle, at)
+    spec before = at
   }
 
   panic("each round lets go of a compartment, until the rest are steady")

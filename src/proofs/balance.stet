@@ -75,3 +75,91 @@ proof fn steady_is_no_warmer(network: Network, one: Temperatures, other: Tempera
 
   none_is_warmer(network, one, other)
 }
+
+// The numbers are small enough that no product overflows.
+spec fn is_modest(at: Temperatures) -> Bool {
+  0 < at.scale <= 1 << 81
+    and -(1 << 94) <= at.scaled[0] <= 1 << 94
+    and -(1 << 94) <= at.scaled[1] <= 1 << 94
+    and -(1 << 94) <= at.scaled[2] <= 1 << 94
+}
+
+// A compartment's own temperature counts for more than its neighbors' do.
+spec fn is_dominant(equation: Equation) -> Bool {
+  0 <= equation.front <= 40_000_000
+    and 0 <= equation.rear <= 40_000_000
+    and equation.front + equation.rear < equation.own <= 120_000_000
+    and -132_000_000_000 <= equation.constant <= 132_000_000_000
+}
+
+proof fn scale_is_positive(a: Equation, b: Equation, c: Equation) {
+  require is_dominant(a) and is_dominant(b) and is_dominant(c)
+  claim c.own * (a.own * b.own - a.rear * b.front) > a.own * b.rear * c.front
+
+  mul_monotonic(a.rear, a.own, b.front)
+  mul_monotonic(b.front + b.rear + 1, b.own, a.own)
+  mul_monotonic(a.own * b.rear + 1, a.own * b.own - a.rear * b.front, c.own)
+  mul_monotonic(c.front, c.own, a.own * b.rear)
+}
+
+spec fn is_solved(network: Network, idle: [Bool; 3], at: Temperatures, index: Int) -> Bool {
+  if network.cells.get(index)?.thermostat is some(thermostat) and not idle[index] {
+    at.scaled[index] == thermostat.units * at.scale
+  } else {
+    heat_into(network, at, index) == 0
+  }
+}
+
+spec fn is_not_too_warm(network: Network, at: Temperatures, index: Int) -> Bool {
+  thermostat = network.cells.get(index)?.thermostat else return true
+  at.scaled[index] <= thermostat.units * at.scale
+}
+
+spec fn idle_count(idle: [Bool; 3]) -> Int {
+  (if idle[0] { 1 } else { 0 }) + (if idle[1] { 1 } else { 0 }) + (if idle[2] { 1 } else { 0 })
+}
+
+// None is above its thermostat, and the ones that drift could only get colder.
+spec fn is_upper_bound(network: Network, idle: [Bool; 3], at: Temperatures) -> Bool {
+  at.scale > 0 and every index in 0..network.cells.size {
+    is_not_too_warm(network, at, index)
+      and if network.cells[index].thermostat is some(thermostat) and not idle[index] {
+        at.scaled[index] == thermostat.units * at.scale
+      } else {
+        heat_into(network, at, index) <= 0
+      }
+  }
+}
+
+proof fn stays_below_thermostats(
+  network: Network,
+  idle: [Bool; 3],
+  before: Temperatures,
+  at: Temperatures,
+) {
+  require idle_count(idle) == 0 or is_upper_bound(network, idle, before)
+  require at.scale > 0
+    and every index in 0..network.cells.size { is_solved(network, idle, at, index) }
+  claim every index in 0..network.cells.size { is_not_too_warm(network, at, index) }
+
+  if idle_count(idle) > 0 { none_is_warmer(network, at, before) }
+}
+
+proof fn one_more_is_let_go(
+  network: Network,
+  was_idle: [Bool; 3],
+  idle: [Bool; 3],
+  at: Temperatures,
+) {
+  require at.scale > 0 and every index in 0..network.cells.size {
+    is_solved(network, was_idle, at, index) and is_not_too_warm(network, at, index)
+  }
+
+  require every index in 0..3 {
+    idle[index]
+      == (was_idle[index] or (index < network.cells.size and not is_balanced(network, at, index)))
+  }
+
+  require any index in 0..network.cells.size { not is_balanced(network, at, index) }
+  claim idle_count(idle) > idle_count(was_idle) and is_upper_bound(network, idle, at)
+}
