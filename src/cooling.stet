@@ -1,5 +1,7 @@
 // Decides whether the unit can hold a set of compartments in range, in one kind of weather.
-import ./balance { Cell, Conductance, Network, ProduceHeat, Temperatures, heat_per_watt }
+import ./balance {
+  Cell, Conductance, Network, ProduceHeat, Temperatures, heat_into, heat_per_watt, is_balanced,
+}
 import ./temperature { Celsius, Degrees, Range }
 import ./unit { Percent, Unit }
 
@@ -38,6 +40,10 @@ pub fn Load.network(self, outside: Celsius) -> Network {
   Network { cells, wall: @wall, outside }
 }
 
+spec fn divided_up(amount: Int, by: Int) -> Int {
+  if by <= 0 { 0 } else { amount.ceil_div(by) }
+}
+
 fn divide_up(amount: i128, by: i128) -> Int { Int((amount + by - 1).floor_div(by)) }
 
 // Returns the share of the time that it takes to remove heat / scale, rounded up.
@@ -45,29 +51,74 @@ fn share_of_time(heat: i128, scale: i128, capacity: Int) -> Percent {
   require heat > 0 and scale > 0 and capacity > 0
   claim result.units * capacity * heat_per_watt * scale >= heat * 10_000
   claim (result.units - 1) * capacity * heat_per_watt * scale < heat * 10_000
+  claim result.units == divided_up(heat * 10_000, capacity * heat_per_watt * scale)
 
   Percent.units(divide_up(heat * 10_000, scale * heat_per_watt * capacity))
+}
+
+// The watts that the zone's evaporator removes, in this weather and at its thermostat.
+pub spec fn capacity_for(unit: Unit, network: Network, zone: Size) -> Int {
+  thermostat = network.cells[zone].thermostat else return 0
+  unit.capacity(zone, network.outside, thermostat)
 }
 
 // Running for this share of the time, the zone's evaporator removes all the heat that flows in.
 pub spec fn keeps_up(unit: Unit, network: Network, zone: Size, share: Percent) -> Bool {
   at = network.settle()
-  capacity = match network.cells[zone].thermostat {
-    some(thermostat) => unit.capacity(zone, network.outside, thermostat)
-    none => 0
-  }
-
+  capacity = capacity_for(unit, network, zone)
   share >= 0.0
-    and share.units * capacity * heat_per_watt * at.scale >= network.inflow(at, zone) * 10_000
+    and share.units * capacity * heat_per_watt * at.scale >= heat_into(network, at, zone) * 10_000
+}
+
+// The zone has heat to remove, and its evaporator has no capacity to do that.
+spec fn lacks_capacity(unit: Unit, network: Network, zone: Size) -> Bool {
+  heat_into(network, network.settle(), zone) > 0 and capacity_for(unit, network, zone) == 0
+}
+
+// The least share that keeps up, in hundredths of a percent.
+spec fn least_share(unit: Unit, network: Network, zone: Size) -> Int {
+  at = network.settle()
+  removed = capacity_for(unit, network, zone) * heat_per_watt * at.scale
+  divided_up(heat_into(network, at, zone) * 10_000, removed)
+}
+
+spec fn least_time(unit: Unit, network: Network) -> Int {
+  least_share(unit, network, 0)
+    + (if network.cells.size > 1 { least_share(unit, network, 1) } else { 0 })
+    + (if network.cells.size > 2 { least_share(unit, network, 2) } else { 0 })
+}
+
+spec fn has_time(unit: Unit, network: Network) -> Bool {
+  least_time(unit, network) <= unit.running_time.units
+    and every zone in 0..network.cells.size { not lacks_capacity(unit, network, zone) }
 }
 
 fn duty(unit: Unit, network: Network, at: Temperatures, zone: Size) -> Duty {
+  proved require zone < network.cells.size <= unit.evaporators.size and at == network.settle()
+  proved require at.scale > 0 and is_balanced(network, at, zone)
+  claim if lacks_capacity(unit, network, zone) {
+    fails :no_capacity(lacking) and lacking == zone
+  } else {
+    succeeds
+  }
+
+  claim if succeeds { result.share.units == least_share(unit, network, zone) }
+
+  // The watts are rounded up.
+  claim if succeeds {
+    (result.watts - 1) * heat_per_watt * at.scale
+      < heat_into(network, at, zone)
+      <= result.watts * heat_per_watt * at.scale
+  }
+
   temperature = at.rounded_down(zone)
   heat = network.inflow(at, zone)
+  prove heat == heat_into(network, at, zone) and heat >= 0
   if heat == 0 { return Duty { temperature, watts: 0, share: 0.0 } }
 
   thermostat = network.cells[zone].thermostat else panic("an empty zone is never cooled")
   capacity = unit.capacity(zone, network.outside, thermostat)
+  prove capacity == capacity_for(unit, network, zone) and capacity >= 0
   if capacity <= 0 { fail Trouble.no_capacity(zone) }
 
   Duty {
@@ -91,12 +142,27 @@ pub fn Load.duties(self, unit: Unit, outside: Celsius) -> List<Duty> {
       }
   }
 
+  // It only fails for good reason, and asks for no more time than it has to.
+  claim succeeds == has_time(unit, @network(outside))
+  claim if succeeds {
+    every zone in 0..@zones.size {
+      result[zone].share.units == least_share(unit, @network(outside), zone)
+    }
+  }
+
+  claim if fails trouble { is_real(trouble, self, unit, outside) }
+
   network = @network(outside)
   at = network.settle()
   var duties = List<Duty>()
   for zone in 0..@zones.size { duties.push(duty(unit, network, at, zone)) }
 
   needed = running_time(duties)
+  prove every zone in 0..@zones.size {
+    duties[zone].share.units == least_share(unit, network, zone)
+  }
+
+  prove needed.units == least_time(unit, network) by { cases duties.size }
   if needed > unit.running_time { fail Trouble.overloaded(needed) }
   duties
 }
@@ -111,6 +177,25 @@ pub spec fn stays_in_range(load: Load, outside: Celsius, zone: Size) -> Bool {
   is_within(load.network(outside).settle(), zone, range)
 }
 
+// Every zone stays in range, within the running time that the unit has.
+pub spec fn is_workable(load: Load, unit: Unit, outside: Celsius) -> Bool {
+  has_time(unit, load.network(outside))
+    and every zone in 0..load.zones.size { stays_in_range(load, outside, zone) }
+}
+
+// The trouble is real, and so are its numbers.
+pub spec fn is_real(trouble: Trouble, load: Load, unit: Unit, outside: Celsius) -> Bool {
+  network = load.network(outside)
+  match trouble {
+    :overchilled(zone, reached) => zone < load.zones.size
+      and reached == network.settle().rounded_down(zone)
+      and load.zones[zone].range is some(range)
+      and reached < range.min
+    :overloaded(time) => time.units == least_time(unit, network) and time > unit.running_time
+    :no_capacity(zone) => zone < load.zones.size and lacks_capacity(unit, network, zone)
+  }
+}
+
 // Returns each zone's duty, or fails unless every zone stays in range.
 pub fn Load.hold(self, unit: Unit, outside: Celsius) -> List<Duty> {
   require @zones.size <= unit.evaporators.size
@@ -118,6 +203,9 @@ pub fn Load.hold(self, unit: Unit, outside: Celsius) -> List<Duty> {
     result == @duties(unit, outside)
       and every zone in 0..@zones.size { stays_in_range(self, outside, zone) }
   }
+
+  claim succeeds == is_workable(self, unit, outside)
+  claim if fails trouble { is_real(trouble, self, unit, outside) }
 
   duties = @duties(unit, outside)
   for index, zone in @zones {
@@ -133,4 +221,29 @@ pub fn Load.hold(self, unit: Unit, outside: Celsius) -> List<Duty> {
   }
 
   duties
+}
+
+// A load that stays in range is accepted, if there's any way to share out the running time that
+// lets every evaporator keep up.
+pub proof fn a_good_load_is_accepted(load: Load, unit: Unit, outside: Celsius, shares: [Percent]) {
+  require shares.size == load.zones.size <= unit.evaporators.size
+  require shares.sum() <= unit.running_time
+  require every zone in 0..load.zones.size {
+    stays_in_range(load, outside, zone)
+      and keeps_up(unit, load.network(outside), zone, shares[zone])
+  }
+
+  claim is_workable(load, unit, outside)
+
+  network = load.network(outside)
+  no_less_keeps_up(unit, network, 0, shares[0])
+  if shares.size > 1 { no_less_keeps_up(unit, network, 1, shares[1]) }
+  if shares.size > 2 { no_less_keeps_up(unit, network, 2, shares[2]) }
+  prove least_time(unit, network) <= shares.sum().units by { cases shares.size }
+}
+
+proof fn no_less_keeps_up(unit: Unit, network: Network, zone: Size, share: Percent) {
+  require zone < network.cells.size <= unit.evaporators.size
+    and keeps_up(unit, network, zone, share)
+  claim least_share(unit, network, zone) <= share.units and not lacks_capacity(unit, network, zone)
 }

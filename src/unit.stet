@@ -94,6 +94,8 @@ fn Between.blend(self, entry: fn(Size) -> Int) -> Int {
 // table it's safe to use the edge. Past the other two, nothing can be promised.
 pub fn Unit.capacity(self, evaporator: Size, outside: Celsius, inside: Celsius) -> Int {
   require evaporator < @evaporators.size
+  claim never panics
+  claim result >= 0
   claim if outside > @outside[@outside.size - 1] or inside < @inside[0] { result == 0 }
 
   if outside > @hottest_rated() or inside < @inside[0] { return 0 }
