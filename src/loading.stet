@@ -24,6 +24,13 @@ spec fn is_sound(compartment: Compartment, job: Job) -> Bool {
     }
 }
 
+// The range is no narrower than the goods make it, so that no plan is refused over nothing.
+spec fn is_lenient(compartment: Compartment, job: Job) -> Bool {
+  shared = compartment.zone.range else return compartment.pallets.size == 0
+  compartment.pallets.any(goods => job.goods.get(goods)?.range.min == shared.min)
+    and compartment.pallets.any(goods => job.goods.get(goods)?.range.max == shared.max)
+}
+
 // The compartment is long enough for its rows, and the unit is told its true insulation and heat.
 spec fn is_measured(compartment: Compartment, job: Job) -> Bool {
   span = compartment.span
@@ -49,6 +56,7 @@ pub type Loading {
 
   // No compartment has more pallets than slots, and its range suits every one of them.
   claim every compartment in @compartments { is_sound(compartment, @job) }
+  claim every compartment in @compartments { is_lenient(compartment, @job) }
   claim every compartment in @compartments { is_measured(compartment, @job) }
 
   // The compartments and their walls run from the nose to the doors.
@@ -96,6 +104,17 @@ pub fn Loading.put(edit self, goods: Size, index: Size) {
   require goods < @left_behind.size and @left_behind[goods] > 0 and index < @compartments.size
   claim identical(@job, old @job)
   claim if fails { identical(self, old self) }
+
+  // It's only refused for the reason that it gives.
+  spec target = old @compartments[index]
+  claim (fails :no_free_slot) == (target.pallets.size == target.rows * @job.trailer.pallets_per_row)
+  claim if fails :no_overlap {
+    any other in target.pallets {
+      @job.goods[other].range.overlap(@job.goods[goods].range) is none
+    }
+  }
+
+  claim if succeeds { @compartments[index].pallets == target.pallets + [goods] }
 
   edit compartment = @compartments[index]
   if compartment.pallets.size >= compartment.rows * @job.trailer.pallets_per_row {

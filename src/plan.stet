@@ -1,7 +1,7 @@
 // A loading that the unit can hold through the forecast, and the weather that it withstands. Only
 // `approve` makes one, so no mistake in the search can put a bad plan in print.
 import ./balance { Temperatures }
-import ./cooling { Duty, Load, Trouble, is_within, keeps_up, stays_in_range }
+import ./cooling { Duty, Load, Trouble, is_real, is_within, is_workable, keeps_up, stays_in_range }
 import ./loading { Loading }
 import ./temperature { Celsius, Degrees, Range }
 import ./unit { Unit }
@@ -24,6 +24,9 @@ pub fn holds(load: Load, unit: Unit, outside: Celsius) -> Bool {
     }
   }
 
+  // And nothing more is asked than that.
+  claim result == is_workable(load, unit, outside)
+
   _ = load.hold(unit, outside) catch _ { return false }
   true
 }
@@ -35,8 +38,13 @@ spec fn holds_throughout(load: Load, unit: Unit, coldest: Degrees, hottest: Degr
 }
 
 // Either the capacity table ends here, or a tenth of a degree more is too much.
-spec fn is_the_limit(load: Load, unit: Unit, hottest: Celsius) -> Bool {
+spec fn is_the_hottest(load: Load, unit: Unit, hottest: Celsius) -> Bool {
   hottest >= unit.hottest_rated() or not holds(load, unit, hottest + step)
+}
+
+// Either no colder weather can be entered, or a tenth of a degree less is too cold.
+spec fn is_the_coldest(load: Load, unit: Unit, coldest: Celsius) -> Bool {
+  coldest == temperature.lowest or not holds(load, unit, coldest - step)
 }
 
 pub type Plan {
@@ -47,7 +55,9 @@ pub type Plan {
   claim @withstands.min <= @loading.job.forecast.min
     and @loading.job.forecast.max <= @withstands.max
   claim holds_throughout(@loading.load(), @loading.job.unit, @withstands.min, @withstands.max)
-  claim is_the_limit(@loading.load(), @loading.job.unit, @withstands.max)
+  claim is_the_hottest(@loading.load(), @loading.job.unit, @withstands.max)
+  claim is_the_coldest(@loading.load(), @loading.job.unit, @withstands.min)
+  claim @withstands.max <= @loading.job.unit.hottest_rated()
   claim @duties == @loading.load().hold(@loading.job.unit, @loading.job.forecast.max)
 
 // No pallet is ever outside its own range, in any weather that the plan says it withstands.
@@ -81,7 +91,12 @@ proof fn within_wider_range(at: Temperatures, zone: Size, inner: Range, outer: R
 // worst, and then every tenth of a degree, since a capacity table may dip anywhere.
 pub fn check_forecast(load: Load, unit: Unit, forecast: Range) {
   require load.zones.size <= unit.evaporators.size
-  claim if succeeds { holds_throughout(load, unit, forecast.min, forecast.max) }
+  claim succeeds == holds_throughout(load, unit, forecast.min, forecast.max)
+  claim if fails trouble {
+    any outside: Celsius {
+      forecast.has(outside) and is_real(trouble, load, unit, outside)
+    }
+  }
 
   _ = load.hold(unit, forecast.max)
   _ = load.hold(unit, forecast.min)
@@ -101,7 +116,8 @@ fn widen(load: Load, unit: Unit, known: Range) -> Range {
   proved require holds_throughout(load, unit, known.min, known.max)
   claim result.min <= known.min and known.max <= result.max
   claim holds_throughout(load, unit, result.min, result.max)
-  claim is_the_limit(load, unit, result.max)
+  claim is_the_hottest(load, unit, result.max) and is_the_coldest(load, unit, result.min)
+  claim result.max <= max(known.max, unit.hottest_rated())
 
   var coldest = known.min, hottest = known.max
   while hottest < unit.hottest_rated() and holds(load, unit, hottest + step) { hottest += step }
@@ -114,6 +130,18 @@ fn widen(load: Load, unit: Unit, known: Range) -> Range {
 // Fails if anything goes wrong in weather that the forecast allows.
 pub fn approve(loading: Loading) -> Plan fails Trouble {
   claim if succeeds { identical(result.loading, loading) }
+  claim succeeds == holds_throughout(
+    loading.load(),
+    loading.job.unit,
+    loading.job.forecast.min,
+    loading.job.forecast.max,
+  )
+  claim if fails trouble {
+    any outside: Celsius {
+      loading.job.forecast.has(outside)
+        and is_real(trouble, loading.load(), loading.job.unit, outside)
+    }
+  }
 
   load = loading.load()
   unit = loading.job.unit

@@ -31,6 +31,23 @@ test "no weather is promised beyond the capacity table" {
   expect approve(loaded(carrying([]), [13], [])).withstands == Range { min: -80.0, max: 50.0 }
 }
 
+test "a forecast may reach either limit, but not a tenth of a degree past it" {
+  load = milk_run([3000, 3000, 3000]).load()
+  unit = milk_run([3000, 3000, 3000]).job.unit
+  expect check_forecast(load, unit, Range { min: 1.0, max: 43.0 }) succeeds
+  expect check_forecast(load, unit, Range { min: 0.9, max: 43.0 }) fails :overchilled(0, 0.9)
+  expect check_forecast(load, unit, Range { min: 1.0, max: 43.1 }) fails :overloaded(100.09)
+}
+
+test "the hottest weather stops at a dip in capacity, though hotter weather would do" {
+  loading = milk_run([3000, 1900, 9000])
+  mild = Job { ..loading.job, forecast: Range { min: 10.0, max: 20.0 } }
+
+  // At 29.4 °C it needs 1950 W of 1966, and at 29.5 °C, 1958 of 1955.
+  expect approve(loaded(mild, [13], [0])).withstands.max == 29.4
+  expect holds(loading.load(), mild.unit, 35.0)
+}
+
 test "a dip in capacity inside the forecast rejects the plan" {
   // At 16 °C and at 32 °C there's enough.
   expect approve(milk_run([3000, 1900, 9000])) fails :overloaded(_)
