@@ -1,5 +1,4 @@
 import ./job { Job }
-import ./loading { Loading }
 import ./samples { carrying, goods }
 
 // Tops up a trailer that has only its walls.

@@ -231,6 +231,7 @@ pub data Found { outcome: Outcome, rejected: Rejected? }
 
 pub fn run(job: Frozen<Job>) -> Found {
   claim identical(result.outcome.plan.loading.job, job)
+  claim leftovers.is_topped_up(result.outcome)
 
   empty = plan.approve(Loading(job, [job.trailer.rows(1)])) catch _ {
     panic("an empty trailer needs no cooling")
