@@ -1,6 +1,7 @@
 import random
+import ./exhaustive
 import ./job { ProduceHeat }
-import ./samples { carrying, goods, summer }
+import ./samples { carrying, goods, road_job, summer }
 import ./trailer { Trailer }
 import ./unit { Evaporator, Unit }
 
@@ -112,6 +113,22 @@ test "without produce heat, no plan is better" (seed: Int) {
   expect score(planned(job)) == best_possible(job)
 }
 
+test "the quicker exhaustive search agrees with the one that tries every loading" (seed: Int) {
+  job = small_job(seed, max_heat: 300)
+  expect exhaustive.best_score(job, at_least: 0) == best_possible(job)
+}
+
+// Returns the search's score, and the best that any plan has.
+fn found_and_best(job: Job) -> (exhaustive.Score, exhaustive.Score) {
+  plan = planned(job)
+  (score(plan), exhaustive.best_score(job, at_least: plan.loading.pallet_count()))
+}
+
+test "without produce heat, no plan is better on a trailer of full length" (seed: Int) {
+  (found, best) = found_and_best(road_job(seed, kinds: 4, max_heat: 0))
+  expect found == best
+}
+
 test "on a cool night, the produce with more heat of its own is the one that can ride" {
   // The trailer loses 76.79 W for each degree, and has to stay 10 above the weather.
   var job = carrying([
@@ -128,6 +145,30 @@ test "with produce heat, these jobs still load as many pallets as any plan could
   for seed in 600..850 {
     job = small_job(seed, max_heat)
     expect score(planned(job)).0 == best_possible(job).0
+  }
+}
+
+// These seeds are fixed too. The test after this one has some for which the search misses.
+test "with produce heat, no plan is better for these trailers of full length" {
+  set_time_limit(120s)
+  (kinds, seeds) = each((2, 150), (3, 40))
+  for seed in 0..seeds {
+    (found, best) = found_and_best(road_job(seed, kinds, max_heat: 200))
+    expect (seed, found) == (seed, best)
+  }
+}
+
+// A better search may do better than this, but mustn't do worse.
+test "the known misses with produce heat get no worse" {
+  misses: List<(Int, exhaustive.Score, exhaustive.Score)> = [
+    (42, (-21, 32.23), (-21, 31.45)),
+    (175, (-8, 22.95), (-9, 25.70)),
+    (752, (-12, 16.41), (-13, 18.48)),
+    (772, (-16, 47.50), (-17, 54.64)),
+  ]
+  for (seed, today, possible) in misses {
+    (found, best) = found_and_best(road_job(seed, kinds: 3, max_heat: 200))
+    expect found <= today and best == possible
   }
 }
 
