@@ -12,7 +12,16 @@ test "reads the example" {
   expect job.goods[2]
     == Goods { name: "bananas", pallets: 6, range: Range { min: 13.0, max: 14.5 }, heat: 45.0 }
   expect job.goods[0].heat == 0.0
-  expect job.trailer.length == 13.4
+  expect job.trailer == Trailer {
+    length: 13.4,
+    width: 2.5,
+    height: 2.6,
+    row_length: 1.0,
+    pallets_per_row: 2,
+    wall_thickness: 0.1,
+    insulation: trailer.Insulation { body: 0.5, doors: 0.8, walls: 1.5 },
+  }
+
   expect job.unit.evaporators[1].capacity[2][0] == 1100
 }
 
@@ -51,6 +60,16 @@ test "a mistake in the trailer or the unit is refused, with its place" {
   expect complaint("3000, 4400,", "3000,")
     == `"unit": needs a row in each capacity_w for each outside_c, with a number for each inside_c`
   expect complaint(`"max": 32`, `"max": 50.1`).starts_with("forecast_c.max is above the last")
+}
+
+test "a capacity table with a temperature twice, or a number too many, is refused" {
+  expect complaint("[20, 35, 50]", "[20, 35, 35]")
+    == `"unit.outside_c": must list one or more temperatures, from cold to warm`
+
+  misshapen =
+    `"unit": needs a row in each capacity_w for each outside_c, with a number for each inside_c`
+  expect complaint("[20, 35, 50]", "[20, 50]") == misshapen
+  expect complaint("3000, 4400,", "3000, 3000, 4400,") == misshapen
 }
 
 test "a damaged job is read or refused, without a panic" (position: u16, new_byte: u8?) {

@@ -23,6 +23,14 @@ test "a plan that leaves pallets behind exits with 1" with scenarios {
   })
 }
 
+test "it exits with 1 whichever goods are left behind" with scenarios {
+  range = each(`"min": -25, "max": -18`, `"min": 1, "max": 4`, `"min": 13, "max": 14.5`)
+  with_tool(() => {
+    result = run_command("", input: summer.replace(range, `"min": -80, "max": -60`))
+    expect result.exit_code == 1
+  })
+}
+
 test "input that can't be used exits with 2" with scenarios {
   with_tool(() => {
     expect run_command("x")

@@ -86,6 +86,26 @@ test "says so when the table ends before the unit gives out" {
   )
 }
 
+test "a limit that's a tenth of a degree from the end is still given as a limit" {
+  // The trailer gains 76.79 W per degree, so 3000 W hold it 39.07 below the weather.
+  evaporators: unit.Evaporators = [unit.Evaporator { capacity: [[3000]] }]
+  var job = carrying([goods("wine", 1, -79.9, 4.0)])
+  job.unit = unit.Unit { outside: [43.1], inside: [0.0], evaporators }
+  expect printed(job).contains(
+    "Hottest weather: 43.0 °C. At 43.1 °C, the unit would have to run 100.09% of the time.\n"
+      + "Coldest weather: -79.9 °C. At -80.0 °C, compartment 1 would be overchilled, to -80.0 °C.\n"
+  )
+}
+
+test "a rejected plan shows its empty compartments, and which one is in trouble" {
+  var loading = Loading(Frozen.of(summer()), [5, 4, 4])
+  loading.put(1, 0)
+  loading.put(0, 2)
+  expect describe_rejected(Rejected { loading, trouble: :no_capacity(2) })
+    == "\nRejected: 2 pallets, as milk | (empty) | frozen fish\n"
+      + "  In that plan, the table has no capacity for compartment 3 at that temperature.\n"
+}
+
 test "a name can't add lines to the plan" {
   report = printed(carrying([goods("milk\nRow 99", 27, 1.0, 4.0)]))
   expect report.lines().all(line => not line.starts_with("Row 99"))

@@ -129,6 +129,41 @@ test "without produce heat, no plan is better on a trailer of full length" (seed
   expect found == best
 }
 
+test "a job that's tightened to its plan's own limits gets as good a plan" (seed: Int) {
+  var job = road_job(seed, kinds: 4, max_heat: 0)
+  first = planned(job)
+  job.unit.running_time = running_time(first.duties)
+  job.forecast.min = first.withstands.min
+  expect score(planned(job)) == score(first)
+}
+
+test "goods that can just stand the night are chosen over ones that can't" {
+  var job = carrying([
+    goods("tender", 26, 10.1, 14.0),
+    goods("hardy", 1, 5.0, 14.0),
+    goods("just hardy enough", 25, 10.0, 20.0),
+  ])
+  job.forecast.min = 10.0
+  expect planned(job).loading.left_behind == [26, 0, 0]
+  (found, best) = found_and_best(job)
+  expect found == best
+}
+
+test "produce that could ride in either compartment goes where it's cheaper to cool" {
+  var job = carrying([
+    goods("milk", 3, 1.0, 4.0),
+    goods("limes", 3, 9.0, 12.0),
+    goods("potatoes", 4, 2.0, 16.0, heat: 200.0),
+  ])
+  job.unit.evaporators = copy job.unit.evaporators[1..]
+  (found, best) = found_and_best(job)
+  expect found == best
+}
+
+test "of plans that are equally good, the one with fewer compartments wins" {
+  expect contents(planned(carrying([goods("tins", 4, 0.0, 40.0)]))) == ["tins"]
+}
+
 test "on a cool night, the produce with more heat of its own is the one that can ride" {
   // The trailer loses 76.79 W for each degree, and has to stay 10 above the weather.
   var job = carrying([
@@ -182,6 +217,19 @@ test "the fullest loading that the unit can't hold is kept, with its trouble" {
 
   job.forecast = Range { min: 4.0, max: 20.0 }
   expect run(Frozen.of(job)).rejected is some(Rejected { trouble: :overchilled(_, _), .. })
+}
+
+test "a loading is only said to be rejected if it has more pallets than the plan" (seed: Int) {
+  found = run(Frozen.of(road_job(seed, kinds: 3, max_heat: 200)))
+  if found.rejected is some(rejected) {
+    expect rejected.loading.pallet_count() > found.outcome.plan.loading.pallet_count()
+  }
+}
+
+test "one more pallet is enough for that" {
+  var job = carrying([goods("milk", 1, 1.0, 4.0)])
+  job.unit.running_time = 1.0
+  expect run(Frozen.of(job)).rejected?.loading.pallet_count() == 1
 }
 
 test "nothing is said to be rejected when only slots are short" {
