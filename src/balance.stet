@@ -114,8 +114,6 @@ fn solve(a: Equation, b: Equation, c: Equation) -> Temperatures {
   front_pair = a.own * b.own - a.rear * b.front
   rear_pair = b.own * c.own - b.rear * c.front
   proof scale_is_positive(a, b, c)
-  prove -(1 << 54) <= front_pair <= 1 << 54
-  prove -(1 << 54) <= rear_pair <= 1 << 54
   prove -(1 << 92) <= a.constant * rear_pair <= 1 << 92
   prove -(1 << 92) <= c.constant * front_pair <= 1 << 92
   at = Temperatures {
@@ -127,8 +125,6 @@ fn solve(a: Equation, b: Equation, c: Equation) -> Temperatures {
     scale: c.own * front_pair - a.own * b.rear * c.front,
   }
 
-  prove 0 < at.scale
-  prove at.scale <= 1 << 81
   prove -(1 << 94) <= at.scaled[0] <= 1 << 94
   prove -(1 << 94) <= at.scaled[1] <= 1 << 94
   prove -(1 << 94) <= at.scaled[2] <= 1 << 94

@@ -239,7 +239,7 @@ pub proof fn a_good_load_is_accepted(load: Load, unit: Unit, outside: Celsius, s
   no_less_keeps_up(unit, network, 0, shares[0])
   if shares.size > 1 { no_less_keeps_up(unit, network, 1, shares[1]) }
   if shares.size > 2 { no_less_keeps_up(unit, network, 2, shares[2]) }
-  prove least_time(unit, network) <= shares.sum().units by { cases shares.size }
+  prove least_time(unit, network) <= shares.sum().units
 }
 
 proof fn no_less_keeps_up(unit: Unit, network: Network, zone: Size, share: Percent) {

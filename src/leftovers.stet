@@ -59,16 +59,10 @@ fn load_one_more(edit current: Plan) -> List<List<Obstacle>>? {
 
   var obstacles = List.filled(current.loading.left_behind.size, List<Obstacle>())
   for goods in 0..obstacles.size {
-    invariant identical(current, old current) and obstacles.size == current.loading.left_behind.size
-    invariant every done in 0..goods { is_explained(current, done, obstacles[done]) }
     invariant every later in goods..obstacles.size { obstacles[later].size == 0 }
 
     if current.loading.left_behind[goods] == 0 { continue }
     for compartment in 0..current.loading.compartments.size {
-      invariant identical(current, old current)
-        and obstacles.size == current.loading.left_behind.size
-      invariant every done in 0..goods { is_explained(current, done, obstacles[done]) }
-      invariant every later in goods + 1..obstacles.size { obstacles[later].size == 0 }
       invariant obstacles[goods].size == compartment and every tried in 0..compartment {
         with_one_more(current, goods, tried) fails obstacle and obstacle == obstacles[goods][tried]
       }

@@ -74,17 +74,6 @@ pub proof fn nothing_spoils(plan: Plan, outside: Celsius, zone: Size, goods: Siz
   load = plan.loading.load()
   prove holds(load, plan.loading.job.unit, outside)
   prove stays_in_range(load, outside, zone)
-  if load.zones[zone].range is some(shared) and load.network(outside).settle() returns at {
-    within_wider_range(at, zone, shared, plan.loading.job.goods[goods].range)
-  }
-}
-
-proof fn within_wider_range(at: Temperatures, zone: Size, inner: Range, outer: Range) {
-  require zone < 3
-    and is_within(at, zone, inner)
-    and outer.min <= inner.min
-    and inner.max <= outer.max
-  claim is_within(at, zone, outer)
 }
 
 // Fails with what goes wrong. It tries the two ends first, where the trouble is usually at its

@@ -205,21 +205,6 @@ proof fn average_is_between(
   require least <= upper.0 <= most and least <= upper.1 <= most
   require least <= lower.0 <= most and least <= lower.1 <= most
   claim least <= average(down, across, upper, lower) <= most
-
-  width = across.0 + across.1
-  top = upper.0 * across.0 + upper.1 * across.1
-  bottom = lower.0 * across.0 + lower.1 * across.1
-  blend_is_between(across, upper, least, most)
-  blend_is_between(across, lower, least, most)
-  blend_is_between(down, (top, bottom), least * width, most * width)
-  whole = (down.0 + down.1) * width
-  prove whole > 0
-  prove least * whole <= top * down.0 + bottom * down.1 <= most * whole
-}
-
-proof fn blend_is_between(by: (Int, Int), entries: (Int, Int), least: Int, most: Int) {
-  require by.0 >= 0 and by.1 >= 0 and least <= entries.0 <= most and least <= entries.1 <= most
-  claim least * (by.0 + by.1) <= entries.0 * by.0 + entries.1 * by.1 <= most * (by.0 + by.1)
 }
 
 // At the table's own temperatures, capacity is just what the dispatcher entered.

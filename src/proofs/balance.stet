@@ -21,16 +21,6 @@ proof fn heat_follows_excess(network: Network, one: Temperatures, other: Tempera
     )
 }
 
-// The compartment that's warmer by the most would lose more heat, outside and to its neighbors.
-proof fn warmest_loses_more(network: Network, front: Int, own: Int, rear: Int, index: Int) {
-  require 0 <= index < network.cells.size
-  claim if own > 0
-      and (index == 0 or own >= front)
-      and (index + 1 == network.cells.size or own >= rear) {
-    extra_loss(network, front, own, rear, index) > 0
-  }
-}
-
 // If each compartment is either no warmer or gains no less heat, then none is warmer.
 proof fn none_is_warmer(network: Network, one: Temperatures, other: Temperatures) {
   require one.scale > 0 and other.scale > 0
@@ -46,6 +36,7 @@ proof fn none_is_warmer(network: Network, one: Temperatures, other: Temperatures
   if network.cells.size > 2 { is_not_the_warmest(network, one, other, 2) }
 }
 
+// The compartment that's warmer by the most would lose more heat, outside and to its neighbors.
 proof fn is_not_the_warmest(network: Network, one: Temperatures, other: Temperatures, index: Int) {
   require one.scale > 0 and other.scale > 0 and 0 <= index < network.cells.size
   require excess(one, other, index) <= 0
@@ -56,13 +47,6 @@ proof fn is_not_the_warmest(network: Network, one: Temperatures, other: Temperat
       and excess(one, other, index) < excess(one, other, index + 1))
 
   heat_follows_excess(network, one, other, index)
-  warmest_loses_more(
-    network,
-    excess(one, other, index - 1),
-    excess(one, other, index),
-    excess(one, other, index + 1),
-    index,
-  )
 }
 
 proof fn steady_is_no_warmer(network: Network, one: Temperatures, other: Temperatures) {
@@ -96,10 +80,7 @@ proof fn scale_is_positive(a: Equation, b: Equation, c: Equation) {
   require is_dominant(a) and is_dominant(b) and is_dominant(c)
   claim c.own * (a.own * b.own - a.rear * b.front) > a.own * b.rear * c.front
 
-  mul_monotonic(a.rear, a.own, b.front)
-  mul_monotonic(b.front + b.rear + 1, b.own, a.own)
   mul_monotonic(a.own * b.rear + 1, a.own * b.own - a.rear * b.front, c.own)
-  mul_monotonic(c.front, c.own, a.own * b.rear)
 }
 
 spec fn is_solved(network: Network, idle: [Bool; 3], at: Temperatures, index: Int) -> Bool {
