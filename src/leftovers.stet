@@ -1,7 +1,7 @@
 // Tries each pallet that a plan leaves behind in each of its compartments. One that can go is
 // loaded, and for the rest the dispatcher learns what's in the way.
 import ./cooling { Trouble }
-import ./loading { Loading, Refusal }
+import ./loading { Loading, Refusal, has_one_more, is_fair }
 import ./plan { Plan }
 
 pub type Obstacle = refused(Refusal) | trouble(Trouble)
@@ -11,12 +11,18 @@ pub type Obstacle = refused(Refusal) | trouble(Trouble)
 pub data Outcome { plan: Plan, obstacles: List<List<Obstacle>> }
 
 fn after_putting(take loading: Loading, goods: Size, compartment: Size) -> Loading {
+  claim if fails refusal { is_fair(refusal, old loading, goods, compartment) }
+  claim if succeeds { has_one_more(result, old loading, goods, compartment) }
+
   loading.put(goods, compartment)
   loading
 }
 
 fn with_one_more(current: Plan, goods: Size, compartment: Size) -> Plan {
   claim if succeeds { identical(result.loading.job, current.loading.job) }
+  claim if succeeds {
+    has_one_more(result.loading, current.loading, goods, compartment)
+  }
 
   // Nothing is in the way but the rules about slots and sharing, and the unit.
   claim if fails :refused(given) {

@@ -99,22 +99,38 @@ pub fn with_pallets(zone: Zone, goods: Goods, count: Size) -> Zone? {
   Zone { ..zone, range, produce: zone.produce + count * goods.heat.units * (heat_per_watt / 10) }
 }
 
+// The reason that's given for refusing a pallet is true.
+pub spec fn is_fair(refusal: Refusal, loading: Loading, goods: Size, index: Size) -> Bool {
+  job = loading.job
+  target = loading.compartments[index]
+  is_full = target.pallets.size == target.rows * job.trailer.pallets_per_row
+  match refusal {
+    :no_free_slot => is_full
+    :no_overlap => not is_full and any other in target.pallets {
+      job.goods[other].range.overlap(job.goods[goods].range) is none
+    }
+  }
+}
+
+// That one pallet was added to that compartment, and no wall or other pallet has moved.
+pub spec fn has_one_more(after: Loading, before: Loading, goods: Size, index: Size) -> Bool {
+  identical(after.job, before.job)
+    and after.compartments.size == before.compartments.size
+    and every i, was in before.compartments {
+      now = after.compartments[i]
+      now.span == was.span
+        and now.rows == was.rows
+        and now.pallets == if i == index { was.pallets + [goods] } else { was.pallets }
+    }
+}
+
 // Moves a pallet that's left behind into a compartment's next free slot.
 pub fn Loading.put(edit self, goods: Size, index: Size) {
   require goods < @left_behind.size and @left_behind[goods] > 0 and index < @compartments.size
   claim identical(@job, old @job)
   claim if fails { identical(self, old self) }
-
-  // It's only refused for the reason that it gives.
-  spec target = old @compartments[index]
-  claim (fails :no_free_slot) == (target.pallets.size == target.rows * @job.trailer.pallets_per_row)
-  claim if fails :no_overlap {
-    any other in target.pallets {
-      @job.goods[other].range.overlap(@job.goods[goods].range) is none
-    }
-  }
-
-  claim if succeeds { @compartments[index].pallets == target.pallets + [goods] }
+  claim if fails refusal { is_fair(refusal, old self, goods, index) }
+  claim if succeeds { has_one_more(self, old self, goods, index) }
 
   edit compartment = @compartments[index]
   if compartment.pallets.size >= compartment.rows * @job.trailer.pallets_per_row {
