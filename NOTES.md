@@ -6,7 +6,8 @@
   behind goods that a unit with heaters could carry.
 - **How many compartments?** Up to three, from the title, and no more than there are evaporators.
 - **Which plan is best?** The one that loads the most pallets, and among those the one that needs
-  the least running time at the forecast's high. No goods have priority over others.
+  the least running time at the forecast's high. No goods have priority over others. With produce
+  heat the search can miss that plan (see README.md). Is that acceptable, to keep it quick?
 - **Which weather must a plan hold in?** The job gives a forecast with a low and a high, since
   goods are overchilled at night and the unit runs out of time by day.
 
@@ -18,6 +19,9 @@
 5. The plan really withstands the hottest weather that's printed, and all weather between that and
    the forecast.
 6. The compartments and their walls fit in the trailer.
+7. A loading that keeps rules 3 and 4 is never refused, so the hottest and coldest weather that are
+   printed are the plan's real limits.
+8. The printed page says what the plan does, slot by slot.
 
 ## Other rules
 - Walls stand right behind a row, and their thickness can cost a row. Any length that's left over

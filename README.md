@@ -2,8 +2,8 @@
 
 Finds out whether one cooling unit can hold frozen, chilled and fresh goods in the same trailer. It
 tries each order of up to three compartments and each position of the movable walls. Then it prints
-the plan that loads the most pallets with the least running time, and the hottest and coldest
-weather that the plan withstands.
+the best plan that it found, by most pallets and then least running time, and the hottest and
+coldest weather that the plan withstands.
 
     stet build -o tmp/reefer
     tmp/reefer examples/summer.json
@@ -70,24 +70,49 @@ only cools: a compartment that loses more heat than it gains sinks below its the
 is a steady state, with no sun, open doors, fan heat or warm goods to pull down.
 
 ## How sure it is
+The proofs start at the job that was read and stop at the plan that the search returns. They're
+about the model above, at each tenth of a degree of weather, and not about the weather in between.
+
 **Proved** of any plan that the search returns:
 - Every pallet is in one slot or is left behind, and no compartment has more pallets than slots.
-- Goods share a compartment only if their ranges overlap.
+- Goods share a compartment only if their ranges overlap, and its safe range is just that overlap.
 - The compartments are long enough for their rows, and with their walls they fit the trailer.
+- Each pallet that's left behind was tried in every compartment of that plan. It was refused only
+  for a full compartment, ranges that don't overlap, or trouble that it would really cause in the
+  forecast's weather.
 
-**Checked for every plan,** by code that's proved to let no other plan through. The check is at each
-tenth of a degree from the plan's coldest weather to its hottest, which takes in the forecast:
-- The heat balances exactly in each compartment, and each pallet is within its own range.
+**Checked for every plan,** from its coldest weather to its hottest, which takes in the forecast:
+- Each pallet is within its own range.
 - Each evaporator's share removes its compartment's heat, and together the shares fit in the
   unit's running time.
 
+That check is proved to let no other plan through, and to accept every loading that does both, with
+shares in hundredths of a percent. So the hottest and coldest weather are real limits: a tenth of a
+degree beyond either, the plan fails, unless the limit is the table's end or -80 °C.
+
+**Proved** of the formulas that the check rests on:
+- A compartment's conductance is that of its floor, roof, sides, and nose or doors, and a wall's is
+  that of the trailer's cross section. Each is rounded up, by less than 2 mW per degree.
+- Capacity is the weighted average of the four table entries around it, rounded down, and lies
+  between them. It's 0 in hotter weather or a colder compartment than the table has.
+- The heat can balance in only one way, and the solver always finds it, exactly and without
+  overflow.
+
 **Only tested:**
-- The formulas that those rules rest on: heat flow (against a simulation), surface areas, and
-  looking up the capacity table.
-- Reading the job, printing the plan, and that a good plan isn't rejected.
-- That the plan is the best one. Without produce heat, it matches a search of every loading on small
-  trailers. With produce heat, it loaded fewer pallets than that search in about one of 2,000 small
-  jobs. So a pallet that's left behind isn't proof that no plan could take it.
+- Reading the job, printing the plan and the exit code. Tests read printed plans back, compare them
+  with the plan slot by slot, and check the rules above again with physics of their own. They also
+  cover the units of heat, which the proofs share with the code.
+- That the command always ends with a plan. The proofs don't rule out a crash outside the solver and
+  the capacity lookup.
+- The `Rejected:` lines.
+- That the plan is the best one. Without produce heat, it matches an exhaustive search, on trailers
+  of up to 16 rows with four kinds of goods.
+
+**With produce heat, the plan isn't always the best.** The search loads the coolest goods first, and
+then the hottest first, but a cold night can call for a mix in between. Of about 6,600 such trailers
+with three kinds of goods, 10 could have taken one or two more pallets. Another 2% had a plan with
+less running time, at worst 11% where it found 48%. So a pallet that's left behind isn't proof that
+no plan could take it.
 
 A dozen kinds of goods take about a tenth of a second. The time grows with the cube of the number of
 different temperature ranges: 33 take a few seconds at most, and 100 took 20 seconds.
