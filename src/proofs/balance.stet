@@ -79,8 +79,6 @@ spec fn is_dominant(equation: Equation) -> Bool {
 proof fn scale_is_positive(a: Equation, b: Equation, c: Equation) {
   require is_dominant(a) and is_dominant(b) and is_dominant(c)
   claim c.own * (a.own * b.own - a.rear * b.front) > a.own * b.rear * c.front
-
-  mul_monotonic(a.own * b.rear + 1, a.own * b.own - a.rear * b.front, c.own)
 }
 
 spec fn is_solved(network: Network, idle: [Bool; 3], at: Temperatures, index: Int) -> Bool {
