@@ -232,6 +232,19 @@ test "one more pallet is enough for that" {
   expect run(Frozen.of(job)).rejected?.loading.pallet_count() == 1
 }
 
+test "the rejected loading is the fullest, though it needs the beer to ride with the milk" {
+  var job = carrying([
+    goods("beer", 1, 0.0, 10.0),
+    goods("limes", 2, 8.0, 10.0),
+    goods("milk", 1, 2.0, 4.0),
+  ])
+  job.trailer.length = 2.2
+  job.forecast.min = 8.0
+  found = run(Frozen.of(job))
+  expect found.outcome.plan.loading.pallet_count() == 3
+  expect found.rejected?.loading.pallet_count() == 4
+}
+
 test "nothing is said to be rejected when only slots are short" {
   expect run(Frozen.of(carrying([goods("milk", 30, 1.0, 4.0)]))).rejected is none
 }
