@@ -38,15 +38,17 @@ test "tolerant goods move along through two rooms to make space" {
 type Few = Int where 0 <= it <= 4
 
 test "a Supply predicts how many pallets are loaded" (
+  anchors: [(Few, Few); 3],
   others: List<(Few, Few, Few)>,
   slots: [Few; 3],
   is_used: [Bool; 3],
 ) {
-  // The first three goods are the anchors, for thermostats at 1, 2 and 3 °C.
+  // The first three goods are the anchors, for thermostats at 1, 2 and 3 °C. Each may have more
+  // pallets, and may stand the colder rooms too.
   var manifest = List<Goods>(), rooms = List<Room>()
-  for index in 0..3 {
+  for index, (spare, width) in anchors {
     thermostat = Celsius.units(10 * (index + 1))
-    manifest.push(goods("anchor", 1, thermostat, thermostat))
+    manifest.push(goods("anchor", 1 + spare, thermostat - Celsius.units(10 * width), thermostat))
     rooms.push(room(1 + slots[index], if is_used[index] { index } else { none }, thermostat))
   }
 

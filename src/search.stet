@@ -218,7 +218,16 @@ fn Search.try_all(edit self, order: [Size]) {
 // A loading with more pallets than the best plan, and why the unit can't hold it.
 pub data Rejected { loading: Loading, trouble: Trouble }
 
+spec fn is_rightly_rejected(rejected: Rejected, job: Frozen<Job>, more_than: Int) -> Bool {
+  identical(rejected.loading.job, job)
+    and rejected.loading.pallet_count() > more_than
+    and plan.approve(rejected.loading) fails trouble
+    and trouble == rejected.trouble
+}
+
 fn Search.rejected(self, more_than: Int) -> Rejected? {
+  claim if result is some(rejected) { is_rightly_rejected(rejected, @job, more_than) }
+
   fullest = try @fullest
   if fullest.pallets <= more_than { return none }
 
@@ -232,6 +241,9 @@ pub data Found { outcome: Outcome, rejected: Rejected? }
 pub fn run(job: Frozen<Job>) -> Found {
   claim identical(result.outcome.plan.loading.job, job)
   claim leftovers.is_topped_up(result.outcome)
+  claim if result.rejected is some(rejected) {
+    is_rightly_rejected(rejected, job, more_than: result.outcome.plan.loading.pallet_count())
+  }
 
   empty = plan.approve(Loading(job, [job.trailer.rows(1)])) catch _ {
     panic("an empty trailer needs no cooling")
