@@ -96,21 +96,30 @@ pub fn Draft.fill(edit self, manifest: [Goods], order: [Size], by_preference: [S
 // that are admitted by any room of the set s, which has a bit for each room.
 pub type Supply { admitted: [Int; 8] }
 
+// Adds pallets that can go in any room of the set `rooms`.
+fn Supply.add(edit self, rooms: Int, pallets: Int) {
+  for set, edit admitted in @admitted {
+    if (set & rooms) != 0 { admitted += pallets }
+  }
+}
+
 // The rooms' slots don't matter here, so one Supply serves every position of the walls.
 pub fn Supply.new(manifest: [Goods], rooms: [Room]) -> Supply {
-  var admitted = [0; 8]
-  for goods in manifest {
-    var admitting = 0
+  var supply = Supply { admitted: [0; 8] }
+  for position, goods in manifest {
+    var admitting = 0, movable = goods.pallets
     for index, room in rooms {
       if room.admits(goods) { admitting |= 1 << index }
+      if room.anchor == position {
+        supply.add(1 << index, 1)
+        movable -= 1
+      }
     }
 
-    for set in 0..8 {
-      if (set & admitting) != 0 { admitted[set] += goods.pallets }
-    }
+    supply.add(admitting, movable)
   }
 
-  Supply { admitted }
+  supply
 }
 
 // Some set of rooms runs out of pallets, and the rest run out of slots (Hall's theorem).

@@ -229,9 +229,9 @@ fn Search.rejected(self, more_than: Int) -> Rejected? {
   claim if result is some(rejected) { is_rightly_rejected(rejected, @job, more_than) }
 
   fullest = try @fullest
-  if fullest.pallets <= more_than { return none }
-
   loading = @loading(fullest.layout, @filled(fullest.rooms, @coolest_first))
+  if loading.pallet_count() <= more_than { return none }
+
   _ = plan.approve(loading) catch trouble { return Rejected { loading, trouble } }
   none
 }
