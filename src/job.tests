@@ -50,6 +50,13 @@ test "names that would mislead the dock are refused" {
   panic("both names were accepted")
 }
 
+test "a name that's pasted with a no-break space is the same name" {
+  expect complaint("milk", each(`frozen\u00a0fish`, `bananas\u00a0`))
+    == `"goods": has the same name twice`
+  expect complaint("milk", `(empty)\u00a0`)
+    == `"goods[1].name": can't be (empty), which marks a slot with no pallet`
+}
+
 test "a mistake in the trailer or the unit is refused, with its place" {
   expect complaint("13.4", "1340") == `"trailer.length_m": must be 0.4 to 30.0`
   expect complaint("13.4", "0.9") == `"trailer": is shorter than one row of pallets`
