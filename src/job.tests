@@ -1,3 +1,5 @@
+import random
+
 const summer: [u8] = embed "../examples/summer.json"
 
 // Returns what's wrong with the example after one change to its text.
@@ -54,6 +56,45 @@ test "a name that's pasted with a no-break space is the same name" {
   expect complaint("milk", each(`frozen\u00a0fish`, `bananas\u00a0`))
     == `"goods": has the same name twice`
   expect complaint("milk", `(empty)\u00a0`)
+    == `"goods[1].name": can't be (empty), which marks a slot with no pallet`
+}
+
+// The ways to type each character of a name, in JSON, that all look the same on the page.
+const look_alikes: List<List<Text>> = [
+  ["a"],
+  ["A"],
+  ["e"],
+  [`\u00e9`, `e\u0301`],
+  [`\ud55c`, `\u1112\u1161\u11ab`],
+  [" ", `\u00a0`, `\u202f`],
+]
+
+const invisibles: List<Text> = ["", `\u200b`, `\u2060`, `\ufeff`]
+const margins: List<Text> = ["", " ", `\u00a0`, `\u3000`]
+
+type Letter = Int where 0 <= it < 6
+
+fn typed(letters: [Letter], seed: Int) -> Text {
+  var rng = random.new(seed)
+  parts = letters.map(letter => pick(look_alikes[letter], edit rng) + pick(invisibles, edit rng))
+  "{pick(margins, edit rng)}<{parts.join("")}>{pick(margins, edit rng)}"
+}
+
+fn pick(choices: [Text], edit rng: random.Rng) -> Text { choices[rng.below(choices.size)] }
+
+test "two names are the same just when they look the same, however they're typed" (
+  letters: List<Letter>,
+  others: List<Letter>,
+  seeds: (Int, Int),
+) {
+  second = each(letters, others)
+  source =
+    summer.replace("milk", typed(letters, seeds.0)).replace("bananas", typed(second, seeds.1))
+  if second == letters { expect read(source) fails _ } else { expect read(source) succeeds }
+}
+
+test "(empty) is refused however it's typed" {
+  expect complaint("milk", "{each(margins)}(emp{each(invisibles)}ty){each(margins)}")
     == `"goods[1].name": can't be (empty), which marks a slot with no pallet`
 }
 
