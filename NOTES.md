@@ -39,6 +39,7 @@
 - Of two plans with the same pallet count and running time, the one that's found first wins. Fewer
   compartments are tried first, so the same job always gives the same plan.
 - Goods can't be named `(empty)`, and two names that would be printed alike count as the same name.
+  Upper and lower case differ, and so do letters of different alphabets that only look alike.
 - A field that isn't known, a name that's used twice and a number with too many decimals are
   refused. So is a number that no trailer could have, such as a length over 30 m or a temperature
   beyond ±80 °C, and the message gives the range.

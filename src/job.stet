@@ -1,6 +1,7 @@
 // All that the dispatcher enters.
 import json { Json }
 import printf
+import unicode
 import ./temperature { Range }
 import ./trailer { Trailer }
 import ./unit { Unit }
@@ -9,8 +10,8 @@ import ./unit { Unit }
 pub const empty_label = "(empty)"
 
 pub type Name = Text
-  where not it.is_blank(), "can't be blank",
-    it.trim() != empty_label, "can't be (empty), which marks a slot with no pallet"
+  where not it.is_blank() and not appearance(it).is_empty(), "can't be blank",
+    appearance(it.trim()) != empty_label, "can't be (empty), which marks a slot with no pallet"
 
 pub type PalletCount = Int where 0 <= it <= 1_000_000
 
@@ -35,10 +36,23 @@ pub Job is Json { forecast as "forecast_c" }
 
 pub fn Goods.printed_name(self) -> Text { printf.replace_control_chars(@name) }
 
+// What can be seen of a printed name. That leaves out invisible characters, the kind of each space,
+// any spaces at the ends, and whether an accent was typed apart from its letter.
+fn appearance(name: Str) -> Text {
+  var visible = ""
+  for char in printf.replace_control_chars(name).chars {
+    if not unicode.is_default_ignorable(char) {
+      visible.push_char(if char.is_space() { ' ' } else { char })
+    }
+  }
+
+  unicode.nfc(visible.trim())
+}
+
 // Names are compared as they're printed too, since that's all that the dock sees.
 fn has_distinct_names(goods: [Goods]) -> Bool {
   Set.of(goods.map(each => each.name.trim())).size == goods.size
-    and Set.of(goods.map(each => Text(each.printed_name().trim()))).size == goods.size
+    and Set.of(goods.map(each => appearance(each.name))).size == goods.size
 }
 
 // An unknown field is refused, since a misspelled heat_w would otherwise count as no heat.

@@ -35,7 +35,7 @@ test "a mistake in the goods is refused, with its place" {
   expect complaint("heat_w", "heat")
     == `"goods[2]": line 6: heat isn't allowed here. Did you mean heat_w?`
   expect complaint("milk", "bananas ") == `"goods": has the same name twice`
-  expect complaint("milk", " ") == `"goods[1].name": can't be blank`
+  expect complaint("milk", each(" ", `\u00ad`)) == `"goods[1].name": can't be blank`
 }
 
 test "names that would mislead the dock are refused" {
