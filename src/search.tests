@@ -174,6 +174,15 @@ test "on a cool night, the produce with more heat of its own is the one that can
   expect planned(job).loading.pallet_count() == 26
 }
 
+test "a few pallets of hot produce keep a trailer of cool goods warm through the night" {
+  var job =
+    carrying([goods("chocolate", 26, 12.0, 14.0), goods("mangoes", 23, 10.0, 18.0, heat: 400.0)])
+  job.forecast = Range { min: 5.0, max: 12.0 }
+  job.unit.running_time = 40.0
+  job.unit.evaporators = copy job.unit.evaporators[..2]
+  expect score(planned(job)) == (-26, 7.25)
+}
+
 // With produce heat the search can miss, in about one of 2,000 such jobs. So the seeds are fixed.
 test "with produce heat, these jobs still load as many pallets as any plan could" {
   max_heat = each(60, 300)
