@@ -183,16 +183,12 @@ test "a few pallets of hot produce keep a trailer of cool goods warm through the
   expect score(planned(job)) == (-26, 7.25)
 }
 
-// With produce heat the search can miss, in about one of 2,000 such jobs. So the seeds are fixed.
-test "with produce heat, these jobs still load as many pallets as any plan could" {
-  max_heat = each(60, 300)
-  for seed in 600..850 {
-    job = small_job(seed, max_heat)
-    expect score(planned(job)).0 == best_possible(job).0
-  }
+test "with produce heat, no plan is better" (seed: Int) {
+  job = small_job(seed, max_heat: each(60, 300))
+  expect score(planned(job)) == best_possible(job)
 }
 
-// These seeds are fixed too. The test after this one has some for which the search misses.
+// The exhaustive search is too slow on some seeds for these to be drawn.
 test "with produce heat, no plan is better for these trailers of full length" {
   set_time_limit(120s)
   (kinds, seeds) = each((2, 150), (3, 40))
@@ -202,17 +198,47 @@ test "with produce heat, no plan is better for these trailers of full length" {
   }
 }
 
-// A better search may do better than this, but mustn't do worse.
-test "the known misses with produce heat get no worse" {
-  misses: List<(Int, exhaustive.Score, exhaustive.Score)> = [
-    (42, (-21, 32.23), (-21, 31.45)),
-    (175, (-8, 22.95), (-9, 25.70)),
-    (752, (-12, 16.41), (-13, 18.48)),
-    (772, (-16, 47.50), (-17, 54.64)),
+test "nor for these, where neither the coolest goods nor the hottest can go first" {
+  cases: List<(Int, exhaustive.Score)> = [
+    (42, (-21, 31.45)),
+    (175, (-9, 25.70)),
+    (752, (-13, 18.48)),
+    (772, (-17, 54.64)),
   ]
-  for (seed, today, possible) in misses {
-    (found, best) = found_and_best(road_job(seed, kinds: 3, max_heat: 200))
-    expect found <= today and best == possible
+  for (seed, possible) in cases {
+    expect found_and_best(road_job(seed, kinds: 3, max_heat: 200)) == (possible, possible)
+  }
+}
+
+// Loads a trailer at random, and returns its score and a job that it only just meets: the night is
+// as cold as it withstands, and the unit has no time to spare.
+fn around_a_known_plan(seed: Int, kinds: Size) -> (Job, exhaustive.Score) {
+  var rng = random.new(seed), job = road_job(seed, kinds, max_heat: 400)
+  job.forecast.min = job.forecast.max
+  shared_job = Frozen.of(job)
+  walls = layouts(shared_job, rng.between(1, job.unit.evaporators.size))
+  var loading = Loading(shared_job, walls[rng.below(walls.size)].rows)
+  for _ in 0..rng.between(1, 150) {
+    line = rng.below(kinds)
+    if loading.left_behind[line] == 0 { continue }
+
+    var next = copy loading
+    next.put(line, rng.below(next.compartments.size)) catch _ { continue }
+    if plan.holds(next.load(), job.unit, job.forecast.max) { loading = next }
+  }
+
+  known = plan.approve(loading) catch _ { panic("each pallet was checked") }
+  job.forecast.min = known.withstands.min
+  job.unit.running_time = running_time(known.duties)
+  (job, score(known))
+}
+
+test "a job that's built around a known plan gets one that's as good" (batch: u32) {
+  kinds = each(2..=4)
+  for offset in 0..20 {
+    seed = Int(batch) * 20 + offset
+    (job, known) = around_a_known_plan(seed, kinds)
+    expect (seed, score(planned(job))) <= (seed, known)
   }
 }
 
