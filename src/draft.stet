@@ -94,10 +94,10 @@ pub fn Draft.fill(edit self, manifest: [Goods], order: [Size], by_preference: [S
 
 // Says how many pallets `fill` would load, without placing any. Entry s is the number of pallets
 // that are admitted by any room of the set s, which has a bit for each room.
-pub type Supply { admitted: [Int; 8] }
+pub data Supply { admitted: [Int; 8] = [0; 8] }
 
 // Adds pallets that can go in any room of the set `rooms`.
-fn Supply.add(edit self, rooms: Int, pallets: Int) {
+pub fn Supply.add(edit self, rooms: Int, pallets: Int) {
   for set, edit admitted in @admitted {
     if (set & rooms) != 0 { admitted += pallets }
   }
@@ -105,7 +105,7 @@ fn Supply.add(edit self, rooms: Int, pallets: Int) {
 
 // The rooms' slots don't matter here, so one Supply serves every position of the walls.
 pub fn Supply.new(manifest: [Goods], rooms: [Room]) -> Supply {
-  var supply = Supply { admitted: [0; 8] }
+  var supply = Supply {}
   for position, goods in manifest {
     var admitting = 0, movable = goods.pallets
     for index, room in rooms {
@@ -123,12 +123,12 @@ pub fn Supply.new(manifest: [Goods], rooms: [Room]) -> Supply {
 }
 
 // Some set of rooms runs out of pallets, and the rest run out of slots (Hall's theorem).
-pub fn Supply.most_pallets(self, rooms: [Room]) -> Int {
+pub fn Supply.most_pallets(self, slots: [Int; 3]) -> Int {
   var most = Int.max_value()
   for set, admitted in @admitted {
     var pallets = admitted
-    for index, room in rooms {
-      if (set & (1 << index)) == 0 { pallets += room.slots }
+    for index, count in slots {
+      if (set & (1 << index)) == 0 { pallets += count }
     }
 
     most = min(most, pallets)

@@ -1,3 +1,4 @@
+import arrays
 import ./samples { goods }
 import ./temperature { Celsius }
 
@@ -60,5 +61,6 @@ test "a Supply predicts how many pallets are loaded" (
 
   var draft = Draft(rooms, manifest.size)
   draft.fill(manifest, List.filled_by(manifest.size, index => Size(index)), [0, 1, 2])
-  expect Supply(manifest, rooms).most_pallets(rooms) == draft.pallet_count()
+  expect Supply(manifest, rooms).most_pallets(arrays.map(slots, count => 1 + count))
+    == draft.pallet_count()
 }

@@ -2,38 +2,19 @@
 //
 // It tries every number of compartments, every order of the goods' ranges in them and every
 // position of the walls. Each of those is filled, and then trimmed until the unit can hold it.
+// With produce heat that's only a good start, which the mixes module then improves on.
 import ./cooling { Load, Trouble, Zone, running_time }
 import ./draft { Draft, Room, Supply }
 import ./job { Goods, Job }
+import ./layout { Layout, layouts }
 import ./leftovers { Outcome }
 import ./loading { Loading, with_pallets }
+import ./mixes
 import ./plan { Plan }
 import ./temperature { Range }
 import ./unit { Percent }
 
 fn positions(count: Size) -> List<Size> { List.filled_by(count, index => Size(index)) }
-
-// One position of the walls, with nothing loaded yet.
-data Layout { rows: List<Size>, empty: Load }
-
-// Returns each way to divide `rows` among `count` compartments, so that each has at least one.
-fn divisions(rows: Size, count: Int) -> List<List<Size>> {
-  if count == 1 {
-    return if rows > 0 { [[rows]] } else { [] }
-  }
-
-  var all = List<List<Size>>()
-  for last in 1..rows {
-    for front in divisions(rows - last, count - 1) { all.push(front + [last]) }
-  }
-
-  all
-}
-
-fn layouts(job: Frozen<Job>, count: Int) -> List<Layout> {
-  divisions(job.trailer.rows(count), count)
-    .map(rows => Layout { rows, empty: Loading(job, rows).load() })
-}
 
 // Calls `visit` with each way to give the remaining compartments an anchor, or leave them empty.
 // Of the goods that have the same range, only the first with a pallet to spare is tried.
@@ -188,11 +169,9 @@ fn Search.try_anchors(edit self, anchors: [Size?], walls: [Layout], order: [Size
   var rooms = anchors.map(anchor => @room(anchor))
   supply = Supply(@job.goods, rooms)
   for layout in walls {
-    for index, edit room in rooms {
-      room.slots = layout.rows[index] * @job.trailer.pallets_per_row
-    }
+    for index, edit room in rooms { room.slots = layout.slots[index] }
 
-    pallets = supply.most_pallets(rooms)
+    pallets = supply.most_pallets(layout.slots)
     if not @would_improve(pallets, 0.0) { continue }
 
     time = @least_running_time(layout, rooms) else continue
@@ -256,6 +235,7 @@ pub fn run(job: Frozen<Job>) -> Found {
   search.try_all(coolest_first)
   if job.goods.any(goods => goods.heat > 0.0) {
     search.try_all(coolest_first.sorted_by(index => -job.goods[index].heat))
+    search.best = mixes.improve(leftovers.top_up(search.best).plan, mixes.usual_work)
   }
 
   outcome = leftovers.top_up(search.best)
