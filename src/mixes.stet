@@ -261,9 +261,12 @@ fn kinds(manifest: [Goods]) -> List<Kind> {
     .sorted_by(kind => kind.heat)
 }
 
+// If it's cut short, the work ran out before a plan with more pallets was ruled out.
+pub data Improved { plan: Plan, is_cut_short: Bool }
+
 // Spends up to this much work on more pallets, and then a quarter as much on less running time.
-pub fn improve(take start: Plan, work: Int) -> Plan {
-  claim identical(result.loading.job, old start.loading.job)
+pub fn improve(take start: Plan, work: Int) -> Improved {
+  claim identical(result.plan.loading.job, old start.loading.job)
 
   job = start.loading.job
   var mixer = Mixer {
@@ -275,9 +278,10 @@ pub fn improve(take start: Plan, work: Int) -> Plan {
   }
 
   mixer.try_all()
+  is_cut_short = mixer.work_left < 0
 
   mixer.aim = :less_time
   mixer.work_left = work / 4
   mixer.try_all()
-  mixer.best
+  Improved { plan: mixer.best, is_cut_short }
 }

@@ -12,7 +12,7 @@ test "from an empty trailer, it reaches the best plan in any season" (seed: Int,
   var job = road_job(seed, kinds: 2, max_heat: 400)
   shift = Degrees.units(colder)
   job.forecast = Range { min: job.forecast.min - shift, max: job.forecast.max - shift }
-  found = improve(empty_plan(job), usual_work)
+  found = improve(empty_plan(job), usual_work).plan
   pallets = found.loading.pallet_count()
   expect (-pallets, running_time(found.duties)) == exhaustive.best_score(job, at_least: pallets)
 }

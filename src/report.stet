@@ -158,12 +158,17 @@ fn describe_rejected(rejected: Rejected) -> Text {
     + "  In that plan, {describe_trouble(rejected.trouble)}.\n"
 }
 
+fn caution(found: Found) -> Text {
+  if not found.is_cut_short or found.outcome.plan.loading.left_behind.sum() == 0 { return "" }
+  "\nThere were too many mixes of produce to try them all, so another plan may take more pallets.\n"
+}
+
 pub fn text(found: Found) -> Text {
   plan = found.outcome.plan
   [
     headline(plan.loading) + weather(plan),
     floor_plan(plan.loading),
     cooling_table(plan),
-    left_behind(found.outcome) + (found.rejected.map(describe_rejected) else ""),
+    left_behind(found.outcome) + (found.rejected.map(describe_rejected) else "") + caution(found),
   ].join("\n")
 }

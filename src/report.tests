@@ -106,6 +106,16 @@ test "a rejected plan shows its empty compartments, and which one is in trouble"
       + "  In that plan, the table has no capacity for compartment 3 at that temperature.\n"
 }
 
+test "it says so if the search was cut short, unless everything is loaded" {
+  warning = "\n\nThere were too many mixes of produce to try them all, so another plan may take more pallets.\n"
+  var job = summer()
+  expect text(Found { ..search.run(Frozen.of(job)), is_cut_short: true }) == printed(job)
+
+  job.forecast.max = 44.0
+  expect text(search.run(Frozen.of(job), work: 100)).ends_with(warning)
+  expect not printed(job).contains("too many mixes")
+}
+
 test "a name can't add lines to the plan" {
   report = printed(carrying([goods("milk\nRow 99", 27, 1.0, 4.0)]))
   expect report.lines().all(line => not line.starts_with("Row 99"))

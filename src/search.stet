@@ -215,9 +215,10 @@ fn Search.rejected(self, more_than: Int) -> Rejected? {
   none
 }
 
-pub data Found { outcome: Outcome, rejected: Rejected? }
+// If it's cut short, a plan with more pallets wasn't ruled out.
+pub data Found { outcome: Outcome, rejected: Rejected?, is_cut_short: Bool }
 
-pub fn run(job: Frozen<Job>) -> Found {
+pub fn run(job: Frozen<Job>, work: Int = mixes.usual_work) -> Found {
   claim identical(result.outcome.plan.loading.job, job)
   claim leftovers.is_topped_up(result.outcome)
   claim if result.rejected is some(rejected) {
@@ -229,16 +230,18 @@ pub fn run(job: Frozen<Job>) -> Found {
   }
 
   coolest_first = positions(job.goods.size).sorted_by(index => job.goods[index].heat)
-  var search = Search { job, coolest_first, best: empty }
+  var search = Search { job, coolest_first, best: empty }, is_cut_short = false
 
   // Cool goods spare the unit, but it may take hot ones to keep a compartment from overchilling.
   search.try_all(coolest_first)
   if job.goods.any(goods => goods.heat > 0.0) {
     search.try_all(coolest_first.sorted_by(index => -job.goods[index].heat))
-    search.best = mixes.improve(leftovers.top_up(search.best).plan, mixes.usual_work)
+    improved = mixes.improve(leftovers.top_up(search.best).plan, work)
+    search.best = improved.plan
+    is_cut_short = improved.is_cut_short
   }
 
   outcome = leftovers.top_up(search.best)
   loaded = outcome.plan.loading.pallet_count()
-  Found { outcome, rejected: search.rejected(more_than: loaded) }
+  Found { outcome, rejected: search.rejected(more_than: loaded), is_cut_short }
 }

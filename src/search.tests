@@ -242,6 +242,25 @@ test "a job that's built around a known plan gets one that's as good" (batch: u3
   }
 }
 
+test "however little work is allowed, it takes as many pallets or says that it was cut short" {
+  (kinds, work) = each((2, 0), (2, 1000), (2, 30_000), (8, 100_000))
+  for seed in 0..100 {
+    (job, known) = around_a_known_plan(seed, kinds)
+    found = run(Frozen.of(job), work)
+    expect found.is_cut_short or score(found.outcome.plan).0 <= known.0
+  }
+}
+
+test "the plan is as good when each pallet has a line of its own" (seed: Int) {
+  var (job, _) = around_a_known_plan(seed, kinds: 2)
+  together = score(planned(job))
+  job.goods = job.goods.flat_map(kind => {
+    List.filled_by(kind.pallets, lot => Goods { ..kind, name: "{kind.name}/{lot}", pallets: 1 })
+  })
+
+  expect score(planned(job)) == together
+}
+
 test "the fullest loading that the unit can't hold is kept, with its trouble" {
   var job = summer()
   expect run(Frozen.of(job)).rejected is none
