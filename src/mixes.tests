@@ -1,5 +1,5 @@
 import ./exhaustive
-import ./samples { road_job }
+import ./samples { carrying, goods, road_job }
 
 fn empty_plan(job: Job) -> Plan {
   plan.approve(Loading(Frozen.of(job), [job.trailer.rows(1)])) catch _ {
@@ -15,4 +15,33 @@ test "from an empty trailer, it reaches the best plan in any season" (seed: Int,
   found = improve(empty_plan(job), usual_work).plan
   pallets = found.loading.pallet_count()
   expect (-pallets, running_time(found.duties)) == exhaustive.best_score(job, at_least: pallets)
+}
+
+test "it leaves a compartment empty where a buffer is needed" {
+  job = carrying([goods("fish", 8, -25.0, -18.0), goods("bananas", 8, 13.0, 14.5, heat: 20.0)])
+  found = improve(empty_plan(job), usual_work).plan
+  expect found.loading.compartments.map(each => each.pallets.size) == [8, 0, 8]
+}
+
+test "it turns an evaporator off where the unit can't cool the whole trailer" {
+  var job = carrying([goods("lettuce", 2, 1.0, 4.0, heat: 20.0)])
+  job.unit.running_time = 10.0
+  expect improve(empty_plan(job), usual_work).plan.loading.left_behind == [0]
+}
+
+test "any more heat than the headroom is too much for the unit" {
+  // At 5 °C the bananas' evaporator is idle, and at 32 °C it's running.
+  var job = carrying([goods("milk", 1, 1.0, 4.0), goods("bananas", 1, 13.0, 14.5)])
+  job.forecast = Range { min: 5.0, max: each(5.0, 32.0) }
+  var loading = Loading(Frozen.of(job), [5, 4, 4])
+  loading.put(0, 2)
+  loading.put(1, 0)
+  var load = loading.load()
+  job.unit.running_time = running_time(load.duties(job.unit, job.forecast.max)) + each(0.0, 10.0)
+
+  best = empty_plan(job)
+  mixer = Mixer { job: best.loading.job, kinds: [], best, aim: :more_pallets, work_left: 0 }
+  headroom = mixer.headroom(load) else panic("the load is within the running time")
+  load.zones[each(0, 2)].produce += headroom + 1
+  expect load.duties(job.unit, job.forecast.max) fails :overloaded(_)
 }
