@@ -6,8 +6,17 @@
   behind goods that a unit with heaters could carry.
 - **How many compartments?** Up to three, from the title, and no more than there are evaporators.
 - **Which plan is best?** The one that loads the most pallets, and among those the one that needs
-  the least running time at the forecast's high. No goods have priority over others. With produce
-  heat the search can miss that plan (see README.md). Is that acceptable, to keep it quick?
+  the least running time at the forecast's high. No goods have priority over others. With many kinds
+  of produce the search may stop before it's sure, and the page only says so if more pallets might
+  fit. Is about a second the right limit on that work?
+- **Should heat through a wall's edge count?** None passes through the strip of the body that the
+  edge covers, which errs on the unsafe side. Counting it would take the example's hottest weather
+  from 41.0 to 40.7 °C.
+- **Can the middle evaporator be skipped?** With fewer compartments than evaporators, the first ones
+  in the list are used. Where the middle one is weak, the front and the rear could take a pallet
+  more.
+- **How many different temperature ranges does a job have?** The search is quick for a few dozen,
+  but 100 can take over four minutes in frost.
 - **Which weather must a plan hold in?** The job gives a forecast with a low and a high, since
   goods are overchilled at night and the unit runs out of time by day.
 
@@ -25,9 +34,7 @@
 
 ## Other rules
 - Walls stand right behind a row, and their thickness can cost a row. Any length that's left over
-  goes to the compartment at the doors. A wall that isn't used takes no space. No heat passes
-  through the strip of the body that a wall's edge covers.
-- With fewer compartments than evaporators, the first ones in the list are used.
+  goes to the compartment at the doors. A wall that isn't used takes no space.
 - A compartment may be left empty, with its evaporator off, as a buffer or to cool less of the
   trailer. Axle weights aren't considered.
 - Pallets of the same goods may be split among compartments. Each fills from its front row.
@@ -37,7 +44,8 @@
   than the table is refused.
 - Conductances, shares and watts are rounded up, and capacity and printed temperatures down.
 - Of two plans with the same pallet count and running time, the one that's found first wins. Fewer
-  compartments are tried first, so the same job always gives the same plan.
+  compartments are tried first, and work is counted and not timed, so the same job always gives the
+  same plan.
 - Goods can't be named `(empty)`, and two names that would be printed alike count as the same name.
   Upper and lower case differ, and so do letters of different alphabets that only look alike.
 - A field that isn't known, a name that's used twice and a number with too many decimals are

@@ -72,6 +72,8 @@ is a steady state, with no sun, open doors, fan heat or warm goods to pull down.
 ## How sure it is
 The proofs start at the job that was read and stop at the plan that the search returns. They're
 about the model above, at each tenth of a degree of weather, and not about the weather in between.
+The model counts no heat through the strip of the body that a wall's edge covers, which is worth
+about 0.3 °C of the example's hottest weather.
 
 **Proved** of any plan that the search returns:
 - Every pallet is in one slot or is left behind, and no compartment has more pallets than slots.
@@ -80,6 +82,8 @@ about the model above, at each tenth of a degree of weather, and not about the w
 - Each pallet that's left behind was tried in every compartment of that plan. It was refused only
   for a full compartment, ranges that don't overlap, or trouble that it would really cause in the
   forecast's weather.
+- A loading that's shown as `Rejected:` has more pallets than the plan, and really has that trouble
+  in the forecast's weather.
 
 **Checked for every plan,** from its coldest weather to its hottest, which takes in the forecast:
 - Each pallet is within its own range.
@@ -104,15 +108,16 @@ degree beyond either, the plan fails, unless the limit is the table's end or -80
   cover the units of heat, which the proofs share with the code.
 - That the command always ends with a plan. The proofs don't rule out a crash outside the solver and
   the capacity lookup.
-- The `Rejected:` lines.
-- That the plan is the best one. Without produce heat, it matches an exhaustive search, on trailers
-  of up to 16 rows with four kinds of goods.
+- That the `Rejected:` loading is the fullest one.
+- That the plan is the best one. It matches an exhaustive search on trailers of up to 16 rows, with
+  four kinds of goods or three of produce. It's also as good as any random loading that a job is
+  built around.
 
-**With produce heat, the plan isn't always the best.** The search loads the coolest goods first, and
-then the hottest first, but a cold night can call for a mix in between. Of about 6,600 such trailers
-with three kinds of goods, 10 could have taken one or two more pallets. Another 2% had a plan with
-less running time, at worst 11% where it found 48%. So a pallet that's left behind isn't proof that
-no plan could take it.
+**With many kinds of produce, the plan isn't always the best.** The mixes can be too many to try, so
+that part of the search stops after about a second. If more pallets might then have fitted, the page
+ends by saying so. That happened to about 2% of jobs with 16 to 50 lines of different produce. A
+plan with less running time can be missed without a word.
 
-A dozen kinds of goods take about a tenth of a second. The time grows with the cube of the number of
-different temperature ranges: 33 take a few seconds at most, and 100 took 20 seconds.
+A dozen kinds of goods take under half a second. The time grows with the cube of the number of
+different temperature ranges: 33 took up to 6 seconds, and 100 took half a minute in summer and over
+four minutes in frost.
