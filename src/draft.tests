@@ -1,4 +1,3 @@
-import arrays
 import ./samples { goods }
 import ./temperature { Celsius }
 
@@ -61,6 +60,6 @@ test "a Supply predicts how many pallets are loaded" (
 
   var draft = Draft(rooms, manifest.size)
   draft.fill(manifest, List.filled_by(manifest.size, index => Size(index)), [0, 1, 2])
-  expect Supply(manifest, rooms).most_pallets(arrays.map(slots, count => 1 + count))
+  expect Supply(manifest, rooms).most_pallets([rooms[0].slots, rooms[1].slots, rooms[2].slots])
     == draft.pallet_count()
 }
