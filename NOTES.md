@@ -1,38 +1,44 @@
 # Notes
 
 ## Open questions about the spec
-- **Can the unit heat?** The spec speaks only of cooling, so it can't. Only the weather, produce
-  heat and a warmer neighbor keep a compartment from getting too cold. In cold weather this leaves
-  behind goods that a unit with heaters could carry.
-- **How many compartments?** Up to three, from the title, and no more than there are evaporators.
-- **Which plan is best?** The one that loads the most pallets, and among those the one that needs
-  the least running time at the forecast's high. No goods have priority over others. With many kinds
-  of produce the search may stop before it's sure, and the page only says so if more pallets might
-  fit. Is about a second the right limit on that work?
-- **Should heat through a wall's edge count?** None passes through the strip of the body that the
-  edge covers, which errs on the unsafe side. Counting it would take the example's hottest weather
-  from 41.0 to 40.7 °C.
-- **Can the middle evaporator be skipped?** With fewer compartments than evaporators, the first ones
-  in the list are used. Where the middle one is weak, the front and the rear could take a pallet
-  more.
-- **How many different temperature ranges does a job have?** The search is quick for a few dozen,
-  but 100 can take over four minutes in frost.
-- **Which weather must a plan hold in?** The job gives a forecast with a low and a high, since
-  goods are overchilled at night and the unit runs out of time by day.
+None.
 
 ## Rules that must always hold
 1. Every pallet is in one slot or is listed as left behind, and no slot holds two.
 2. Goods share a compartment only if their temperature ranges overlap.
-3. Nothing that's loaded gets too warm or too cold, in any weather that the forecast allows.
-4. The evaporators together never need more running time than the unit has.
+3. Nothing that's loaded gets too warm or too cold, from the coldest weather that's printed to the
+   hottest. That takes in all of the forecast.
+4. In all of that weather, heating and cooling together never need more running time than the unit
+   has.
 5. The plan really withstands the hottest weather that's printed, and all weather between that and
    the forecast.
 6. The compartments and their walls fit in the trailer.
 7. A loading that keeps rules 3 and 4 is never refused, so the hottest and coldest weather that are
    printed are the plan's real limits.
 8. The printed page says what the plan does, slot by slot.
+9. A heater runs only to hold its compartment at the bottom of its safe range.
+10. Heaters never cost a pallet: a job loads at least as many as it would with no heaters.
 
 ## Other rules
+- There are three compartments at most, and they use the first evaporators in the list.
+- The forecast has a low and a high, and a plan has to hold in all the weather from one to the other.
+- An evaporator has a heater if its `heating_w` is above 0, and it gives that much in any weather.
+- A loaded compartment is cooled at the top of its safe range and, if it has a heater, heated at the
+  bottom. In between it drifts. It's never heated and cooled at once, and an empty one is neither.
+- A compartment's share for heating is the heat that it needs divided by its `heating_w`.
+- The best plan has the most pallets, and then the least running time at the forecast's high. If any
+  evaporator has a heater, even an unused one, the greater of the totals at the high and at the low
+  counts instead. No goods have priority.
+- The search among mixes stops after about a second, and a hundred different ranges may be slow. If
+  it stops while more pallets might fit, the page ends by saying so: of "mixes of produce" with no
+  heater, and of "plans" with one. A full trailer of six kinds of goods should get its fullest plan
+  in a few seconds.
+- If any evaporator has a heater, the table has the columns "Heats at" and "Heating", and is given
+  for the forecast's low too, even if that equals the high.
+- Each trouble under "Left behind" or "Rejected" ends with its weather: the forecast's high if that
+  fails, else its low, else the warmest weather between them that fails. The same trouble in other
+  weather is another reason, and gets its own line.
+- No heat passes through the strip of the body that a wall's edge covers.
 - Walls stand right behind a row, and their thickness can cost a row. Any length that's left over
   goes to the compartment at the doors. A wall that isn't used takes no space.
 - A compartment may be left empty, with its evaporator off, as a buffer or to cool less of the
