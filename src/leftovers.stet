@@ -1,10 +1,9 @@
 // Tries each pallet that a plan leaves behind in each of its compartments. One that can go is
 // loaded, and for the rest the dispatcher learns what's in the way.
-import ./cooling { Trouble }
 import ./loading { Loading, Refusal, has_one_more, is_fair }
-import ./plan { Plan }
+import ./plan { Plan, Setback }
 
-pub type Obstacle = refused(Refusal) | trouble(Trouble)
+pub type Obstacle = refused(Refusal) | trouble(Setback)
 
 // For each of the job's goods, `obstacles` says why each compartment can't take one more pallet.
 // That list is empty if none are left behind.
@@ -30,15 +29,15 @@ fn with_one_more(current: Plan, goods: Size, compartment: Size) -> Plan {
   }
 
   claim if fails :trouble(given) {
-    plan.approve(after_putting(current.loading, goods, compartment)) fails trouble
-      and trouble == given
+    plan.approve(after_putting(current.loading, goods, compartment)) fails setback
+      and setback == given
   }
 
   loading = after_putting(copy current.loading, goods, compartment) catch refusal {
     fail Obstacle.refused(refusal)
   }
 
-  plan.approve(loading) catch trouble { fail Obstacle.trouble(trouble) }
+  plan.approve(loading) catch setback { fail Obstacle.trouble(setback) }
 }
 
 // Each compartment was tried for one more pallet of these goods, and that's what was in the way.

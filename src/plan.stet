@@ -76,25 +76,50 @@ pub proof fn nothing_spoils(plan: Plan, outside: Celsius, zone: Size, goods: Siz
   prove stays_in_range(load, outside, zone)
 }
 
+// What goes wrong, and in which weather.
+pub data Setback { trouble: Trouble, outside: Celsius }
+
+// The trouble is real in that weather. It's the forecast's high if that fails, else its low, else
+// the warmest weather between them that fails.
+spec fn is_the_first(setback: Setback, load: Load, unit: Unit, forecast: Range) -> Bool {
+  forecast.has(setback.outside)
+    and is_real(setback.trouble, load, unit, setback.outside)
+    and if not holds(load, unit, forecast.max) {
+      setback.outside == forecast.max
+    } else if not holds(load, unit, forecast.min) {
+      setback.outside == forecast.min
+    } else {
+      holds_throughout(load, unit, setback.outside + step, forecast.max)
+    }
+}
+
+// Returns each zone's duty in this weather.
+pub fn check_weather(load: Load, unit: Unit, outside: Celsius) -> List<Duty> {
+  require load.zones.size <= unit.evaporators.size
+  claim succeeds == holds(load, unit, outside)
+  claim if succeeds { result == load.hold(unit, outside) }
+  claim if fails setback {
+    setback.outside == outside and is_real(setback.trouble, load, unit, outside)
+  }
+
+  load.hold(unit, outside) catch trouble { fail Setback { trouble, outside } }
+}
+
 // Fails with what goes wrong. It tries the two ends first, where the trouble is usually at its
 // worst, and then every tenth of a degree, since a capacity table may dip anywhere.
 pub fn check_forecast(load: Load, unit: Unit, forecast: Range) {
   require load.zones.size <= unit.evaporators.size
   claim succeeds == holds_throughout(load, unit, forecast.min, forecast.max)
-  claim if fails trouble {
-    any outside: Celsius {
-      forecast.has(outside) and is_real(trouble, load, unit, outside)
-    }
-  }
+  claim if fails setback { is_the_first(setback, load, unit, forecast) }
 
-  _ = load.hold(unit, forecast.max)
-  _ = load.hold(unit, forecast.min)
+  _ = check_weather(load, unit, forecast.max)
+  _ = check_weather(load, unit, forecast.min)
 
   var outside: Degrees = forecast.max
   while outside >= forecast.min {
     invariant outside <= forecast.max and holds_throughout(load, unit, outside + step, forecast.max)
 
-    _ = load.hold(unit, outside)
+    _ = check_weather(load, unit, outside)
     outside -= step
   }
 }
@@ -117,7 +142,7 @@ fn widen(load: Load, unit: Unit, known: Range) -> Range {
 }
 
 // Fails if anything goes wrong in weather that the forecast allows.
-pub fn approve(loading: Loading) -> Plan fails Trouble {
+pub fn approve(loading: Loading) -> Plan fails Setback {
   claim if succeeds { identical(result.loading, loading) }
   claim succeeds == holds_throughout(
     loading.load(),
@@ -125,16 +150,17 @@ pub fn approve(loading: Loading) -> Plan fails Trouble {
     loading.job.forecast.min,
     loading.job.forecast.max,
   )
-  claim if fails trouble {
-    any outside: Celsius {
-      loading.job.forecast.has(outside)
-        and is_real(trouble, loading.load(), loading.job.unit, outside)
-    }
+  claim if fails setback {
+    is_the_first(setback, loading.load(), loading.job.unit, loading.job.forecast)
   }
 
   load = loading.load()
   unit = loading.job.unit
   forecast = loading.job.forecast
   check_forecast(load, unit, forecast)
-  Plan { loading, duties: load.hold(unit, forecast.max), withstands: widen(load, unit, forecast) }
+  Plan {
+    loading,
+    duties: check_weather(load, unit, forecast.max),
+    withstands: widen(load, unit, forecast),
+  }
 }

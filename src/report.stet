@@ -4,7 +4,7 @@ import ./cooling { Trouble, running_time }
 import ./job { empty_label }
 import ./leftovers { Obstacle, Outcome }
 import ./loading { Loading }
-import ./plan { Plan }
+import ./plan { Plan, Setback }
 import ./search { Found, Rejected }
 import ./temperature { Celsius }
 import ./trailer { Meters }
@@ -25,6 +25,10 @@ fn describe_trouble(trouble: Trouble) -> Text {
     :overloaded(time) => "the unit would have to run {time}% of the time"
     :no_capacity(zone) => "the table has no capacity for compartment {zone + 1} at that temperature"
   }
+}
+
+fn describe_setback(setback: Setback) -> Text {
+  "{describe_trouble(setback.trouble)}, in weather of {setback.outside} °C"
 }
 
 // Says what goes wrong just outside the weather that the plan withstands.
@@ -116,7 +120,7 @@ fn describe_obstacle(obstacle: Obstacle) -> Text {
   match obstacle {
     :refused(:no_free_slot) => "there's no free slot"
     :refused(:no_overlap) => "the temperature ranges don't overlap"
-    :trouble(trouble) => describe_trouble(trouble)
+    :trouble(setback) => describe_setback(setback)
   }
 }
 
@@ -155,7 +159,7 @@ fn describe_rejected(rejected: Rejected) -> Text {
   })
 
   "\nRejected: {loading.pallet_count().with_noun("pallet", "pallets")}, as {contents.join(" | ")}\n"
-    + "  In that plan, {describe_trouble(rejected.trouble)}.\n"
+    + "  In that plan, {describe_setback(rejected.setback)}.\n"
 }
 
 fn caution(found: Found) -> Text {

@@ -12,9 +12,9 @@ test "lists what's left behind, with a reason for each compartment" {
   expect printed(job).ends_with(
     "Left behind:\n  3 pallets of bananas\n"
       + "    Not in compartment 1: there's no free slot.\n"
-      + "    Not in compartment 2: compartment 2 would be overchilled, to 9.7 °C.\n"
+      + "    Not in compartment 2: compartment 2 would be overchilled, to 9.7 °C, in weather of 14.0 °C.\n"
       + "\nRejected: 7 pallets, as fish | bananas\n"
-      + "  In that plan, compartment 2 would be overchilled, to 9.7 °C.\n"
+      + "  In that plan, compartment 2 would be overchilled, to 9.7 °C, in weather of 14.0 °C.\n"
   )
 }
 
@@ -44,16 +44,22 @@ test "reasons are given one by one if any compartment's differs" {
   expect reasons(obstacles) == expected.join("")
 }
 
-test "the same trouble with other numbers isn't the same reason" {
-  expect reasons([:trouble(:overloaded(90.0)), :trouble(:overloaded(91.5))])
-    == "    Not in compartment 1: the unit would have to run 90.00% of the time.\n"
-      + "    Not in compartment 2: the unit would have to run 91.50% of the time.\n"
+test "the same trouble with other numbers or in other weather isn't the same reason" {
+  first = Setback { trouble: :overloaded(90.0), outside: 32.0 }
+  second = each(Setback { ..first, trouble: :overloaded(91.5) }, Setback { ..first, outside: -5.0 })
+  :overloaded(time) = second.trouble else panic("both are overloaded")
+  expect reasons([:trouble(first), :trouble(second)])
+    == "    Not in compartment 1: the unit would have to run 90.00% of the time, "
+      + "in weather of 32.0 °C.\n"
+      + "    Not in compartment 2: the unit would have to run {time}% of the time, "
+      + "in weather of {second.outside} °C.\n"
 }
 
 test "goods that are colder than the table are left behind for that reason" {
   expect printed(carrying([goods("vaccine", 1, -80.0, -60.0)])).contains(
     "  1 pallet of vaccine\n"
-      + "    Not in any compartment: the table has no capacity for compartment 1 at that temperature.\n"
+      + "    Not in any compartment: the table has no capacity for compartment 1 at that temperature, "
+      + "in weather of 32.0 °C.\n"
   )
 }
 
@@ -101,9 +107,11 @@ test "a rejected plan shows its empty compartments, and which one is in trouble"
   var loading = Loading(Frozen.of(summer()), [5, 4, 4])
   loading.put(1, 0)
   loading.put(0, 2)
-  expect describe_rejected(Rejected { loading, trouble: :no_capacity(2) })
+  setback = Setback { trouble: :no_capacity(2), outside: 16.0 }
+  expect describe_rejected(Rejected { loading, setback })
     == "\nRejected: 2 pallets, as milk | (empty) | frozen fish\n"
-      + "  In that plan, the table has no capacity for compartment 3 at that temperature.\n"
+      + "  In that plan, the table has no capacity for compartment 3 at that temperature, "
+      + "in weather of 16.0 °C.\n"
 }
 
 test "it says so if the search was cut short, unless everything is loaded" {

@@ -3,14 +3,14 @@
 // It tries every number of compartments, every order of the goods' ranges in them and every
 // position of the walls. Each of those is filled, and then trimmed until the unit can hold it.
 // With produce heat that's only a good start, which the mixes module then improves on.
-import ./cooling { Load, Trouble, Zone, running_time }
+import ./cooling { Load, Zone, running_time }
 import ./draft { Draft, Room, Supply }
 import ./job { Goods, Job }
 import ./layout { Layout, layouts }
 import ./leftovers { Outcome }
 import ./loading { Loading, with_pallets }
 import ./mixes
-import ./plan { Plan }
+import ./plan { Plan, Setback }
 import ./temperature { Range }
 import ./unit { Percent }
 
@@ -114,7 +114,7 @@ fn Search.trim(edit self, layout: Layout, take draft: Draft) {
     if not @would_improve(draft.pallet_count(), running_time(duties)) { return }
 
     // This is much quicker than approval, and is where most drafts fail.
-    _ = load.hold(@job.unit, @job.forecast.min)
+    _ = plan.check_weather(load, @job.unit, @job.forecast.min)
     @best = plan.approve(@loading(layout, draft))
     return
   }
@@ -130,8 +130,8 @@ fn Search.filled(self, rooms: [Room], order: [Size]) -> Draft {
 // When a room is overchilled, fills it again with only the goods that can stand that.
 fn Search.try_rooms(edit self, layout: Layout, take rooms: List<Room>, order: [Size]) {
   loop {
-    @trim(layout, @filled(rooms, order)) catch trouble {
-      :overchilled(index, reached) = trouble else return
+    @trim(layout, @filled(rooms, order)) catch setback {
+      :overchilled(index, reached) = setback.trouble else return
       edit room = rooms[index]
       room.temperatures.min = reached
       if room.admits(@job.goods[room.anchor else panic("an empty room is never too cold")]) {
@@ -195,13 +195,13 @@ fn Search.try_all(edit self, order: [Size]) {
 }
 
 // A loading with more pallets than the best plan, and why the unit can't hold it.
-pub data Rejected { loading: Loading, trouble: Trouble }
+pub data Rejected { loading: Loading, setback: Setback }
 
 spec fn is_rightly_rejected(rejected: Rejected, job: Frozen<Job>, more_than: Int) -> Bool {
   identical(rejected.loading.job, job)
     and rejected.loading.pallet_count() > more_than
-    and plan.approve(rejected.loading) fails trouble
-    and trouble == rejected.trouble
+    and plan.approve(rejected.loading) fails setback
+    and setback == rejected.setback
 }
 
 fn Search.rejected(self, more_than: Int) -> Rejected? {
@@ -211,7 +211,7 @@ fn Search.rejected(self, more_than: Int) -> Rejected? {
   loading = @loading(fullest.layout, @filled(fullest.rooms, @coolest_first))
   if loading.pallet_count() <= more_than { return none }
 
-  _ = plan.approve(loading) catch trouble { return Rejected { loading, trouble } }
+  _ = plan.approve(loading) catch setback { return Rejected { loading, setback } }
   none
 }
 

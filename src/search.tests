@@ -267,10 +267,10 @@ test "the fullest loading that the unit can't hold is kept, with its trouble" {
 
   job.forecast.max = 44.0
   expect run(Frozen.of(job)).rejected?.loading.pallet_count() == 24
-  expect run(Frozen.of(job)).rejected is some(Rejected { trouble: :overloaded(_), .. })
+  expect run(Frozen.of(job)).rejected?.setback.trouble is some(:overloaded(_))
 
   job.forecast = Range { min: 4.0, max: 20.0 }
-  expect run(Frozen.of(job)).rejected is some(Rejected { trouble: :overchilled(_, _), .. })
+  expect run(Frozen.of(job)).rejected?.setback.trouble is some(:overchilled(_, _))
 }
 
 test "a loading is only said to be rejected if it has more pallets than the plan" (seed: Int) {
