@@ -3,7 +3,7 @@
 // Heat reaches a compartment from outside, from its produce and through the walls from its
 // neighbors. If that would take it above its thermostat, the evaporator removes the surplus. If
 // not, the evaporator is idle, and the compartment sinks until its gains and losses cancel, which
-// is how a frozen neighbor overchills it.
+// is how a frozen neighbor overchills it. A heater stops that, by making up what's missing.
 //
 // The answer is exact. Conductances are in mW per degree and temperatures in tenths of a degree, so
 // heat is in tenths of a mW.
@@ -18,7 +18,13 @@ pub type Conductance = Int where 1 <= it <= 40_000_000
 pub type ProduceHeat = Int where 0 <= it <= 100_000_000_000
 
 // A compartment. An empty one has no thermostat, and its evaporator is off.
-pub data Cell { to_outside: Conductance, produce: ProduceHeat, thermostat: Celsius? }
+// `heats_at` is the temperature that its heater keeps it from sinking below, if one is on.
+pub data Cell {
+  to_outside: Conductance,
+  produce: ProduceHeat,
+  thermostat: Celsius?,
+  heats_at: Celsius? = none,
+} where heats_at is not some(bottom) or (thermostat is some(top) and bottom <= top)
 
 pub type Cells = List<Cell> where 1 <= it.size <= 3
 
@@ -48,14 +54,27 @@ pub spec fn heat_into(network: Network, at: Temperatures, index: Int) -> Int {
 }
 
 // The compartment is no warmer than its thermostat, and is only cooled while it's at it.
-pub spec fn is_balanced(network: Network, at: Temperatures, index: Int) -> Bool {
+spec fn obeys_thermostat(network: Network, at: Temperatures, index: Int) -> Bool {
   heat = heat_into(network, at, index)
-  thermostat = network.cells.get(index)?.thermostat else return heat == 0
+  thermostat = network.cells.get(index)?.thermostat else return heat <= 0
   margin = thermostat.units * at.scale - at.scaled[index]
-  heat >= 0 and margin >= 0 and (heat == 0 or margin == 0)
+  margin >= 0 and (heat <= 0 or margin == 0)
 }
 
-// Returns the heat that flows into a compartment, multiplied by the scale.
+// The compartment is no colder than its heater is set, and is only heated while it's at that.
+spec fn obeys_heater(network: Network, at: Temperatures, index: Int) -> Bool {
+  heat = heat_into(network, at, index)
+  heats_at = network.cells.get(index)?.heats_at else return heat >= 0
+  margin = at.scaled[index] - heats_at.units * at.scale
+  margin >= 0 and (heat >= 0 or margin == 0)
+}
+
+pub spec fn is_balanced(network: Network, at: Temperatures, index: Int) -> Bool {
+  obeys_thermostat(network, at, index) and obeys_heater(network, at, index)
+}
+
+// Returns the heat that flows into a compartment, multiplied by the scale. The evaporator
+// removes that much, and if it's negative, the heater makes it up.
 pub fn Network.inflow(self, at: Temperatures, index: Size) -> i128 {
   require index < @cells.size
   claim result == heat_into(self, at, index)
@@ -68,27 +87,20 @@ pub fn Network.inflow(self, at: Temperatures, index: Size) -> i128 {
   inflow
 }
 
-// Either the heat balances with the evaporator idle, or the evaporator holds the compartment at its
-// thermostat by cooling. It never heats.
-pub fn Network.is_steady(self, at: Temperatures, index: Size) -> Bool {
-  require index < @cells.size
-  claim result == is_balanced(self, at, index)
-
-  inflow = @inflow(at, index)
-  thermostat = @cells[index].thermostat else return inflow == 0
-  setting = at.scale * thermostat.units
-  if inflow == 0 { at.scaled[index] <= setting } else { inflow > 0 and at.scaled[index] == setting }
+// Returns none if the compartment drifts.
+fn Cell.held_at(self, is_heated: Bool, is_idle: Bool) -> Celsius? {
+  if is_heated { @heats_at } else if is_idle { none } else { @thermostat }
 }
 
 // Says that own × T[i] = front × T[i - 1] + rear × T[i + 1] + constant.
 data Equation { own: i128, front: i128 = 0, rear: i128 = 0, constant: i128 }
 
-fn Network.equation(self, index: Size, is_idle: Bool) -> Equation {
+fn Network.equation(self, index: Size, is_heated: Bool, is_idle: Bool) -> Equation {
   claim is_dominant(result)
 
   cell = @cells.get(index) else return Equation { own: 1, constant: 0 }
-  if not is_idle and cell.thermostat is some(thermostat) {
-    return Equation { own: 1, constant: thermostat.units }
+  if cell.held_at(is_heated, is_idle) is some(setting) {
+    return Equation { own: 1, constant: setting.units }
   }
 
   front = if index > 0 { @wall } else { 0 }
@@ -131,60 +143,92 @@ fn solve(a: Equation, b: Equation, c: Equation) -> Temperatures {
   at
 }
 
-// Returns the temperatures if the idle compartments drift, and the rest are at their thermostats.
-fn Network.solved(self, idle: [Bool; 3]) -> Temperatures {
+// Returns the temperatures if the idle compartments drift, and the rest are at their settings.
+fn Network.solved(self, heated: [Bool; 3], idle: [Bool; 3]) -> Temperatures {
   claim never panics
   claim is_modest(result)
-  claim every index in 0..@cells.size { is_solved(self, idle, result, index) }
+  claim every index in 0..@cells.size { is_solved(self, heated, idle, result, index) }
 
-  a = @equation(0, idle[0])
-  b = @equation(1, idle[1])
-  c = @equation(2, idle[2])
+  a = @equation(0, heated[0], idle[0])
+  b = @equation(1, heated[1], idle[1])
+  c = @equation(2, heated[2], idle[2])
   at = solve(a, b, c)
-  prove is_solved(self, idle, at, 0)
-  prove if @cells.size > 1 { is_solved(self, idle, at, 1) }
-  prove if @cells.size > 2 { is_solved(self, idle, at, 2) }
+  prove is_solved(self, heated, idle, at, 0)
+  prove if @cells.size > 1 { is_solved(self, heated, idle, at, 1) }
+  prove if @cells.size > 2 { is_solved(self, heated, idle, at, 2) }
   at
 }
 
-// Starts with every compartment at its thermostat, and lets go of one that would need heating.
+// Returns the temperatures if just the heated compartments are held at their heaters' settings.
+//
+// It starts with every other one at its thermostat, and lets go of one that would need heating.
 // That can only cool the others, so none that's been let go has to be held again.
-pub fn Network.settle(self) -> Temperatures {
+fn Network.cooled(self, heated: [Bool; 3]) -> Temperatures {
   claim never panics
-  claim result.scale > 0
-  claim every index in 0..@cells.size { @is_steady(result, index) }
-  claim every index in 0..@cells.size { is_balanced(self, result, index) }
+  claim is_modest(result)
+  claim every index in 0..@cells.size { is_cooled(self, heated, result, index) }
 
   var idle = [false; 3]
   spec var before = Temperatures { scaled: [0; 3], scale: 1 }
   for round in 0..@cells.size + 1 {
-    invariant round <= idle_count(idle) and every index in @cells.size..3 { not idle[index] }
-    invariant idle_count(idle) == 0 or is_upper_bound(self, idle, before)
+    invariant round <= true_count(idle) and every index in @cells.size..3 { not idle[index] }
+    invariant true_count(idle) == 0 or is_upper_bound(self, heated, idle, before)
 
-    at = @solved(idle)
-    proof stays_below_thermostats(self, idle, before, at)
+    at = @solved(heated, idle)
+    proof stays_below_thermostats(self, heated, idle, before, at)
     spec was_idle = idle
     var is_settled = true
     for index in 0..@cells.size {
       invariant every other in 0..3 {
-        idle[other] == (was_idle[other] or (other < index and not is_balanced(self, at, other)))
+        idle[other] == (was_idle[other] or (other < index and is_let_go(self, heated, at, other)))
       }
 
-      invariant is_settled == every other in 0..index { is_balanced(self, at, other) }
+      invariant is_settled == every other in 0..index { not is_let_go(self, heated, at, other) }
 
-      if not @is_steady(at, index) {
+      if not heated[index] and @inflow(at, index) < 0 {
         idle[index] = true
         is_settled = false
       }
     }
 
-    if is_settled and at.scale > 0 { return at }
+    if is_settled { return at }
 
-    proof one_more_is_let_go(self, was_idle, idle, at)
+    proof one_more_is_let_go(self, heated, was_idle, idle, at)
     spec before = at
   }
 
   panic("each round lets go of a compartment, until the rest are steady")
+}
+
+fn Network.wants_heat(self, at: Temperatures, index: Size) -> Bool {
+  @cells.get(index)?.heats_at is some(bottom) and at.scaled[index] < at.scale * bottom.units
+}
+
+// Heats each compartment that would be too cold with no heaters, and then turns off any heater that
+// the others make needless. That can only warm the rest, so none has to be turned on again.
+pub fn Network.settle(self) -> Temperatures {
+  claim never panics
+  claim result.scale > 0
+  claim every index in 0..@cells.size { is_balanced(self, result, index) }
+
+  var at = @cooled([false; 3])
+  var heated = [@wants_heat(at, 0), @wants_heat(at, 1), @wants_heat(at, 2)]
+  if heated == [false; 3] { return at }
+
+  for _ in 0..@cells.size + 1 {
+    at = @cooled(heated)
+    var is_settled = true
+    for index in 0..@cells.size {
+      if heated[index] and @inflow(at, index) > 0 {
+        heated[index] = false
+        is_settled = false
+      }
+    }
+
+    if is_settled { return at }
+  }
+
+  panic("each round turns off a heater, until the rest are needed")
 }
 
 // Rounding down keeps a comparison with the bottom of a range exact.

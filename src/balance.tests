@@ -3,7 +3,12 @@ fn cell(to_outside: Int, thermostat: Celsius?, produce: Int = 0) -> Cell {
   Cell { to_outside: to_outside * 1000, produce: produce * heat_per_watt, thermostat }
 }
 
-// Returns each compartment's temperature, and the watts that its evaporator removes.
+fn heated(to_outside: Int, bottom: Celsius, top: Celsius, produce: Int = 0) -> Cell {
+  Cell { ..cell(to_outside, top, produce), heats_at: bottom }
+}
+
+// Returns each compartment's temperature, and the watts that its evaporator removes. Those that its
+// heater adds are negative.
 fn settled(take cells: Cells, outside: Celsius) -> List<(Degrees, Int)> {
   network = Network { cells, wall: 10_000, outside }
   at = network.settle()
@@ -37,6 +42,33 @@ test "an empty compartment settles between its neighbors and the weather" {
     == [(-20.0, 1280), (8.0, 0), (14.0, 260)]
 }
 
+test "a heater holds the bottom of the range, and above that the compartment drifts" {
+  milk = heated(20, 1.0, 4.0, produce: 100)
+  expect settled([milk], -10.0) == [(1.0, -120)]
+  expect settled([milk], -2.5) == [(2.5, 0)]
+  expect settled([milk], 30.0) == [(4.0, 620)]
+}
+
+test "a range of one temperature is either heated or cooled" {
+  expect settled([heated(20, 0.0, 0.0)], -5.0) == [(0.0, -100)]
+  expect settled([heated(20, 0.0, 0.0)], 5.0) == [(0.0, 100)]
+}
+
+test "heating a compartment adds to its neighbor's cooling" {
+  expect settled([cell(20, -20.0), cell(10, 14.0)], 0.0) == [(-20.0, 500), (-10.0, 0)]
+  expect settled([cell(20, -20.0), heated(10, 13.0, 14.0)], 0.0) == [(-20.0, 730), (13.0, -460)]
+}
+
+test "a heater stays off if its neighbor's is enough" {
+  expect settled([heated(10, 1.0, 8.0), heated(10, 12.0, 14.0)], 0.0) == [(6.0, 0), (12.0, -180)]
+  expect settled([heated(10, 1.0, 4.0), heated(10, 12.0, 14.0)], 0.0) == [(4.0, 40), (12.0, -200)]
+}
+
+test "one heater can spare the next, which then spares the last" {
+  expect settled([heated(10, 20.0, 22.0), heated(10, 1.0, 9.0), heated(10, 1.0, 9.0)], 0.0)
+    == [(20.0, -320), (8.0, 0), (4.0, 0)]
+}
+
 test "every network settles" (network: Network) { expect network.settle().scale > 0 }
 
 test "the largest and smallest numbers settle" {
@@ -51,10 +83,16 @@ test "the largest and smallest numbers settle" {
   expect Network { cells, wall: each(1, 40_000_000), outside: each(-80.0, 80.0) }.settle().scale > 0
 }
 
-data ModestCell { to_outside: Int, produce: u8, thermostat: Celsius? } where 2 <= to_outside <= 40
+data ModestCell { to_outside: Int, produce: u8, thermostat: Celsius?, depth: u8? }
+  where 2 <= to_outside <= 40
 
-// The model lets time pass: each compartment warms by the heat that reaches it, and a thermostat
-// cuts off the top.
+// The heater, if there's one, is set `depth` tenths of a degree below the thermostat.
+fn ModestCell.heats_at(self) -> Celsius? {
+  max((try @thermostat) - Degrees.units(try @depth), temperature.lowest)
+}
+
+// The model lets time pass: each compartment warms by the heat that reaches it, a thermostat cuts
+// off the top, and a heater the bottom.
 test "agrees with a trailer that's left running" (
   first: ModestCell,
   others: [ModestCell; 2],
@@ -73,10 +111,17 @@ test "agrees with a trailer that's left running" (
 
       degrees[index] += watts / 60.0
       if one.thermostat is some(top) { degrees[index] = min(degrees[index], F64(top.units) / 10.0) }
+      if one.heats_at() is some(bottom) {
+        degrees[index] = max(degrees[index], F64(bottom.units) / 10.0)
+      }
     }
   }
 
-  cells = given.map(one => cell(one.to_outside, one.thermostat, one.produce))
+  cells = given.map(one => Cell {
+    ..cell(one.to_outside, one.thermostat, one.produce),
+    heats_at: one.heats_at(),
+  })
+
   at = Network { cells, wall: 10_000, outside }.settle()
   for index, expected in degrees {
     expect (F64(at.scaled[index]) / F64(at.scale) / 10.0 - expected).abs() < 0.000001

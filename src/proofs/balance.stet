@@ -81,9 +81,16 @@ proof fn scale_is_positive(a: Equation, b: Equation, c: Equation) {
   claim c.own * (a.own * b.own - a.rear * b.front) > a.own * b.rear * c.front
 }
 
-spec fn is_solved(network: Network, idle: [Bool; 3], at: Temperatures, index: Int) -> Bool {
-  if network.cells.get(index)?.thermostat is some(thermostat) and not idle[index] {
-    at.scaled[index] == thermostat.units * at.scale
+spec fn is_solved(
+  network: Network,
+  heated: [Bool; 3],
+  idle: [Bool; 3],
+  at: Temperatures,
+  index: Int,
+) -> Bool {
+  cell = network.cells.get(index) else return true
+  if cell.held_at(heated[index], idle[index]) is some(setting) {
+    at.scaled[index] == setting.units * at.scale
   } else {
     heat_into(network, at, index) == 0
   }
@@ -94,16 +101,33 @@ spec fn is_not_too_warm(network: Network, at: Temperatures, index: Int) -> Bool 
   at.scaled[index] <= thermostat.units * at.scale
 }
 
-spec fn idle_count(idle: [Bool; 3]) -> Int {
-  (if idle[0] { 1 } else { 0 }) + (if idle[1] { 1 } else { 0 }) + (if idle[2] { 1 } else { 0 })
+// The compartment would need heating to stay where it is, and doesn't get it.
+spec fn is_let_go(network: Network, heated: [Bool; 3], at: Temperatures, index: Int) -> Bool {
+  0 <= index < 3 and not heated[index] and heat_into(network, at, index) < 0
+}
+
+// A heated compartment is at its heater's setting, and any other is steady with no heater.
+spec fn is_cooled(network: Network, heated: [Bool; 3], at: Temperatures, index: Int) -> Bool {
+  if index < 0 or index >= network.cells.size { return true }
+  if heated[index] { return is_solved(network, heated, [false; 3], at, index) }
+  obeys_thermostat(network, at, index) and heat_into(network, at, index) >= 0
+}
+
+spec fn true_count(flags: [Bool; 3]) -> Int {
+  (if flags[0] { 1 } else { 0 }) + (if flags[1] { 1 } else { 0 }) + (if flags[2] { 1 } else { 0 })
 }
 
 // None is above its thermostat, and the ones that drift could only get colder.
-spec fn is_upper_bound(network: Network, idle: [Bool; 3], at: Temperatures) -> Bool {
+spec fn is_upper_bound(
+  network: Network,
+  heated: [Bool; 3],
+  idle: [Bool; 3],
+  at: Temperatures,
+) -> Bool {
   at.scale > 0 and every index in 0..network.cells.size {
     is_not_too_warm(network, at, index)
-      and if network.cells[index].thermostat is some(thermostat) and not idle[index] {
-        at.scaled[index] == thermostat.units * at.scale
+      and if network.cells[index].held_at(heated[index], idle[index]) is some(setting) {
+        at.scaled[index] == setting.units * at.scale
       } else {
         heat_into(network, at, index) <= 0
       }
@@ -112,33 +136,35 @@ spec fn is_upper_bound(network: Network, idle: [Bool; 3], at: Temperatures) -> B
 
 proof fn stays_below_thermostats(
   network: Network,
+  heated: [Bool; 3],
   idle: [Bool; 3],
   before: Temperatures,
   at: Temperatures,
 ) {
-  require idle_count(idle) == 0 or is_upper_bound(network, idle, before)
+  require true_count(idle) == 0 or is_upper_bound(network, heated, idle, before)
   require at.scale > 0
-    and every index in 0..network.cells.size { is_solved(network, idle, at, index) }
+    and every index in 0..network.cells.size { is_solved(network, heated, idle, at, index) }
   claim every index in 0..network.cells.size { is_not_too_warm(network, at, index) }
 
-  if idle_count(idle) > 0 { none_is_warmer(network, at, before) }
+  if true_count(idle) > 0 { none_is_warmer(network, at, before) }
 }
 
 proof fn one_more_is_let_go(
   network: Network,
+  heated: [Bool; 3],
   was_idle: [Bool; 3],
   idle: [Bool; 3],
   at: Temperatures,
 ) {
   require at.scale > 0 and every index in 0..network.cells.size {
-    is_solved(network, was_idle, at, index) and is_not_too_warm(network, at, index)
+    is_solved(network, heated, was_idle, at, index) and is_not_too_warm(network, at, index)
   }
 
   require every index in 0..3 {
     idle[index]
-      == (was_idle[index] or (index < network.cells.size and not is_balanced(network, at, index)))
+      == (was_idle[index] or (index < network.cells.size and is_let_go(network, heated, at, index)))
   }
 
-  require any index in 0..network.cells.size { not is_balanced(network, at, index) }
-  claim idle_count(idle) > idle_count(was_idle) and is_upper_bound(network, idle, at)
+  require any index in 0..network.cells.size { is_let_go(network, heated, at, index) }
+  claim true_count(idle) > true_count(was_idle) and is_upper_bound(network, heated, idle, at)
 }
