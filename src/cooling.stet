@@ -13,8 +13,8 @@ pub type Zones = List<Zone> where 1 <= it.size <= 3
 // A loaded trailer, from front to rear. Each zone has the evaporator with the same position.
 pub data Load { zones: Zones, wall: Conductance }
 
-// What a compartment settles at, and what that asks of its evaporator.
-pub data Duty { temperature: Degrees, watts: Int, share: Percent }
+// What a compartment settles at, and what that asks of its evaporator, in watts and in time.
+pub data Duty { temperature: Degrees, cooling: Int = 0, heating: Int = 0, share: Percent }
 
 pub type Trouble =
   | overchilled(zone: Size, temperature: Degrees)
@@ -24,17 +24,30 @@ pub type Trouble =
 // A thermostat is as warm as the goods allow, which is the best defense against overchilling.
 pub fn Zone.thermostat(self) -> Celsius? { @range?.max }
 
-pub fn Load.network(self, outside: Celsius) -> Network {
+// A heater is as low as the goods allow, and is off if there are none.
+pub fn Load.heats_at(self, unit: Unit, zone: Size) -> Celsius? {
+  if unit.evaporators[zone].heating > 0 { @zones[zone].range?.min } else { none }
+}
+
+pub fn Load.network(self, unit: Unit, outside: Celsius) -> Network {
+  require @zones.size <= unit.evaporators.size
   claim result.cells.size == @zones.size and result.outside == outside and result.wall == @wall
   claim every index, zone in @zones {
     cell = result.cells[index]
     cell.to_outside == zone.to_outside
       and cell.produce == zone.produce
       and cell.thermostat == zone.range?.max
+      and cell.heats_at == if unit.evaporators[index].heating > 0 { zone.range?.min } else { none }
   }
 
-  cells = @zones.map(zone => {
-    Cell { to_outside: zone.to_outside, produce: zone.produce, thermostat: zone.thermostat() }
+  cells = List.filled_by(@zones.size, index => {
+    zone = @zones[index]
+    Cell {
+      to_outside: zone.to_outside,
+      produce: zone.produce,
+      thermostat: zone.thermostat(),
+      heats_at: @heats_at(unit, index),
+    }
   })
 
   Network { cells, wall: @wall, outside }
@@ -46,7 +59,7 @@ spec fn divided_up(amount: Int, by: Int) -> Int {
 
 fn divide_up(amount: i128, by: i128) -> Int { Int((amount + by - 1).floor_div(by)) }
 
-// Returns the share of the time that it takes to remove heat / scale, rounded up.
+// Returns the share of the time that it takes to remove or add heat / scale, rounded up.
 fn share_of_time(heat: i128, scale: i128, capacity: Int) -> Percent {
   require heat > 0 and scale > 0 and capacity > 0
   claim result.units * capacity * heat_per_watt * scale >= heat * 10_000
@@ -62,12 +75,16 @@ pub spec fn capacity_for(unit: Unit, network: Network, zone: Size) -> Int {
   unit.capacity(zone, network.outside, thermostat)
 }
 
-// Running for this share of the time, the zone's evaporator removes all the heat that flows in.
+// Running for this share of the time, the zone's evaporator removes all the heat that flows in, or
+// its heater makes up all that flows out.
 pub spec fn keeps_up(unit: Unit, network: Network, zone: Size, share: Percent) -> Bool {
   at = network.settle()
   capacity = capacity_for(unit, network, zone)
+  heating = unit.evaporators[zone].heating
+  heat = heat_into(network, at, zone)
   share >= 0.0
-    and share.units * capacity * heat_per_watt * at.scale >= heat_into(network, at, zone) * 10_000
+    and share.units * capacity * heat_per_watt * at.scale >= heat * 10_000
+    and share.units * heating * heat_per_watt * at.scale >= -heat * 10_000
 }
 
 // The zone has heat to remove, and its evaporator has no capacity to do that.
@@ -78,8 +95,12 @@ spec fn lacks_capacity(unit: Unit, network: Network, zone: Size) -> Bool {
 // The least share that keeps up, in hundredths of a percent.
 spec fn least_share(unit: Unit, network: Network, zone: Size) -> Int {
   at = network.settle()
-  removed = capacity_for(unit, network, zone) * heat_per_watt * at.scale
-  divided_up(heat_into(network, at, zone) * 10_000, removed)
+  heat = heat_into(network, at, zone)
+  if heat < 0 {
+    divided_up(-heat * 10_000, unit.evaporators[zone].heating * heat_per_watt * at.scale)
+  } else {
+    divided_up(heat * 10_000, capacity_for(unit, network, zone) * heat_per_watt * at.scale)
+  }
 }
 
 spec fn least_time(unit: Unit, network: Network) -> Int {
@@ -93,9 +114,28 @@ spec fn has_time(unit: Unit, network: Network) -> Bool {
     and every zone in 0..network.cells.size { not lacks_capacity(unit, network, zone) }
 }
 
+// The duty has the watts that the zone gains as cooling, or those that it loses as heating. They're
+// rounded up.
+spec fn has_watts(duty: Duty, network: Network, zone: Size) -> Bool {
+  at = network.settle()
+  heat = heat_into(network, at, zone)
+  watt = heat_per_watt * at.scale
+  (if heat > 0 {
+    (duty.cooling - 1) * watt < heat <= duty.cooling * watt
+  } else {
+    duty.cooling == 0
+  })
+    and if heat < 0 {
+      (duty.heating - 1) * watt < -heat <= duty.heating * watt
+    } else {
+      duty.heating == 0
+    }
+}
+
 fn duty(unit: Unit, network: Network, at: Temperatures, zone: Size) -> Duty {
   proved require zone < network.cells.size <= unit.evaporators.size and at == network.settle()
   proved require at.scale > 0 and is_balanced(network, at, zone)
+  proved require network.cells[zone].heats_at is none or unit.evaporators[zone].heating > 0
   claim if lacks_capacity(unit, network, zone) {
     fails :no_capacity(lacking) and lacking == zone
   } else {
@@ -104,17 +144,19 @@ fn duty(unit: Unit, network: Network, at: Temperatures, zone: Size) -> Duty {
 
   claim if succeeds { result.share.units == least_share(unit, network, zone) }
 
-  // The watts are rounded up.
-  claim if succeeds {
-    (result.watts - 1) * heat_per_watt * at.scale
-      < heat_into(network, at, zone)
-      <= result.watts * heat_per_watt * at.scale
-  }
+  claim if succeeds { has_watts(result, network, zone) }
 
   temperature = at.rounded_down(zone)
   heat = network.inflow(at, zone)
-  prove heat == heat_into(network, at, zone) and heat >= 0
-  if heat == 0 { return Duty { temperature, watts: 0, share: 0.0 } }
+  prove heat == heat_into(network, at, zone)
+  if heat == 0 { return Duty { temperature, share: 0.0 } }
+  if heat < 0 {
+    return Duty {
+      temperature,
+      heating: divide_up(-heat, at.scale * heat_per_watt),
+      share: share_of_time(-heat, at.scale, unit.evaporators[zone].heating),
+    }
+  }
 
   thermostat = network.cells[zone].thermostat else panic("an empty zone is never cooled")
   capacity = unit.capacity(zone, network.outside, thermostat)
@@ -123,7 +165,7 @@ fn duty(unit: Unit, network: Network, at: Temperatures, zone: Size) -> Duty {
 
   Duty {
     temperature,
-    watts: divide_up(heat, at.scale * heat_per_watt),
+    cooling: divide_up(heat, at.scale * heat_per_watt),
     share: share_of_time(heat, at.scale, capacity),
   }
 }
@@ -137,22 +179,23 @@ pub fn Load.duties(self, unit: Unit, outside: Celsius) -> List<Duty> {
     result.size == @zones.size
       and result.sum(each => each.share) <= unit.running_time
       and every zone in 0..@zones.size {
-        keeps_up(unit, @network(outside), zone, result[zone].share)
-          and result[zone].temperature == @network(outside).settle().rounded_down(zone)
+        keeps_up(unit, @network(unit, outside), zone, result[zone].share)
+          and result[zone].temperature == @network(unit, outside).settle().rounded_down(zone)
+          and has_watts(result[zone], @network(unit, outside), zone)
       }
   }
 
   // It only fails for good reason, and asks for no more time than it has to.
-  claim succeeds == has_time(unit, @network(outside))
+  claim succeeds == has_time(unit, @network(unit, outside))
   claim if succeeds {
     every zone in 0..@zones.size {
-      result[zone].share.units == least_share(unit, @network(outside), zone)
+      result[zone].share.units == least_share(unit, @network(unit, outside), zone)
     }
   }
 
   claim if fails trouble { is_real(trouble, self, unit, outside) }
 
-  network = @network(outside)
+  network = @network(unit, outside)
   at = network.settle()
   var duties = List<Duty>()
   for zone in 0..@zones.size { duties.push(duty(unit, network, at, zone)) }
@@ -172,20 +215,20 @@ pub spec fn is_within(at: Temperatures, zone: Size, range: Range) -> Bool {
 }
 
 // The zone's exact steady temperature is in its range.
-pub spec fn stays_in_range(load: Load, outside: Celsius, zone: Size) -> Bool {
+pub spec fn stays_in_range(load: Load, unit: Unit, outside: Celsius, zone: Size) -> Bool {
   range = load.zones[zone].range else return true
-  is_within(load.network(outside).settle(), zone, range)
+  is_within(load.network(unit, outside).settle(), zone, range)
 }
 
 // Every zone stays in range, within the running time that the unit has.
 pub spec fn is_workable(load: Load, unit: Unit, outside: Celsius) -> Bool {
-  has_time(unit, load.network(outside))
-    and every zone in 0..load.zones.size { stays_in_range(load, outside, zone) }
+  has_time(unit, load.network(unit, outside))
+    and every zone in 0..load.zones.size { stays_in_range(load, unit, outside, zone) }
 }
 
 // The trouble is real, and so are its numbers.
 pub spec fn is_real(trouble: Trouble, load: Load, unit: Unit, outside: Celsius) -> Bool {
-  network = load.network(outside)
+  network = load.network(unit, outside)
   match trouble {
     :overchilled(zone, reached) => zone < load.zones.size
       and reached == network.settle().rounded_down(zone)
@@ -201,7 +244,7 @@ pub fn Load.hold(self, unit: Unit, outside: Celsius) -> List<Duty> {
   require @zones.size <= unit.evaporators.size
   claim if succeeds {
     result == @duties(unit, outside)
-      and every zone in 0..@zones.size { stays_in_range(self, outside, zone) }
+      and every zone in 0..@zones.size { stays_in_range(self, unit, outside, zone) }
   }
 
   claim succeeds == is_workable(self, unit, outside)
@@ -214,10 +257,10 @@ pub fn Load.hold(self, unit: Unit, outside: Celsius) -> List<Duty> {
       fail Trouble.overchilled(index, temperature)
     }
 
-    spec network = @network(outside)
+    spec network = @network(unit, outside)
     spec at = network.settle()
     prove temperature.units * at.scale <= at.scaled[index]
-    prove stays_in_range(self, outside, index)
+    prove stays_in_range(self, unit, outside, index)
   }
 
   duties
@@ -229,13 +272,13 @@ pub proof fn a_good_load_is_accepted(load: Load, unit: Unit, outside: Celsius, s
   require shares.size == load.zones.size <= unit.evaporators.size
   require shares.sum() <= unit.running_time
   require every zone in 0..load.zones.size {
-    stays_in_range(load, outside, zone)
-      and keeps_up(unit, load.network(outside), zone, shares[zone])
+    stays_in_range(load, unit, outside, zone)
+      and keeps_up(unit, load.network(unit, outside), zone, shares[zone])
   }
 
   claim is_workable(load, unit, outside)
 
-  network = load.network(outside)
+  network = load.network(unit, outside)
   no_less_keeps_up(unit, network, 0, shares[0])
   if shares.size > 1 { no_less_keeps_up(unit, network, 1, shares[1]) }
   if shares.size > 2 { no_less_keeps_up(unit, network, 2, shares[2]) }

@@ -6,6 +6,14 @@ fn flat_unit(running_time: RunningTime = 100.0) -> Unit {
   Unit { running_time, outside: [50.0], inside: [-20.0], evaporators }
 }
 
+// The same, with heaters of these watts.
+fn heating_unit(front: Int, rear: Int, running_time: RunningTime = 100.0) -> Unit {
+  var unit = flat_unit(running_time)
+  unit.evaporators[0].heating = front
+  unit.evaporators[1].heating = rear
+  unit
+}
+
 // Both zones gain 20 W per degree from outside, and the wall passes 10.
 fn pair(front: Range?, rear: Range?, rear_watts: Int = 0) -> Load {
   Load {
@@ -23,8 +31,8 @@ const bananas = Range { min: 13.0, max: 14.0 }
 
 test "each evaporator's share is its heat over its own capacity" {
   expect pair(fish, milk).hold(flat_unit(), 30.0) == [
-    Duty { temperature: -20.0, watts: 1240, share: 31.0 },
-    Duty { temperature: 4.0, watts: 280, share: 14.0 },
+    Duty { temperature: -20.0, cooling: 1240, share: 31.0 },
+    Duty { temperature: 4.0, cooling: 280, share: 14.0 },
   ]
 }
 
@@ -39,8 +47,7 @@ test "a share is rounded up" {
 }
 
 test "bananas beside fish are overchilled, unless their own heat saves them" {
-  expect pair(fish, bananas).hold(flat_unit(), 29.5)[1]
-    == Duty { temperature: 13.0, watts: 0, share: 0.0 }
+  expect pair(fish, bananas).hold(flat_unit(), 29.5)[1] == Duty { temperature: 13.0, share: 0.0 }
   expect pair(fish, bananas).hold(flat_unit(), 29.4) fails Trouble.overchilled(1, 12.9)
   expect pair(fish, bananas, 2).hold(flat_unit(), 29.4)[1].temperature == 13.0
 }
@@ -48,4 +55,38 @@ test "bananas beside fish are overchilled, unless their own heat saves them" {
 test "goods that are colder than the table can't be cooled" {
   ice_cream = Range { min: -30.0, max: -20.1 }
   expect pair(milk, ice_cream).hold(flat_unit(), 30.0) fails Trouble.no_capacity(1)
+}
+
+test "a heater's share is its heat over its own watts, rounded up" {
+  // The bananas lose 260 W to the weather and 330 to the fish.
+  expect pair(fish, bananas).hold(heating_unit(0, 3000), 0.0) == [
+    Duty { temperature: -20.0, cooling: 730, share: 18.25 },
+    Duty { temperature: 13.0, heating: 590, share: 19.67 },
+  ]
+}
+
+test "heating and cooling share the same running time" {
+  expect pair(fish, bananas).hold(heating_unit(0, 3000, 37.92), 0.0) succeeds
+  expect pair(fish, bananas).hold(heating_unit(0, 3000, 37.91), 0.0) fails Trouble.overloaded(37.92)
+}
+
+test "produce heat spares the heater" {
+  expect pair(fish, bananas, 500).hold(heating_unit(0, 3000), 0.0)[1].heating == 90
+}
+
+test "an empty zone isn't heated, and the watts of heating are rounded up" {
+  // The milk loses 20 + 6⅔ W for each of 11 degrees.
+  expect pair(none, milk).hold(heating_unit(3000, 3000), -10.0) == [
+    Duty { temperature: -6.4, share: 0.0 },
+    Duty { temperature: 1.0, heating: 294, share: 9.78 },
+  ]
+}
+
+test "a zone with no heater is overchilled, though the one beside it has a heater" {
+  expect pair(milk, bananas).hold(heating_unit(3000, 0), 1.0) fails Trouble.overchilled(1, 1.0)
+}
+
+test "goods that are colder than the table can still be heated" {
+  vaccine = Range { min: -30.0, max: -25.0 }
+  expect pair(vaccine, none).hold(heating_unit(3000, 0), -36.0)[0].heating == 160
 }

@@ -110,6 +110,23 @@ test "a mistake in the trailer or the unit is refused, with its place" {
   expect complaint(`"max": 32`, `"max": 50.1`).starts_with("forecast_c.max is above the last")
 }
 
+test "an evaporator has a heater of 0 to 1,000,000 whole watts, or none" {
+  expect not read(summer).unit.can_heat()
+
+  table_end = "5300, 6400]]"
+  watts = each(0, 1, 1_000_000)
+  unit = read(summer.replace(table_end, "{table_end}, \"heating_w\": {watts}")).unit
+  expect unit.evaporators.map(evaporator => evaporator.heating) == [watts, 0, 0]
+  expect unit.can_heat() == (watts > 0)
+}
+
+test "any other heating_w is refused, with its place" {
+  table_end = "5300, 6400]]"
+  value = each("-1", "1000001", "2.5", "null", "true", `"3000"`)
+  expect complaint(table_end, "{table_end}, \"heating_w\": {value}")
+    .starts_with(`"unit.evaporators[0].heating_w": `)
+}
+
 test "a capacity table with a temperature twice, or a number too many, is refused" {
   expect complaint("[20, 35, 50]", "[20, 35, 35]")
     == `"unit.outside_c": must list one or more temperatures, from cold to warm`

@@ -128,7 +128,7 @@ fn Mixer.mildest(self, mix: Mix, settings: Climates) -> Climates? {
     zone.produce += min(headroom, @heat(mix, settings, 1 << room, mix.free[room], :hottest))
   }
 
-  night = warmest.network(@job.forecast.min).settle()
+  night = warmest.network(@job.unit, @job.forecast.min).settle()
   var climates = settings
   for room, zone in warmest.zones {
     range = zone.range else continue

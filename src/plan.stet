@@ -13,14 +13,14 @@ pub fn holds(load: Load, unit: Unit, outside: Celsius) -> Bool {
 
   // Nothing is too warm or too cold.
   claim if result {
-    every zone in 0..load.zones.size { stays_in_range(load, outside, zone) }
+    every zone in 0..load.zones.size { stays_in_range(load, unit, outside, zone) }
   }
 
   // The evaporators keep up, within the running time that the unit has.
   claim if result {
     duties = load.duties(unit, outside)
     duties.sum(each => each.share) <= unit.running_time and every zone in 0..load.zones.size {
-      keeps_up(unit, load.network(outside), zone, duties[zone].share)
+      keeps_up(unit, load.network(unit, outside), zone, duties[zone].share)
     }
   }
 
@@ -66,14 +66,14 @@ pub proof fn nothing_spoils(plan: Plan, outside: Celsius, zone: Size, goods: Siz
   require zone < plan.loading.compartments.size
     and plan.loading.compartments[zone].pallets.has(goods)
   claim is_within(
-    plan.loading.load().network(outside).settle(),
+    plan.loading.load().network(plan.loading.job.unit, outside).settle(),
     zone,
     plan.loading.job.goods[goods].range,
   )
 
   load = plan.loading.load()
   prove holds(load, plan.loading.job.unit, outside)
-  prove stays_in_range(load, outside, zone)
+  prove stays_in_range(load, plan.loading.job.unit, outside, zone)
 }
 
 // What goes wrong, and in which weather.

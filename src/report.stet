@@ -69,7 +69,7 @@ fn cooling_table(plan: Plan) -> Text {
       compartment.zone.range.map(range => "{range.min} to {range.max} °C") else empty_label,
       compartment.zone.thermostat().map(setting => "{setting} °C") else "off",
       "{duty.temperature} °C",
-      "{duty.watts} W",
+      "{duty.cooling} W",
       "{duty.share}%",
     ])
   }

@@ -171,7 +171,7 @@ test "the page says just what the plan does, slot by slot and number by number" 
     expect one.rows.flat_map(row => row) == slots
 
     duty = plan.duties[index]
-    expect (one.settles_at, one.watts, one.share) == (duty.temperature, duty.watts, duty.share)
+    expect (one.settles_at, one.watts, one.share) == (duty.temperature, duty.cooling, duty.share)
   }
 
   var left = List<page.LeftBehind>()

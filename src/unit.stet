@@ -13,8 +13,9 @@ pub type Axis = List<Celsius>
     "must list one or more temperatures, from cold to warm"
 
 // What an evaporator removes while it has the compressor to itself. There's a row for each outside
-// temperature, and a column for each inside one.
-pub data Evaporator { capacity: List<List<Capacity>> }
+// temperature, and a column for each inside one. `heating` is what it gives while heating, in any
+// weather, and is 0 if it has no heater.
+pub data Evaporator { capacity: List<List<Capacity>>, heating: Capacity = 0 }
 
 pub type Evaporators = List<Evaporator> where 1 <= it.size <= max_evaporators
 pub type RunningTime = Percent where 0.0 <= it <= 100.0
@@ -30,13 +31,18 @@ pub data Unit {
       and every row in evaporator.capacity { row.size == inside.size }
   }, "needs a row in each capacity_w for each outside_c, with a number for each inside_c"
 
-pub Evaporator is Json { capacity as "capacity_w" }
+pub Evaporator is Json {
+  capacity as "capacity_w"
+  heating as "heating_w"
+}
 
 pub Unit is Json {
   running_time as "running_time_percent"
   outside as "outside_c"
   inside as "inside_c"
 }
+
+pub fn Unit.can_heat(self) -> Bool { @evaporators.any(evaporator => evaporator.heating > 0) }
 
 // The table says nothing about hotter weather than this.
 pub fn Unit.hottest_rated(self) -> Celsius {
