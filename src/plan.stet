@@ -1,10 +1,12 @@
 // A loading that the unit can hold through the forecast, and the weather that it withstands. Only
 // `approve` makes one, so no mistake in the search can put a bad plan in print.
 import ./balance { Temperatures }
-import ./cooling { Duty, Load, Trouble, is_real, is_within, is_workable, keeps_up, stays_in_range }
+import ./cooling {
+  Duty, Load, Trouble, is_real, is_within, is_workable, keeps_up, running_time, stays_in_range,
+}
 import ./loading { Loading }
 import ./temperature { Celsius, Degrees, Range }
-import ./unit { Unit }
+import ./unit { Percent, Unit }
 
 const step: Degrees = 0.1
 
@@ -47,9 +49,17 @@ spec fn is_the_coldest(load: Load, unit: Unit, coldest: Celsius) -> Bool {
   coldest == temperature.lowest or not holds(load, unit, coldest - step)
 }
 
+// Takes the total running time at the forecast's high and at its low, and returns the one that
+// plans are compared by.
+pub fn ranked_time(unit: Unit, at_high: Percent, at_low: Percent) -> Percent {
+  if unit.can_heat() { max(at_high, at_low) } else { at_high }
+}
+
 pub type Plan {
   pub readonly loading: Loading,
   pub readonly duties: List<Duty>,  // At the forecast's high.
+  pub readonly low_duties: List<Duty>,  // At its low.
+  pub readonly time: Percent,  // Of two plans with as many pallets, the one with less is better.
   pub readonly withstands: Range,
 }
   claim @withstands.min <= @loading.job.forecast.min
@@ -59,6 +69,7 @@ pub type Plan {
   claim is_the_coldest(@loading.load(), @loading.job.unit, @withstands.min)
   claim @withstands.max <= @loading.job.unit.hottest_rated()
   claim @duties == @loading.load().hold(@loading.job.unit, @loading.job.forecast.max)
+  claim @low_duties == @loading.load().hold(@loading.job.unit, @loading.job.forecast.min)
 
 // No pallet is ever outside its own range, in any weather that the plan says it withstands.
 pub proof fn nothing_spoils(plan: Plan, outside: Celsius, zone: Size, goods: Size) {
@@ -158,9 +169,8 @@ pub fn approve(loading: Loading) -> Plan fails Setback {
   unit = loading.job.unit
   forecast = loading.job.forecast
   check_forecast(load, unit, forecast)
-  Plan {
-    loading,
-    duties: check_weather(load, unit, forecast.max),
-    withstands: widen(load, unit, forecast),
-  }
+  duties = check_weather(load, unit, forecast.max)
+  low_duties = check_weather(load, unit, forecast.min)
+  time = ranked_time(unit, running_time(duties), running_time(low_duties))
+  Plan { loading, duties, low_duties, time, withstands: widen(load, unit, forecast) }
 }

@@ -6,10 +6,16 @@ import ./trailer { Meters, UValue }
 import ./unit { Percent }
 
 const summer_json: [u8] = embed "../examples/summer.json"
+const winter_json: [u8] = embed "../examples/winter.json"
 
 // Frozen fish, milk and bananas, in a trailer with 13 rows of 2 slots.
 pub fn summer() -> Job {
   job.read(summer_json) catch _ { panic("the example is a valid job") }
+}
+
+// The same in frost, with a heater in each compartment.
+pub fn winter() -> Job {
+  job.read(winter_json) catch _ { panic("the example is a valid job") }
 }
 
 pub fn goods(

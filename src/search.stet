@@ -11,7 +11,7 @@ import ./leftovers { Outcome }
 import ./loading { Loading, with_pallets }
 import ./mixes
 import ./plan { Plan, Setback }
-import ./temperature { Range }
+import ./temperature { Celsius, Range }
 import ./unit { Percent }
 
 fn positions(count: Size) -> List<Size> { List.filled_by(count, index => Size(index)) }
@@ -52,7 +52,7 @@ type Search {
   claim every method { identical(@job, old @job) }
 
 fn Search.would_improve(self, pallets: Int, time: Percent) -> Bool {
-  (-pallets, time) < (-@best.loading.pallet_count(), running_time(@best.duties))
+  (-pallets, time) < (-@best.loading.pallet_count(), @best.time)
 }
 
 fn Search.add_pallets(self, edit zone: Zone, goods: Size, count: Size) {
@@ -114,8 +114,9 @@ fn Search.trim(edit self, layout: Layout, take draft: Draft) {
     if not @would_improve(draft.pallet_count(), running_time(duties)) { return }
 
     // This is much quicker than approval, and is where most drafts fail.
-    _ = plan.check_weather(load, @job.unit, @job.forecast.min)
-    @best = plan.approve(@loading(layout, draft))
+    low_duties = plan.check_weather(load, @job.unit, @job.forecast.min)
+    time = plan.ranked_time(@job.unit, running_time(duties), running_time(low_duties))
+    if @would_improve(draft.pallet_count(), time) { @best = plan.approve(@loading(layout, draft)) }
     return
   }
 }
@@ -149,19 +150,30 @@ fn Search.room(self, anchor: Size?) -> Room {
   Room { slots: 0, anchor, temperatures: Range { min: thermostat, max: thermostat } }
 }
 
-// Returns the running time that the anchors need by themselves, which more pallets can only add to.
-// It's none if no running time would be enough.
-fn Search.least_running_time(self, layout: Layout, rooms: [Room]) -> Percent? {
+// Returns the running time that a load needs, though the unit may have less. It's none if no
+// running time would be enough.
+fn Search.time_needed(self, load: Load, outside: Celsius) -> Percent? {
+  duties = load.duties(@job.unit, outside) catch trouble {
+    return if trouble is :overloaded(time) { time } else { none }
+  }
+
+  running_time(duties)
+}
+
+// Returns the running time that the anchors need by themselves. With no heater, more pallets can
+// only add to it. With one it's a guess, since produce spares a heater.
+fn Search.anchors_time(self, layout: Layout, rooms: [Room]) -> Percent? {
   var load = copy layout.empty
   for index, room in rooms {
     if room.anchor is some(goods) { @add_pallets(edit load.zones[index], goods, 1) }
   }
 
-  duties = load.duties(@job.unit, @job.forecast.max) catch trouble {
-    return if trouble is :overloaded(time) { time } else { none }
+  at_high = try @time_needed(load, @job.forecast.max)
+  if @job.unit.can_heat() {
+    max(at_high, try @time_needed(load, @job.forecast.min))
+  } else {
+    at_high
   }
-
-  running_time(duties)
 }
 
 // Most positions of the walls are ruled out before they're filled.
@@ -174,7 +186,7 @@ fn Search.try_anchors(edit self, anchors: [Size?], walls: [Layout], order: [Size
     pallets = supply.most_pallets(layout.slots)
     if not @would_improve(pallets, 0.0) { continue }
 
-    time = @least_running_time(layout, rooms) else continue
+    time = @anchors_time(layout, rooms) else continue
     if @fullest is not some(known) or (-pallets, time) < (-known.pallets, known.time) {
       @fullest = Candidate { layout, rooms, pallets, time }
     }
@@ -236,9 +248,11 @@ pub fn run(job: Frozen<Job>, work: Int = mixes.usual_work) -> Found {
   search.try_all(coolest_first)
   if job.goods.any(goods => goods.heat > 0.0) {
     search.try_all(coolest_first.sorted_by(index => -job.goods[index].heat))
-    improved = mixes.improve(leftovers.top_up(search.best).plan, work)
-    search.best = improved.plan
-    is_cut_short = improved.is_cut_short
+    if not job.unit.can_heat() {
+      improved = mixes.improve(leftovers.top_up(search.best).plan, work)
+      search.best = improved.plan
+      is_cut_short = improved.is_cut_short
+    }
   }
 
   outcome = leftovers.top_up(search.best)

@@ -1,7 +1,7 @@
 import random
 import ./exhaustive
 import ./job { ProduceHeat }
-import ./samples { carrying, goods, road_job, summer }
+import ./samples { carrying, goods, road_job, summer, winter }
 import ./trailer { Trailer }
 import ./unit { Evaporator, Unit }
 
@@ -38,6 +38,25 @@ test "produce is left behind until the unit can keep up" {
   expect planned(job).loading.left_behind == [19]
 }
 
+test "with heaters, all of the example goes on a frosty night" {
+  expect contents(planned(winter())) == ["frozen fish", "milk", "bananas"]
+  expect planned(winter()).loading.left_behind == [0, 0, 0]
+}
+
+test "with a heater, plans are compared by the greater of their totals at the high and the low" {
+  // The first evaporator cools better, and the second heats better.
+  var job = carrying([goods("meat", 2, 0.0, 0.0)])
+  job.trailer.length = 2.1
+  job.unit.evaporators = copy job.unit.evaporators[..2]
+  job.unit.evaporators[0].heating = 1000
+  job.unit.evaporators[1].heating = 2000
+  job.forecast = Range { min: -1.0, max: 30.0 }
+  expect contents(planned(job)) == ["meat", ""]
+
+  job.forecast.min = -10.0
+  expect contents(planned(job)) == ["", "meat"]
+}
+
 test "a job with no pallets, or none that can be held, gets an empty trailer" {
   job = carrying(each([], [goods("milk", 0, 1.0, 4.0)], [goods("vaccine", 3, -80.0, -60.0)]))
   expect contents(planned(job)) == [""]
@@ -69,7 +88,7 @@ fn small_job(seed: Int, max_heat: Int) -> Job {
 }
 
 // Lower is better.
-fn score(plan: Plan) -> (Int, Percent) { (-plan.loading.pallet_count(), running_time(plan.duties)) }
+fn score(plan: Plan) -> (Int, Percent) { (-plan.loading.pallet_count(), plan.time) }
 
 // Tries every way to add pallets. `first_move` keeps it from trying the same ones in another order.
 fn try_every_loading(loading: Loading, first_move: Int, edit best: (Int, Percent)) {
