@@ -3,7 +3,7 @@
 import ./job { Goods, Job }
 import ./page { Page }
 import ./report
-import ./samples { road_job }
+import ./samples { road_job, with_heaters }
 import ./search
 import ./temperature { Degrees }
 import ./trailer
@@ -14,8 +14,9 @@ const slack = 0.000001
 fn float<D: Decimal>(number: D) -> F64 { F64(number.units) / 10.0.powi(D.places) }
 
 // A compartment, in watts and degrees. An empty one may be at any temperature.
-data Space { to_outside: F64, produce: F64, coldest: F64, warmest: F64 }
+data Space { to_outside: F64, produce: F64, coldest: F64, warmest: F64, heater: F64 }
 
+// `watts` is negative for heating.
 data State { degrees: F64, watts: F64, percent: F64 }
 
 fn conductance(square_meters: F64, u_value: trailer.UValue) -> F64 {
@@ -43,6 +44,7 @@ fn spaces(given: Job, shown: Page) -> List<Space> {
       produce: 0.0,
       coldest: -F64.infinity(),
       warmest: F64.infinity(),
+      heater: F64(given.unit.evaporators[index].heating),
     }
 
     for goods in cargo(given, compartment) {
@@ -75,7 +77,8 @@ fn capacity(given: Job, index: Int, outside: F64, inside: F64) -> F64 {
   (along(given.unit.outside, by_row, outside) + slack).floor()
 }
 
-// Over and over, each compartment goes to where its heat balances, or stops at its thermostat.
+// Over and over, each compartment goes to where its heat balances, or stops at its thermostat. With
+// a heater it also stops at the bottom of its range.
 fn settled(given: Job, all: [Space], weather: Degrees) -> List<State> {
   outside = float(weather)
   body = given.trailer
@@ -93,15 +96,22 @@ fn settled(given: Job, all: [Space], weather: Degrees) -> List<State> {
         }
       }
 
-      degrees = min(heat / pull, space.warmest)
+      var degrees = min(heat / pull, space.warmest)
+      if space.heater > 0.0 { degrees = max(degrees, space.coldest) }
       change += (degrees - states[index].degrees).abs()
       states[index] = State { degrees, watts: heat - pull * degrees, percent: 0.0 }
     }
   }
 
   for index, edit state in states {
-    if state.watts > slack {
-      share = state.watts / capacity(given, index, outside, state.degrees)
+    if state.watts.abs() > slack {
+      power = if state.watts > 0.0 {
+        capacity(given, index, outside, state.degrees)
+      } else {
+        all[index].heater
+      }
+
+      share = state.watts.abs() / power
       state.percent = (share * 10_000.0 - slack).ceil() / 100.0
     }
   }
@@ -129,12 +139,16 @@ fn check_pallets(given: Job, shown: Page) {
     expect in_slots.count(name => name == goods.name) + left == goods.pallets
   }
 
-  for compartment in shown.compartments {
+  for index, compartment in shown.compartments {
     aboard = cargo(given, compartment)
     expect aboard.all(one => aboard.all(other => one.range.min <= other.range.max))
-    expect compartment.thermostat == aboard.map(goods => Degrees(goods.range.max)).min()
-    expect compartment.safe_range?.0 == aboard.map(goods => Degrees(goods.range.min)).max()
-    expect compartment.safe_range?.1 == compartment.thermostat
+    for line in shown.tables.map(each => each.lines[index]) {
+      expect line.thermostat == aboard.map(goods => Degrees(goods.range.max)).min()
+      expect line.safe_range?.0 == aboard.map(goods => Degrees(goods.range.min)).max()
+      expect line.safe_range?.1 == line.thermostat
+      expect line.heats_at
+        == if given.unit.evaporators[index].heating > 0 { line.safe_range?.0 } else { none }
+    }
   }
 }
 
@@ -155,15 +169,23 @@ fn check_walls(given: Job, shown: Page) {
   expect from_nose == given.trailer.length
 }
 
-fn check_cooling_table(given: Job, shown: Page) {
-  expect shown.high == given.forecast.max and shown.available == given.unit.running_time
-  expect shown.total == shown.compartments.sum(compartment => compartment.share)
-  expect shown.total <= shown.available
-  for index, state in settled(given, spaces(given, shown), shown.high) {
-    compartment = shown.compartments[index]
-    expect F64(compartment.settles_at.units) == (state.degrees * 10.0 + slack).floor()
-    expect F64(compartment.watts) == (state.watts - slack).ceil()
-    expect float(compartment.share) == state.percent
+fn check_tables(given: Job, shown: Page) {
+  has_heater = given.unit.evaporators.any(evaporator => evaporator.heating != 0)
+  ends: List<Degrees> = [given.forecast.max, given.forecast.min]
+  expect shown.tables.map(each => each.weather) == ends[..if has_heater { 2 } else { 1 }]
+  for printed in shown.tables {
+    expect printed.available == given.unit.running_time
+    expect printed.total == printed.lines.sum(line => line.share)
+    expect printed.total <= printed.available
+    for index, state in settled(given, spaces(given, shown), printed.weather) {
+      line = printed.lines[index]
+      expect F64(line.settles_at.units) == (state.degrees * 10.0 + slack).floor()
+      expect F64(line.cooling) == max((state.watts - slack).ceil(), 0.0)
+      expect (line.heating is not none) == has_heater
+      expect F64(line.heating else 0) == max((-state.watts - slack).ceil(), 0.0)
+      expect float(line.share) == state.percent
+      if line.heating is some(watts) and watts > 0 { expect line.settles_at == line.heats_at }
+    }
   }
 }
 
@@ -184,12 +206,16 @@ fn check(given: Job) {
   shown = page.read(report.text(search.run(Frozen.of(given))))
   check_pallets(given, shown)
   check_walls(given, shown)
-  check_cooling_table(given, shown)
+  check_tables(given, shown)
   check_weather(given, shown)
 }
 
 test "a printed plan keeps every rule" (seed: Int) {
   check(road_job(seed, kinds: 4, max_heat: 200))
+}
+
+test "it does with heaters, in any season" (seed: Int) {
+  check(with_heaters(road_job(seed, kinds: 4, max_heat: 200), seed))
 }
 
 test "it does with a capacity table that rises and dips at random" (
@@ -203,5 +229,5 @@ test "it does with a capacity table that rises and dips at random" (
     })
   }
 
-  check(given)
+  check(each(given, with_heaters(given, seed)))
 }

@@ -7,12 +7,20 @@ pub data Compartment {
   wall_in_front: Meters?,  // From the nose.
   length: Meters,
   rows: List<List<Text>>,  // What each slot says.
+}
+
+// A compartment's line in a table. If there's no column for `heating`, it's none.
+pub data Line {
   safe_range: (Degrees, Degrees)?,
   thermostat: Degrees?,
+  heats_at: Degrees?,
   settles_at: Degrees,
-  watts: Int,
+  cooling: Int,
+  heating: Int?,
   share: Percent,
 }
+
+pub data Table { weather: Degrees, lines: List<Line>, total: Percent, available: Percent }
 
 pub data LeftBehind { name: Text, pallets: Int, reasons: List<Text> }
 
@@ -21,10 +29,8 @@ pub data Page {
   pallets: Int,
   hottest: Degrees,
   coldest: Degrees,
-  high: Degrees,  // The weather that the shares are for.
   compartments: List<Compartment>,
-  total: Percent,
-  available: Percent,
+  tables: List<Table>,  // For the forecast's high, and then perhaps its low.
   left_behind: List<LeftBehind>,
 }
 
@@ -50,10 +56,9 @@ fn columns(line: Str) -> List<Text> {
   line.split_text("  ").filter(cell => not cell.is_blank()).map(cell => Text(cell.trim()))
 }
 
-// Takes the floor plan and the lines of the cooling table that are about compartments.
-fn compartments(floor: [Str], cooling: [Str]) -> List<Compartment> {
+fn compartments(floor: [Str], how_many: Int) -> List<Compartment> {
   var found = List<Compartment>(), at = 0, row_number = 0
-  for index, line in cooling {
+  for index in 0..how_many {
     if index == 0 and floor[at] != "=== Nose ===" { panic("the nose comes first") }
     wall_in_front: Meters? = if index == 0 {
       none
@@ -71,22 +76,7 @@ fn compartments(floor: [Str], cooling: [Str]) -> List<Compartment> {
       at += 1
     }
 
-    cells = columns(after("{index + 1} ", line))
-    [range, setting, settles_at, watts, share] = cells else panic("not five columns: {line}")
-    found.push(Compartment {
-      wall_in_front,
-      length,
-      rows,
-      safe_range: if range == "(empty)" {
-        none
-      } else {
-        (number<Degrees>(range), number<Degrees>(range, 1))
-      },
-      thermostat: if setting == "off" { none } else { number<Degrees>(setting) },
-      settles_at: number<Degrees>(settles_at),
-      watts: count(watts),
-      share: number<Percent>(share),
-    })
+    found.push(Compartment { wall_in_front, length, rows })
   }
 
   if floor[at..] != ["=== Doors ==="] { panic("the doors come last") }
@@ -110,22 +100,60 @@ fn left_behind(lines: [Str]) -> List<LeftBehind> {
   found
 }
 
+// Each cell is found by the heading of its column.
+fn table_line(headings: [Text], text: Str) -> Line {
+  cells = columns(text)
+  if cells.size != headings.size { panic("not a cell for each column: {text}") }
+
+  by_heading = Map.of(List.filled_by(cells.size, at => at), at => (headings[at], cells[at]))
+  range = by_heading["Safe range"]
+  Line {
+    safe_range: if range == "(empty)" {
+      none
+    } else {
+      (number<Degrees>(range), number<Degrees>(range, 1))
+    },
+    thermostat: setting(by_heading["Thermostat"]),
+    heats_at: if by_heading.get("Heats at") is some(cell) { setting(cell) } else { none },
+    settles_at: number<Degrees>(by_heading["Settles at"]),
+    cooling: count(by_heading["Cooling"]),
+    heating: by_heading.get("Heating").map(cell => count(cell)),
+    share: number<Percent>(by_heading["Running time"]),
+  }
+}
+
+fn setting(cell: Str) -> Degrees? {
+  if cell == "off" { none } else { number<Degrees>(cell) }
+}
+
+fn duty_table(end: Str, lines: [Str], compartment_count: Int) -> Table {
+  if lines.size != compartment_count + 4 { panic("the headline miscounts the compartments") }
+
+  Table {
+    weather: number<Degrees>(after("At the forecast's {end} of ", lines[0])),
+    lines: List.filled_by(compartment_count, index => {
+      table_line(columns(after("Compartment ", lines[1])), after("{index + 1} ", lines[index + 2]))
+    }),
+    total: number<Percent>(after("Total ", lines[lines.size - 2])),
+    available: number<Percent>(after("Available ", lines[lines.size - 1])),
+  }
+}
+
 pub fn read(text: Str) -> Page {
   parts = text.split_text("\n\n").map(part => part.lines())
-  [top, floor, cooling, left, ..] = parts else panic("a page has four parts")
+  [top, floor, high, next, ..] = parts else panic("a page has four parts or more")
   [headline, hottest, coldest] = top else panic("a page starts with three lines")
-  last = cooling.size - 1
-  if count(headline, 2) != last - 3 { panic("the headline miscounts the compartments") }
+  how_many = count(headline, 2)
+  var tables: List<Table> = [duty_table("high", high, how_many)]
+  if not next[0].starts_with("Left behind") { tables.push(duty_table("low", next, how_many)) }
 
   Page {
     loaded: count(headline),
     pallets: count(headline, 1),
     hottest: number<Degrees>(after("Hottest weather: ", hottest)),
     coldest: number<Degrees>(after("Coldest weather: ", coldest)),
-    high: number<Degrees>(after("At the forecast's high of ", cooling[0])),
-    compartments: compartments(floor, cooling[2..last - 1]),
-    total: number<Percent>(after("Total ", cooling[last - 1])),
-    available: number<Percent>(after("Available ", cooling[last])),
-    left_behind: left_behind(left),
+    compartments: compartments(floor, how_many),
+    left_behind: left_behind(parts[2 + tables.size]),
+    tables,
   }
 }

@@ -1,6 +1,6 @@
 // Writes the loading plan for the dispatcher.
 import unicode
-import ./cooling { Trouble, running_time }
+import ./cooling { Duty, Trouble, running_time }
 import ./job { empty_label }
 import ./leftovers { Obstacle, Outcome }
 import ./loading { Loading }
@@ -8,6 +8,7 @@ import ./plan { Plan, Setback }
 import ./search { Found, Rejected }
 import ./temperature { Celsius }
 import ./trailer { Meters }
+import ./unit { Unit }
 
 fn meters(length: Meters) -> Text { "{length.text().without_trailing_zeros()} m" }
 
@@ -57,27 +58,55 @@ fn weather(plan: Plan) -> Text {
   "Hottest weather: {hottest}\nColdest weather: {coldest}\n"
 }
 
-fn cooling_table(plan: Plan) -> Text {
-  job = plan.loading.job
-  var rows: List<List<Text>> = [
-    ["Compartment", "Safe range", "Thermostat", "Settles at", "Cooling", "Running time"],
-  ]
-  for index, compartment in plan.loading.compartments {
-    duty = plan.duties[index]
-    rows.push([
-      "{index + 1}",
-      compartment.zone.range.map(range => "{range.min} to {range.max} °C") else empty_label,
-      compartment.zone.thermostat().map(setting => "{setting} °C") else "off",
-      "{duty.temperature} °C",
-      "{duty.cooling} W",
-      "{duty.share}%",
-    ])
+fn setting(temperature: Celsius?) -> Text { temperature.map(degrees => "{degrees} °C") else "off" }
+
+// Returns a cell that's only there if the unit has a heater.
+fn if_heated(unit: Unit, cell: Str) -> List<Text> {
+  if unit.can_heat() { [cell] } else { [] }
+}
+
+fn duty_table(loading: Loading, duties: [Duty]) -> Text {
+  unit = loading.job.unit
+  load = loading.load()
+  var rows = List<List<Text>>()
+  rows.push(
+    ["Compartment", "Safe range", "Thermostat"]
+      + if_heated(unit, "Heats at")
+      + ["Settles at", "Cooling"]
+      + if_heated(unit, "Heating")
+      + ["Running time"]
+  )
+  for index, zone in load.zones {
+    duty = duties[index]
+    safe_range = zone.range.map(range => "{range.min} to {range.max} °C") else empty_label
+    rows.push(
+      ["{index + 1}", safe_range, setting(zone.thermostat())]
+        + if_heated(unit, setting(load.heats_at(unit, index)))
+        + ["{duty.temperature} °C", "{duty.cooling} W"]
+        + if_heated(unit, "{duty.heating} W")
+        + ["{duty.share}%"]
+    )
   }
 
-  rows.push(["Total", "", "", "", "", "{running_time(plan.duties)}%"])
-  rows.push(["Available", "", "", "", "", "{job.unit.running_time}%"])
-  "At the forecast's high of {job.forecast.max} °C:\n"
-    + unicode.format_table(rows, [:left, :right, :right, :right, :right, :right])
+  columns = rows[0].size
+  blanks = List.filled(columns - 2, Text(""))
+  rows.push(["Total"] + blanks + ["{running_time(duties)}%"])
+  rows.push(["Available"] + blanks + ["{unit.running_time}%"])
+  unicode.format_table(rows, List.filled_by(columns, column => if column == 0 {
+    :left
+  } else {
+    :right
+  }))
+}
+
+fn duty_tables(plan: Plan) -> Text {
+  job = plan.loading.job
+  at_high =
+    "At the forecast's high of {job.forecast.max} °C:\n" + duty_table(plan.loading, plan.duties)
+  if not job.unit.can_heat() { return at_high }
+
+  "{at_high}\nAt the forecast's low of {job.forecast.min} °C:\n"
+    + duty_table(plan.loading, plan.low_duties)
 }
 
 // Has a line for each row of slots, from left to right, and one for each wall.
@@ -172,7 +201,7 @@ pub fn text(found: Found) -> Text {
   [
     headline(plan.loading) + weather(plan),
     floor_plan(plan.loading),
-    cooling_table(plan),
+    duty_tables(plan),
     left_behind(found.outcome) + (found.rejected.map(describe_rejected) else "") + caution(found),
   ].join("\n")
 }

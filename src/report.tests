@@ -1,6 +1,6 @@
 import ./job { Job }
 import ./page
-import ./samples { carrying, goods, road_job, summer }
+import ./samples { carrying, goods, road_job, summer, winter, with_heaters }
 import ./unit
 
 fn printed(job: Job) -> Text { text(search.run(Frozen.of(job))) }
@@ -124,6 +124,15 @@ test "it says so if the search was cut short, unless everything is loaded" {
   expect not printed(job).contains("too many mixes")
 }
 
+test "the table for the low is given even if that equals the high, or the heater isn't used" {
+  var job = Job { ..winter(), goods: [goods("tins", 26, -20.0, 40.0)] }
+  job.forecast.min = job.forecast.max
+  job.unit.evaporators[0].heating = 0
+  [high, low] = page.read(printed(job)).tables else panic("there are two tables")
+  expect high == low
+  expect low.lines.map(line => (line.heats_at, line.heating)) == [(none, 0)]
+}
+
 test "a name can't add lines to the plan" {
   report = printed(carrying([goods("milk\nRow 99", 27, 1.0, 4.0)]))
   expect report.lines().all(line => not line.starts_with("Row 99"))
@@ -152,7 +161,8 @@ test "every pallet is printed once, in a slot or as left behind" (
 }
 
 test "the page says just what the plan does, slot by slot and number by number" (seed: Int) {
-  job = road_job(seed, kinds: 4, max_heat: 200)
+  plain = road_job(seed, kinds: 4, max_heat: 200)
+  job = each(plain, with_heaters(plain, seed))
   found = search.run(Frozen.of(job))
   plan = found.outcome.plan
   shown = page.read(text(found))
@@ -170,8 +180,12 @@ test "the page says just what the plan does, slot by slot and number by number" 
     slots.grow_to(compartment.rows * job.trailer.pallets_per_row, "(empty)")
     expect one.rows.flat_map(row => row) == slots
 
-    duty = plan.duties[index]
-    expect (one.settles_at, one.watts, one.share) == (duty.temperature, duty.cooling, duty.share)
+    for end, printed_table in shown.tables {
+      line = printed_table.lines[index]
+      duty = if end == 0 { plan.duties[index] } else { plan.low_duties[index] }
+      expect (line.settles_at, line.cooling, line.heating else 0, line.share)
+        == (duty.temperature, duty.cooling, duty.heating, duty.share)
+    }
   }
 
   var left = List<page.LeftBehind>()
@@ -197,10 +211,19 @@ test "any trailer, goods, weather and table get a plan" (
   loads: [(job.PalletCount, temperature.Range, job.ProduceHeat); 3],
   forecast: temperature.Range,
   capacities: [[unit.Capacity; 4]; 3],
+  heaters: [unit.Capacity; 3],
   available: unit.RunningTime,
 ) {
   row_length = max(any_trailer.row_length, any_trailer.length.div(4, :down))
-  evaporators = capacities.map(watts => unit.Evaporator { capacity: [watts[..2], watts[2..]] })
+  is_heated = each(false, true)
+  evaporators = List.filled_by(3, index => {
+    watts = capacities[index]
+    unit.Evaporator {
+      capacity: [watts[..2], watts[2..]],
+      heating: if is_heated { heaters[index] } else { 0 },
+    }
+  })
+
   given = Job {
     forecast,
     goods: List.filled_by(3, index => {

@@ -1,7 +1,7 @@
 // Jobs that several modules' tests share.
 import random
 import ./job { Goods, Job, Manifest, PalletCount, ProduceHeat }
-import ./temperature { Celsius, Range }
+import ./temperature { Celsius, Degrees, Range }
 import ./trailer { Meters, UValue }
 import ./unit { Percent }
 
@@ -63,5 +63,18 @@ pub fn road_job(seed: Int, kinds: Size, max_heat: Int) -> Job {
     goods("goods {index}", pallets, Celsius.units(low), Celsius.units(low + width), heat)
   })
 
+  given
+}
+
+// The job in any season, with strong and weak heaters on most of its evaporators.
+pub fn with_heaters(take given: Job, seed: Int) -> Job {
+  var rng = random.new(~seed)
+  colder = Degrees.units(rng.between(0, 500))
+  given.forecast = Range { min: given.forecast.min - colder, max: given.forecast.max - colder }
+  for edit evaporator in given.unit.evaporators {
+    evaporator.heating = [0, rng.between(300, 1500), rng.between(1000, 5000)][rng.below(3)]
+  }
+
+  if not given.unit.can_heat() { given.unit.evaporators[0].heating = rng.between(300, 5000) }
   given
 }

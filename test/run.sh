@@ -22,6 +22,9 @@ here=$(dirname "$0")
 expect_exit 0 "$PROGRAM" "$here/../examples/summer.json"
 diff "$here/summer.txt" out
 
+expect_exit 0 "$PROGRAM" "$here/../examples/winter.json"
+diff "$here/winter.txt" out
+
 sed 's/"max": 32/"max": 44/' "$here/../examples/summer.json" > heat-wave.json
 expect_exit 1 "$PROGRAM" heat-wave.json
 expect_text out '4 pallets of frozen fish'
