@@ -34,6 +34,10 @@ pub Goods is Json {
 
 pub Job is Json { forecast as "forecast_c" }
 
+pub fn Job.has_produce(self) -> Bool { @goods.any(goods => goods.heat > 0.0) }
+
+pub fn Job.without_heaters(self) -> Job { Job { ..self, unit: @unit.without_heaters() } }
+
 pub fn Goods.printed_name(self) -> Text { printf.replace_control_chars(@name) }
 
 // What can be seen of a printed name. That leaves out invisible characters, the kind of each space,

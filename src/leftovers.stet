@@ -57,6 +57,7 @@ pub spec fn is_topped_up(outcome: Outcome) -> Bool {
 // Loads one more pallet and returns none, or else returns what's in the way of them all.
 fn load_one_more(edit current: Plan) -> List<List<Obstacle>>? {
   claim identical(current.loading.job, old current.loading.job)
+  claim current.loading.pallet_count() >= old current.loading.pallet_count()
   claim if result is some(obstacles) {
     obstacles.size == current.loading.left_behind.size
       and every goods in 0..obstacles.size { is_explained(current, goods, obstacles[goods]) }
@@ -87,6 +88,7 @@ fn load_one_more(edit current: Plan) -> List<List<Obstacle>>? {
 pub fn top_up(take current: Plan) -> Outcome {
   claim identical(result.plan.loading.job, old current.loading.job)
   claim is_topped_up(result)
+  claim result.plan.loading.pallet_count() >= old current.loading.pallet_count()
 
   loop {
     if load_one_more(edit current) is some(obstacles) {

@@ -143,6 +143,15 @@ pub fn Loading.put(edit self, goods: Size, index: Size) {
   @left_behind[goods] -= 1
 }
 
+// Returns the same walls and pallets, for a job that has the same goods and trailer.
+pub fn Loading.for_job(self, job: Frozen<Job>) -> Loading {
+  require job.goods == @job.goods and job.trailer == @job.trailer
+  require @compartments.size <= job.unit.evaporators.size
+  claim identical(result.job, job) and identical(result.compartments, @compartments)
+
+  Loading { ..self, job }
+}
+
 pub fn Loading.pallet_count(self) -> Int { @compartments.sum(each => each.pallets.size) }
 
 pub fn Loading.load(self) -> Load {

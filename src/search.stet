@@ -9,7 +9,7 @@ import ./job { Goods, Job }
 import ./layout { Layout, layouts }
 import ./leftovers { Outcome }
 import ./loading { Loading, with_pallets }
-import ./mixes
+import ./mixes { Improved }
 import ./plan { Plan, Setback }
 import ./temperature { Celsius, Range }
 import ./unit { Percent }
@@ -230,32 +230,82 @@ fn Search.rejected(self, more_than: Int) -> Rejected? {
 // If it's cut short, a plan with more pallets wasn't ruled out.
 pub data Found { outcome: Outcome, rejected: Rejected?, is_cut_short: Bool }
 
-pub fn run(job: Frozen<Job>, work: Int = mixes.usual_work) -> Found {
-  claim identical(result.outcome.plan.loading.job, job)
-  claim leftovers.is_topped_up(result.outcome)
-  claim if result.rejected is some(rejected) {
-    is_rightly_rejected(rejected, job, more_than: result.outcome.plan.loading.pallet_count())
-  }
+fn Found.pallet_count(self) -> Int { @outcome.plan.loading.pallet_count() }
+
+// Tries each anchoring, with each order of loading.
+fn Search.new(job: Frozen<Job>) -> Search {
+  claim identical(result.job, job)
 
   empty = plan.approve(Loading(job, [job.trailer.rows(1)])) catch _ {
     panic("an empty trailer needs no cooling")
   }
 
   coolest_first = positions(job.goods.size).sorted_by(index => job.goods[index].heat)
-  var search = Search { job, coolest_first, best: empty }, is_cut_short = false
+  var search = Search { job, coolest_first, best: empty }
 
   // Cool goods spare the unit, but it may take hot ones to keep a compartment from overchilling.
   search.try_all(coolest_first)
-  if job.goods.any(goods => goods.heat > 0.0) {
+  if job.has_produce() {
     search.try_all(coolest_first.sorted_by(index => -job.goods[index].heat))
-    if not job.unit.can_heat() {
-      improved = mixes.improve(leftovers.top_up(search.best).plan, work)
-      search.best = improved.plan
-      is_cut_short = improved.is_cut_short
-    }
   }
 
-  outcome = leftovers.top_up(search.best)
+  search
+}
+
+// The plan is for this job and is topped up, and any loading that's rejected is fuller and fails.
+spec fn is_finished(found: Found, job: Frozen<Job>) -> Bool {
+  identical(found.outcome.plan.loading.job, job)
+    and leftovers.is_topped_up(found.outcome)
+    and if found.rejected is some(rejected) {
+      is_rightly_rejected(rejected, job, more_than: found.pallet_count())
+    }
+}
+
+fn Search.finish(self, improved: Improved) -> Found {
+  proved require identical(improved.plan.loading.job, @job)
+  claim is_finished(result, @job)
+  claim result.pallet_count() >= improved.plan.loading.pallet_count()
+
+  outcome = leftovers.top_up(improved.plan)
   loaded = outcome.plan.loading.pallet_count()
-  Found { outcome, rejected: search.rejected(more_than: loaded), is_cut_short }
+  Found { outcome, rejected: @rejected(more_than: loaded), is_cut_short: improved.is_cut_short }
+}
+
+fn run_unheated(job: Frozen<Job>, work: Int) -> Found {
+  claim is_finished(result, job)
+
+  search = Search(job)
+  search.finish(
+    if job.has_produce() {
+      mixes.improve(leftovers.top_up(search.best).plan, work)
+    } else {
+      Improved { plan: search.best, is_cut_short: false }
+    }
+  )
+}
+
+// Either search may stop early, so the plan for no heaters is the one to beat.
+fn run_heated(job: Frozen<Job>, work: Int) -> Found {
+  claim is_finished(result, job)
+  claim result.pallet_count() >= run_unheated(Frozen.of(job.without_heaters()), work).pallet_count()
+
+  unheated = run_unheated(Frozen.of(job.without_heaters()), work).outcome.plan.loading
+  fallback = plan.approve(unheated.for_job(job)) catch _ {
+    panic("heaters stay off in a load that holds without them")
+  }
+
+  var search = Search(job)
+  if search.would_improve(fallback.loading.pallet_count(), fallback.time) { search.best = fallback }
+  search.finish(Improved { plan: search.best, is_cut_short: false })
+}
+
+pub fn run(job: Frozen<Job>, work: Int = mixes.usual_work) -> Found {
+  claim is_finished(result, job)
+
+  if job.unit.can_heat() { run_heated(job, work) } else { run_unheated(job, work) }
+}
+
+pub proof fn heaters_never_cost_a_pallet(job: Frozen<Job>, work: Int) {
+  require job.unit.can_heat()
+  claim run(job, work).pallet_count() >= run(Frozen.of(job.without_heaters()), work).pallet_count()
 }

@@ -270,6 +270,18 @@ test "however little work is allowed, it takes as many pallets or says that it w
   }
 }
 
+test "heaters never cost a pallet, however weak they are and however little work is allowed" (
+  seed: Int,
+) {
+  (job, _) = around_a_known_plan(seed, kinds: 4)
+  var heated = copy job
+  watts = each(1, 2000)
+  for edit evaporator in heated.unit.evaporators { evaporator.heating = watts }
+
+  work = each(0, 30_000)
+  expect run(Frozen.of(heated), work).pallet_count() >= run(Frozen.of(job), work).pallet_count()
+}
+
 test "the plan is as good when each pallet has a line of its own" (seed: Int) {
   var (job, _) = around_a_known_plan(seed, kinds: 2)
   together = score(planned(job))

@@ -44,6 +44,13 @@ pub Unit is Json {
 
 pub fn Unit.can_heat(self) -> Bool { @evaporators.any(evaporator => evaporator.heating > 0) }
 
+pub fn Unit.without_heaters(self) -> Unit {
+  Unit {
+    ..self,
+    evaporators: @evaporators.map(evaporator => Evaporator { ..evaporator, heating: 0 }),
+  }
+}
+
 // The table says nothing about hotter weather than this.
 pub fn Unit.hottest_rated(self) -> Celsius {
   claim @outside.has(result) and every entry in @outside { entry <= result }
