@@ -9,7 +9,8 @@ import ./loading { Loading, with_pallets }
 import ./plan
 import ./unit { Percent }
 
-// Lower is better: it's minus the pallets, and then the running time.
+// Lower is better: it's minus the pallets, and then the running time. That's at the forecast's
+// high, or with any heater, the greater of the totals at its high and its low.
 pub type Score = (Int, Percent)
 
 // Pallets that can go to any of some compartments, which have a bit each, at no cost to the unit.
@@ -33,7 +34,12 @@ fn judge(given: Job, partial: Partial, edit best: Score) {
   if -pallets > best.0 { return }
 
   duties = partial.load.hold(given.unit, given.forecast.max) catch _ { return }
-  score = (-pallets, running_time(duties))
+  var score = (-pallets, running_time(duties))
+  if given.unit.evaporators.any(evaporator => evaporator.heating != 0) {
+    at_low = partial.load.hold(given.unit, given.forecast.min) catch _ { return }
+    score.1 = max(score.1, running_time(at_low))
+  }
+
   if score < best {
     plan.check_forecast(partial.load, given.unit, given.forecast) catch _ { return }
     best = score

@@ -22,9 +22,9 @@ const work_per_approval = 20_000
 
 // Goods that differ only in name. `heat` is one pallet's, in a zone's units, and `lines` has
 // their positions in the job.
-data Kind { range: Range, heat: Int, lines: List<Size> }
+pub data Kind { range: Range, heat: Int, lines: List<Size> }
 
-data Pallet { kind: Size, room: Size }
+pub data Pallet { kind: Size, room: Size }
 
 // A trailer that's partly loaded. Each zone's range ends at the thermostat that's being tried.
 data Mix {
@@ -35,14 +35,14 @@ data Mix {
 }
 
 // For each room, what goods must stand to go there. It's none if the room stays empty.
-type Climates = [Range?; 3]
+pub type Climates = [Range?; 3]
 
 fn Kind.stands(self, climate: Range?) -> Bool {
   climate is some(range) and @range.min <= range.min and range.max <= @range.max
 }
 
 // Returns the rooms that this kind can go in, with a bit for each.
-fn Kind.rooms(self, climates: Climates) -> Int {
+pub fn Kind.rooms(self, climates: Climates) -> Int {
   var rooms = 0
   for room, climate in climates {
     if @stands(climate) { rooms |= 1 << room }
@@ -52,7 +52,7 @@ fn Kind.rooms(self, climates: Climates) -> Int {
 }
 
 // What a mix has to do better than the best plan so far.
-type Aim = more_pallets | less_time
+pub type Aim = more_pallets | less_time
 
 type Mixer {
   job: Frozen<Job>,
@@ -160,17 +160,18 @@ fn Mixer.is_promising(self, mix: Mix, settings: Climates) -> Bool {
   @headroom(coolest) is some(headroom) and rest <= headroom
 }
 
-fn Mixer.loading(self, layout: Layout, mix: Mix) -> Loading {
-  claim identical(result.job, @job)
+// Each pallet comes from the first line of its kind that has any left.
+pub fn loading(job: Frozen<Job>, kinds: [Kind], layout: Layout, pallets: [Pallet]) -> Loading {
+  claim identical(result.job, job)
 
-  var loading = Loading(@job, layout.rows)
-  for pallet in reverse mix.aboard {
-    line = @kinds[pallet.kind].lines.first_where(each => loading.left_behind[each] > 0)
+  var loaded = Loading(job, layout.rows)
+  for pallet in pallets {
+    line = kinds[pallet.kind].lines.first_where(each => loaded.left_behind[each] > 0)
       else panic("a mix keeps to the job's pallets")
-    loading.put(line, pallet.room) catch _ { panic("a mix keeps to its slots and ranges") }
+    loaded.put(line, pallet.room) catch _ { panic("a mix keeps to its slots and ranges") }
   }
 
-  loading
+  loaded
 }
 
 // Keeps the mix as it stands, if it's better than the best plan.
@@ -179,7 +180,7 @@ fn Mixer.consider(edit self, layout: Layout, mix: Mix) {
   _ = mix.load.hold(@job.unit, @job.forecast.min) catch _ { return }
 
   @work_left -= work_per_approval
-  found = plan.approve(@loading(layout, mix)) catch _ { return }
+  found = plan.approve(loading(@job, @kinds, layout, mix.aboard.reversed())) catch _ { return }
   if running_time(found.duties) <= @most_time() { @best = found }
 }
 
@@ -252,7 +253,7 @@ fn Mixer.try_all(edit self) {
   }
 }
 
-fn kinds(manifest: [Goods]) -> List<Kind> {
+pub fn kinds(manifest: [Goods]) -> List<Kind> {
   List
     .filled_by(manifest.size, line => Size(line))
     .filter(line => manifest[line].pallets > 0)

@@ -192,7 +192,12 @@ fn describe_rejected(rejected: Rejected) -> Text {
 }
 
 fn caution(found: Found) -> Text {
-  if not found.is_cut_short or found.outcome.plan.loading.left_behind.sum() == 0 { return "" }
+  loading = found.outcome.plan.loading
+  if not found.is_cut_short or loading.left_behind.sum() == 0 { return "" }
+  if loading.job.unit.can_heat() {
+    return "\nThere were too many plans to try them all, so another may take more pallets.\n"
+  }
+
   "\nThere were too many mixes of produce to try them all, so another plan may take more pallets.\n"
 }
 

@@ -124,6 +124,20 @@ test "it says so if the search was cut short, unless everything is loaded" {
   expect not printed(job).contains("too many mixes")
 }
 
+test "with a heater, the warning is about plans, and needs a pallet that might still fit" {
+  warning = "\n\nThere were too many plans to try them all, so another may take more pallets.\n"
+  var job = winter()
+  expect text(search.run(Frozen.of(job), work: 0)).ends_with("Left behind: nothing\n")
+
+  job.goods[1].pallets = 20
+  expect not text(search.run(Frozen.of(job), work: 0)).contains("too many")
+
+  job.unit.running_time = 10.0
+  cut_short = text(search.run(Frozen.of(job), work: 0))
+  expect cut_short.ends_with(warning) and cut_short.count("too many") == 1
+  expect not printed(job).contains("too many")
+}
+
 test "the table for the low is given even if that equals the high, or the heater isn't used" {
   var job = Job { ..winter(), goods: [goods("tins", 26, -20.0, 40.0)] }
   job.forecast.min = job.forecast.max

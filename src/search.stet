@@ -2,9 +2,11 @@
 //
 // It tries every number of compartments, every order of the goods' ranges in them and every
 // position of the walls. Each of those is filled, and then trimmed until the unit can hold it.
-// With produce heat that's only a good start, which the mixes module then improves on.
+// With produce heat that's only a good start, which the mixes module then improves on. With a
+// heater it's the heated module that does.
 import ./cooling { Load, Zone, running_time }
 import ./draft { Draft, Room, Supply }
+import ./heated
 import ./job { Goods, Job }
 import ./layout { Layout, layouts }
 import ./leftovers { Outcome }
@@ -47,6 +49,7 @@ type Search {
   coolest_first: List<Size>,  // The goods, by their produce heat.
   best: Plan,
   fullest: Candidate? = none,  // Whether or not the unit can hold it.
+  most_pallets: Int = 0,       // The slots and the ranges allow no more.
 }
   claim identical(@best.loading.job, @job)
   claim every method { identical(@job, old @job) }
@@ -186,6 +189,7 @@ fn Search.try_anchors(edit self, anchors: [Size?], walls: [Layout], order: [Size
     pallets = supply.most_pallets(layout.slots)
     if not @would_improve(pallets, 0.0) { continue }
 
+    @most_pallets = max(@most_pallets, pallets)
     time = @anchors_time(layout, rooms) else continue
     if @fullest is not some(known) or (-pallets, time) < (-known.pallets, known.time) {
       @fullest = Candidate { layout, rooms, pallets, time }
@@ -296,7 +300,7 @@ fn run_heated(job: Frozen<Job>, work: Int) -> Found {
 
   var search = Search(job)
   if search.would_improve(fallback.loading.pallet_count(), fallback.time) { search.best = fallback }
-  search.finish(Improved { plan: search.best, is_cut_short: false })
+  search.finish(heated.improve(search.best, search.most_pallets, work))
 }
 
 pub fn run(job: Frozen<Job>, work: Int = mixes.usual_work) -> Found {

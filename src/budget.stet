@@ -1,0 +1,203 @@
+// Narrows down how much produce heat each set of rooms can have, in a trailer that's still being
+// loaded. There has to be enough to spare the heaters, and no more than the unit can remove.
+//
+// It never rules out a loading that would do. That rests on one fact: while the safe ranges stay as
+// they are, more produce heat in any room makes no room colder, and gives none less heat to remove.
+import ./balance { Network, heat_per_watt }
+import ./cooling { Load }
+import ./draft { Supply }
+import ./temperature { Celsius }
+import ./unit { Percent, Unit }
+
+// Entry s is for the rooms of the set s together, which has a bit for each room. The heat is in a
+// zone's units. It starts with no limit, so `fit_pallets` has to come before `fit_weather`.
+pub data Budget { least: [Int; 8] = [0; 8], most: [Int; 8] = [Int.max_value() / 2; 8] }
+
+// No loading is within the budget.
+pub data Unmet {}
+
+// Pallets that may still be loaded, in any room of the set `rooms`. `heat` is one pallet's.
+pub data Lot { pallets: Int, heat: Int, rooms: Int }
+
+fn has(set: Int, room: Int) -> Bool { (set & (1 << room)) != 0 }
+
+// Returns the total for each set of rooms.
+fn by_set(amounts: [Int; 3]) -> [Int; 8] {
+  [a, b, c] = amounts
+  [0, a, b, a + b, c, a + c, b + c, a + b + c]
+}
+
+// Two sets with no room in common have as much heat as the set of them both.
+fn Budget.reconcile(edit self) {
+  for (one, other) in [(1, 2), (1, 4), (2, 4), (3, 4), (5, 2), (6, 1)] {
+    both = one | other
+    @least[both] = max(@least[both], @least[one] + @least[other])
+    @most[both] = min(@most[both], @most[one] + @most[other])
+  }
+
+  for (one, other) in [(3, 4), (5, 2), (6, 1), (1, 2), (1, 4), (2, 4)] {
+    both = one | other
+    for (part, rest) in [(one, other), (other, one)] {
+      @least[part] = max(@least[part], @least[both] - @most[rest])
+      @most[part] = min(@most[part], @most[both] - @least[rest])
+    }
+  }
+
+  for set in 1..8 {
+    if @least[set] > @most[set] { fail Unmet {} }
+  }
+}
+
+// Narrows it to the heat that's aboard, and what `wanted` or more pallets of the lots could add in
+// the free slots. The lots go from the coolest to the hottest.
+pub fn Budget.fit_pallets(edit self, aboard: [Int; 3], lots: [Lot], free: [Int; 3], wanted: Int) {
+  var all = Supply {}, hot = Supply {}
+  for lot in lots { all.add(lot.rooms, lot.pallets) }
+  if all.most_pallets(free) < wanted { fail Unmet {} }
+
+  // Heat is counted in layers. Each is the step down to the next lot, for every pallet that's
+  // hotter.
+  slots = by_set(free)
+  var least = by_set(aboard), most = copy least
+  for index, lot in reverse lots {
+    hot.add(lot.rooms, lot.pallets)
+    layer = lot.heat - (lots.get(index - 1)?.heat else 0)
+    if layer == 0 { continue }
+
+    for set in 1..8 {
+      // By Hall's theorem, these are the hot pallets that the set could take, and all the pallets
+      // that could go if it took none of those.
+      var inside = Int.max_value(), without = Int.max_value()
+      for short in 0..8 {
+        inside = min(inside, hot.admitted[short & set] + slots[set & ~short])
+        cool = all.admitted[short] - hot.admitted[short]
+        without = min(without, cool + hot.admitted[short & ~set] + slots[7 & ~short])
+      }
+
+      most[set] += layer * inside
+      least[set] += layer * max(wanted - without, 0)
+    }
+  }
+
+  for set in 1..8 {
+    @least[set] = max(@least[set], least[set])
+    @most[set] = min(@most[set], most[set])
+  }
+
+  @reconcile()
+}
+
+// A room's temperature in tenths of a degree, and the heat that flows into it. Floats are quicker
+// here than exact fractions.
+data State { degrees: F64 = 0.0, inflow: F64 = 0.0 }
+
+// The floats are off by far less than this fraction, and any heat by far less than one unit.
+const float_error = 0.000000000001
+
+fn states(edit network: Network, produce: [Int; 8]) -> [State; 3] {
+  for room, edit cell in network.cells { cell.produce = produce[1 << room] }
+
+  at = network.settle()
+  scale = F64(at.scale)
+  var found = [State {}; 3]
+  for room in 0..network.cells.size {
+    found[room] = State {
+      degrees: F64(at.scaled[room]) / scale,
+      inflow: F64(network.inflow(at, room)) / scale,
+    }
+  }
+
+  found
+}
+
+// An evaporator could move up to `heat` more, and moves `rate` in each hundredth of a percent.
+data Margin { heat: F64 = 0.0, rate: F64 = 0.0 }
+
+fn margin(heat: F64, watts: Int) -> Margin {
+  if watts == 0 { Margin {} } else { Margin { heat, rate: F64(watts * heat_per_watt) / 10_000.0 } }
+}
+
+// Returns the most that a set of evaporators can move in this time, with the strongest going first.
+fn most_moved(margins: [Margin; 3], set: Int, time: F64) -> F64 {
+  var moved = 0.0
+  for room, own in margins {
+    if not has(set, room) or own.heat == 0.0 { continue }
+
+    var left = time
+    for other, rival in margins {
+      if has(set, other) and (rival.rate, other) > (own.rate, room) {
+        left -= rival.heat / rival.rate
+      }
+    }
+
+    moved += (left * own.rate).clamp(0.0, own.heat)
+  }
+
+  moved
+}
+
+// Returns the most heat that a set of rooms loses, outside and through its walls, when they're as
+// warm as they can be and the others as cold. With the two the other way around, it's the least.
+fn loss(network: Network, set: Int, own: [State; 3], others: [State; 3]) -> F64 {
+  var lost = 0.0
+  for room, cell in network.cells {
+    if not has(set, room) { continue }
+
+    lost += F64(cell.to_outside) * (own[room].degrees - F64(network.outside.units))
+    for beside in [room - 1, room + 1] {
+      if 0 <= beside < network.cells.size and not has(set, beside) {
+        lost += F64(network.wall) * (own[room].degrees - others[beside].degrees)
+      }
+    }
+  }
+
+  lost
+}
+
+// Narrows it to the heat with which a load could stay in range in this weather, within this much
+// running time. The load's own produce is ignored.
+pub fn Budget.fit_weather(edit self, load: Load, unit: Unit, outside: Celsius, time: Percent) {
+  var network = load.network(unit, outside)
+  var cool = states(edit network, @least)
+  warm = if @least == @most { cool } else { states(edit network, @most) }
+
+  // Each room is between those two states, so its inflow is at best the one that's nearest to 0.
+  var inflows = [0.0; 3], cooling = [Margin {}; 3], heating = [Margin {}; 3]
+  var shares = 0.0, spare = F64(time.units)
+  for room, zone in load.zones {
+    range = zone.range else continue
+    bottom = F64(range.min.units)
+    if warm[room].degrees < bottom - bottom.abs() * float_error { fail Unmet {} }
+
+    cool[room].degrees = max(cool[room].degrees, bottom)
+    inflow = min(max(cool[room].inflow, 0.0), warm[room].inflow)
+    inflows[room] = inflow
+    cooling[room] = margin(warm[room].inflow - inflow, unit.capacity(room, outside, range.max))
+    heating[room] = margin(inflow - cool[room].inflow, unit.evaporators[room].heating)
+    if inflow == 0.0 { continue }
+
+    rate = if inflow > 0.0 { cooling[room].rate } else { heating[room].rate }
+    if rate == 0.0 { fail Unmet {} }
+
+    share = inflow.abs() / rate * (1.0 - float_error)
+    shares += share.ceil()
+    spare -= share
+  }
+
+  if shares > F64(time.units) { fail Unmet {} }
+
+  // A set's produce heat is what it loses, plus what's removed, less what its heaters add.
+  for set in 1..1 << load.zones.size {
+    var removed = 0.0
+    for room, inflow in inflows {
+      if has(set, room) { removed += inflow }
+    }
+
+    least = loss(network, set, cool, warm) + removed - most_moved(heating, set, spare)
+    most = loss(network, set, warm, cool) + removed + most_moved(cooling, set, spare)
+    @least[set] = max(@least[set], least.floor().to_int() else panic("heat is finite"))
+    @most[set] = min(@most[set], most.ceil().to_int() else panic("heat is finite"))
+  }
+
+  @reconcile()
+}
