@@ -3,6 +3,14 @@ import server/scenarios { CommandResult, run_command, start_command }
 
 const summer: Str = embed "../examples/summer.json"
 const summer_plan: Str = embed "../test/summer.txt"
+const winter: Str = embed "../examples/winter.json"
+const winter_plan: Str = embed "../test/winter.txt"
+const cases = embed "../test/cases/"
+
+fn case_file(name: Str) -> Text {
+  (_, contents) = cases.first_where(file => file.0 == name) else panic("there's no {name}")
+  contents.utf8() else panic("{name} isn't text")
+}
 
 fn with_tool(scene: fn()) {
   scenarios.run(main, autostart: false, files: [("summer.json", summer)], scene)
@@ -12,6 +20,37 @@ test "plans a job from a file or from standard input" with scenarios {
   with_tool(() => {
     expect run_command("summer.json") == CommandResult { stdout: summer_plan }
     expect run_command("", input: summer) == CommandResult { stdout: summer_plan }
+  })
+}
+
+test "plans the winter example" with scenarios {
+  with_tool(() => {
+    expect run_command("", input: winter) == CommandResult { stdout: winter_plan }
+  })
+}
+
+test "prints the owner's cases for cold weather" with scenarios {
+  (name, exit_code) = each(
+    ("milk-in-frost", 0),
+    ("one-heater", 0),
+    ("weak-heater", 1),
+    ("one-temperature", 0),
+    ("produce-spares-heater", 1),
+    ("no-heater", 1),
+  )
+  with_tool(() => {
+    expect run_command("", input: case_file("{name}.json"))
+      == CommandResult { exit_code, stdout: case_file("{name}.txt") }
+  })
+}
+
+test "a heater of negative watts exits with 2" with scenarios {
+  job_text = case_file("milk-in-frost.json").replace(`"heating_w": 3000`, `"heating_w": -3000`)
+  with_tool(() => {
+    expect run_command("", input: job_text) == CommandResult {
+      exit_code: 2,
+      stderr: "reefer: \"unit.evaporators[0].heating_w\": must be 0 to 1000000\n",
+    }
   })
 }
 
