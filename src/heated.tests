@@ -1,6 +1,7 @@
 import ./exhaustive
+import ./job { ProduceHeat }
 import ./loading { Loading }
-import ./samples { road_job, with_heaters }
+import ./samples { goods, road_job, winter, with_heaters }
 
 // With no good plan to start from, a mix that's wrongly given up on can't go unnoticed.
 fn from_empty(job: Job, work: Int = mixes.usual_work) -> Improved {
@@ -21,4 +22,69 @@ fn expect_the_best(job: Job) {
 test "from an empty trailer, it reaches the best plan in any season" (seed: Int) {
   (kinds, max_heat) = each((2, 400), (4, 0))
   expect_the_best(with_heaters(road_job(seed, kinds, max_heat), seed))
+}
+
+test "it does with three kinds of produce, and capacity that rises and dips at random" (
+  seed: Int,
+  watts: [[u8; 12]; 3],
+) {
+  var job = with_heaters(road_job(seed, kinds: 3, max_heat: 300), seed)
+  job.trailer.length = 5.5
+  job.unit.outside = [-10.0, 10.0, 50.0]
+  for edit kind in job.goods { kind.pallets = min(kind.pallets, 5) }
+  for index, edit evaporator in job.unit.evaporators {
+    evaporator.capacity = List.filled_by(3, row => {
+      List.filled_by(4, column => Int(watts[index][row * 4 + column]) * 37 % 256 * 10)
+    })
+  }
+
+  expect_the_best(job)
+}
+
+test "goods go together so that one heater runs higher, and warms a room that has none" {
+  // The tender goods are overchilled beside 5 °C, so a pallet of wine has to go with the tins.
+  var job = Job {
+    ..winter(),
+    goods: [
+      goods("tins", 4, 5.0, 25.0),
+      goods("wine", 1, 16.0, 30.0),
+      goods("tender", 2, 3.5, 4.5),
+    ],
+  }
+
+  job.forecast = Range { min: -1.0, max: 0.0 }
+  job.trailer.length = 3.1
+  job.unit.evaporators = copy job.unit.evaporators[..2]
+  job.unit.evaporators[1].heating = 0
+  job.unit.evaporators[0].capacity = List.filled(3, List.filled(4, 0))
+  expect from_empty(job).plan.loading.left_behind == [1, 0, 0]
+}
+
+test "a dip in capacity between the low and the high is learned, and doesn't use up the work" {
+  var job = Job {
+    ..winter(),
+    goods: List.filled_by(
+      6,
+      index => goods("lot {index}", 10, 1.0, 4.0, ProduceHeat.units(200 + 70 * index)),
+    ),
+  }
+
+  job.forecast = Range { min: -10.0, max: 5.0 }
+  job.unit.outside = [-5.0, 0.0, 5.0]
+  job.unit.evaporators = copy job.unit.evaporators[..1]
+  job.unit.evaporators[0].capacity = [5000, 200, 5000].map(watts => List.filled(4, watts))
+
+  // At 0 °C, 307 W are lost and 170 can be removed. Ten pallets of 20 W and ten of 27 give 470.
+  found = from_empty(job, work: 2_000_000)
+  expect not found.is_cut_short
+  expect found.plan.loading.pallet_count() == 20
+}
+
+test "a tie goes to the plan with fewer compartments" {
+  job = Frozen.of(Job { ..winter(), goods: [goods("tins", 2, -20.0, 40.0)] })
+  var loading = Loading(job, [5, 4, 4])
+  loading.put(0, 0)
+  loading.put(0, 2)
+  found = improve(plan.approve(loading), most_pallets: 2, mixes.usual_work)
+  expect found.plan.loading.compartments.size == 1
 }

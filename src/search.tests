@@ -1,7 +1,7 @@
 import random
 import ./exhaustive
 import ./job { ProduceHeat }
-import ./samples { carrying, goods, road_job, summer, winter }
+import ./samples { carrying, goods, road_job, summer, winter, with_heaters }
 import ./trailer { Trailer }
 import ./unit { Evaporator, Unit }
 
@@ -229,16 +229,15 @@ test "nor for these, where neither the coolest goods nor the hottest can go firs
   }
 }
 
-// Loads a trailer at random, and returns its score and a job that it only just meets: the night is
-// as cold as it withstands, and the unit has no time to spare.
-fn around_a_known_plan(seed: Int, kinds: Size) -> (Job, exhaustive.Score) {
-  var rng = random.new(seed), job = road_job(seed, kinds, max_heat: 400)
+// Loads a trailer at random, with pallets that it can hold at the forecast's high.
+fn random_plan(take job: Job, seed: Int) -> Plan {
+  var rng = random.new(seed)
   job.forecast.min = job.forecast.max
   shared_job = Frozen.of(job)
   walls = layouts(shared_job, rng.between(1, job.unit.evaporators.size))
   var loading = Loading(shared_job, walls[rng.below(walls.size)].rows)
   for _ in 0..rng.between(1, 150) {
-    line = rng.below(kinds)
+    line = rng.below(job.goods.size)
     if loading.left_behind[line] == 0 { continue }
 
     var next = copy loading
@@ -246,7 +245,14 @@ fn around_a_known_plan(seed: Int, kinds: Size) -> (Job, exhaustive.Score) {
     if plan.holds(next.load(), job.unit, job.forecast.max) { loading = next }
   }
 
-  known = plan.approve(loading) catch _ { panic("each pallet was checked") }
+  plan.approve(loading) catch _ { panic("each pallet was checked") }
+}
+
+// Returns a random plan's score, and a job that it only just meets: the night is as cold as it
+// withstands, and the unit has no time to spare.
+fn around_a_known_plan(seed: Int, kinds: Size) -> (Job, exhaustive.Score) {
+  var job = road_job(seed, kinds, max_heat: 400)
+  known = random_plan(job, seed)
   job.forecast.min = known.withstands.min
   job.unit.running_time = running_time(known.duties)
   (job, score(known))
@@ -259,6 +265,45 @@ test "a job that's built around a known plan gets one that's as good" (batch: u3
     (job, known) = around_a_known_plan(seed, kinds)
     expect (seed, score(planned(job))) <= (seed, known)
   }
+}
+
+// The same with heaters, where the night and the day both take all of the running time.
+fn around_a_heated_plan(seed: Int, kinds: Size) -> (Job, Int) {
+  var job = with_heaters(road_job(seed, kinds, max_heat: 400), seed)
+  loose = random_plan(job, seed)
+  job.forecast.min = job.forecast.max
+  job.unit.running_time = loose.time
+  known = plan.approve(loose.loading.for_job(Frozen.of(job))) catch _ { panic("it needs no more") }
+  job.forecast.min = known.withstands.min
+  (job, known.loading.pallet_count())
+}
+
+test "six kinds of goods with heaters get as many pallets as a known plan, and no warning" (
+  seed: Int,
+) {
+  set_time_limit(120s)
+  (job, known) = around_a_heated_plan(seed, kinds: 6)
+  found = run(Frozen.of(job))
+  expect found.pallet_count() >= known and not found.is_cut_short
+}
+
+test "with heaters and little work, it takes as many pallets or says that it was cut short" (
+  seed: Int,
+) {
+  (job, known) = around_a_heated_plan(seed, kinds: 3)
+  found = run(Frozen.of(job), work: each(0, 1000, 30_000))
+  expect found.is_cut_short or found.pallet_count() >= known
+}
+
+test "with heaters, no plan is better" (seed: Int) {
+  (found, best) = found_and_best(with_heaters(small_job(seed, max_heat: each(0, 60, 300)), seed))
+  expect found == best
+}
+
+test "heaters that are never needed don't change the example's plan" {
+  var job = winter()
+  job.forecast = summer().forecast
+  expect planned(job).loading.compartments == planned(summer()).loading.compartments
 }
 
 test "however little work is allowed, it takes as many pallets or says that it was cut short" {

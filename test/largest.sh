@@ -2,12 +2,13 @@
 # Runs the built program, $PROGRAM, on the largest jobs. It runs in an empty folder.
 set -eu
 
-# Prints a job. The arguments are its goods, its trailer and each number in its capacity tables.
+# Prints a job. The arguments are its goods, its trailer and each number in its capacity tables,
+# and then perhaps each heater's watts and the forecast's low.
 job() {
-  table="{\"capacity_w\": [[$3]]}"
+  table="{\"capacity_w\": [[$3]], \"heating_w\": ${4:-0}}"
   cat <<END
 {
-  "forecast_c": {"min": 18, "max": 32},
+  "forecast_c": {"min": ${5:-18}, "max": 32},
   "goods": [$1],
   "trailer": {$2},
   "unit": {"outside_c": [80], "inside_c": [-80], "evaporators": [$table, $table, $table]}
@@ -52,4 +53,14 @@ largest='"length_m": 30, "width_m": 5, "height_m": 5, "row_length_m": 0.4,
   "insulation_w_m2k": {"body": 50, "doors": 50, "walls": 50}'
 hot='{"name": "hot", "pallets": 1000000, "range_c": {"min": -80, "max": 20}, "heat_w": 10000}'
 job "$hot" "$largest" 1000000 > job.json
+expect_headline 'Loaded 92 of 1,000,000 pallets'
+
+# The same three with heaters, in frost. Nothing can be too cold for the last.
+job "$(order_book 34 34)" "$usual" 9000 5000 -20 > job.json
+expect_headline 'Loaded 33 of 34 pallets'
+
+job "$(order_book 2000 12)" "$usual" 9000 5000 -20 > job.json
+expect_headline 'Loaded 33 of 2,000 pallets'
+
+job "$hot" "$largest" 1000000 1000000 -80 > job.json
 expect_headline 'Loaded 92 of 1,000,000 pallets'
