@@ -87,6 +87,29 @@ pub fn Network.inflow(self, at: Temperatures, index: Size) -> i128 {
   inflow
 }
 
+// Returns 1 if the compartment needs cooling to stay where it is, -1 if it needs heating, or
+// else 0.
+fn Network.inflow_sign(self, at: Temperatures, index: Size) -> Int {
+  proved require index < @cells.size and is_modest(at)
+  claim never panics
+  claim (result > 0) == (heat_into(self, at, index) > 0)
+  claim (result < 0) == (heat_into(self, at, index) < 0)
+
+  spec own = at.scaled[index]
+  prove -(1 << 122) <= (at.scale * @outside.units - own) * @cells[index].to_outside <= 1 << 122
+  prove 0 <= at.scale * @cells[index].produce <= 1 << 122
+  prove if index > 0 {
+    -(1 << 122) <= (at.scaled[index - 1] - own) * @wall <= 1 << 122
+  }
+
+  prove if index < 2 {
+    -(1 << 122) <= (at.scaled[index + 1] - own) * @wall <= 1 << 122
+  }
+
+  inflow = @inflow(at, index)
+  if inflow > 0 { 1 } else if inflow < 0 { -1 } else { 0 }
+}
+
 // Returns none if the compartment drifts.
 fn Cell.held_at(self, is_heated: Bool, is_idle: Bool) -> Celsius? {
   if is_heated { @heats_at } else if is_idle { none } else { @thermostat }
@@ -164,6 +187,7 @@ fn Network.solved(self, heated: [Bool; 3], idle: [Bool; 3]) -> Temperatures {
 // It starts with every other one at its thermostat, and lets go of one that would need heating.
 // That can only cool the others, so none that's been let go has to be held again.
 fn Network.cooled(self, heated: [Bool; 3]) -> Temperatures {
+  proved require has_heaters(self, heated)
   claim never panics
   claim is_modest(result)
   claim every index in 0..@cells.size { is_cooled(self, heated, result, index) }
@@ -185,7 +209,7 @@ fn Network.cooled(self, heated: [Bool; 3]) -> Temperatures {
 
       invariant is_settled == every other in 0..index { not is_let_go(self, heated, at, other) }
 
-      if not heated[index] and @inflow(at, index) < 0 {
+      if not heated[index] and @inflow_sign(at, index) < 0 {
         idle[index] = true
         is_settled = false
       }
@@ -201,6 +225,10 @@ fn Network.cooled(self, heated: [Bool; 3]) -> Temperatures {
 }
 
 fn Network.wants_heat(self, at: Temperatures, index: Size) -> Bool {
+  proved require index < 3 and is_modest(at)
+  claim never panics
+  claim result == not is_not_too_cold(self, at, index)
+
   @cells.get(index)?.heats_at is some(bottom) and at.scaled[index] < at.scale * bottom.units
 }
 
@@ -215,17 +243,32 @@ pub fn Network.settle(self) -> Temperatures {
   var heated = [@wants_heat(at, 0), @wants_heat(at, 1), @wants_heat(at, 2)]
   if heated == [false; 3] { return at }
 
-  for _ in 0..@cells.size + 1 {
+  for round in 0..@cells.size + 1 {
+    invariant round + true_count(heated) <= @cells.size and has_heaters(self, heated)
+    invariant is_lower_bound(self, heated, at)
+
+    spec before = at
+    spec was_heated = heated
     at = @cooled(heated)
+    proof stays_above_heaters(self, heated, before, at)
     var is_settled = true
     for index in 0..@cells.size {
-      if heated[index] and @inflow(at, index) > 0 {
+      invariant every other in 0..3 {
+        heated[other]
+          == (was_heated[other] and not (other < index and heat_into(self, at, other) > 0))
+      }
+
+      invariant is_settled == every other in 0..index { heated[other] == was_heated[other] }
+
+      if heated[index] and @inflow_sign(at, index) > 0 {
         heated[index] = false
         is_settled = false
       }
     }
 
     if is_settled { return at }
+
+    proof one_more_is_turned_off(self, was_heated, heated, at)
   }
 
   panic("each round turns off a heater, until the rest are needed")
@@ -251,6 +294,20 @@ pub proof fn there_is_one_steady_state(network: Network, one: Temperatures, othe
 
   steady_is_no_warmer(network, one, other)
   steady_is_no_warmer(network, other, one)
+}
+
+// So any temperatures that balance are the ones that `settle` finds, with the same heat to move.
+pub proof fn is_what_settles(network: Network, at: Temperatures, index: Size) {
+  require at.scale > 0 and index < network.cells.size
+  require every other in 0..network.cells.size { is_balanced(network, at, other) }
+
+  spec settled = network.settle()
+  claim settled.scaled[index] * at.scale == at.scaled[index] * settled.scale
+  claim heat_into(network, settled, index) * at.scale
+    == heat_into(network, at, index) * settled.scale
+
+  there_is_one_steady_state(network, at, settled)
+  heat_follows_excess(network, at, settled, index)
 }
 
 // How much warmer a compartment is in one set of temperatures, multiplied by both scales.

@@ -5,6 +5,8 @@ import ./balance {
 import ./temperature { Celsius, Degrees, Range }
 import ./unit { Percent, Unit }
 
+part proofs/cooling
+
 // A compartment, as the unit sees it. `range` suits all of its goods, and is none if it's empty.
 pub data Zone { to_outside: Conductance, produce: ProduceHeat, range: Range? }
 
@@ -97,7 +99,8 @@ spec fn least_share(unit: Unit, network: Network, zone: Size) -> Int {
   at = network.settle()
   heat = heat_into(network, at, zone)
   if heat < 0 {
-    divided_up(-heat * 10_000, unit.evaporators[zone].heating * heat_per_watt * at.scale)
+    heating = unit.evaporators.get(zone)?.heating else 0
+    divided_up(-heat * 10_000, heating * heat_per_watt * at.scale)
   } else {
     divided_up(heat * 10_000, capacity_for(unit, network, zone) * heat_per_watt * at.scale)
   }
@@ -239,12 +242,35 @@ pub spec fn is_real(trouble: Trouble, load: Load, unit: Unit, outside: Celsius) 
   }
 }
 
+// A heater only runs in a loaded zone that's exactly at the bottom of its range, and isn't cooled.
+spec fn only_heats_the_bottom(
+  duty: Duty,
+  load: Load,
+  unit: Unit,
+  outside: Celsius,
+  zone: Size,
+) -> Bool {
+  if duty.heating == 0 { return true }
+
+  at = load.network(unit, outside).settle()
+  unit.evaporators[zone].heating > 0
+    and duty.cooling == 0
+    and load.zones[zone].range is some(range)
+    and at.scaled[zone] == range.min.units * at.scale
+}
+
 // Returns each zone's duty, or fails unless every zone stays in range.
 pub fn Load.hold(self, unit: Unit, outside: Celsius) -> List<Duty> {
   require @zones.size <= unit.evaporators.size
   claim if succeeds {
     result == @duties(unit, outside)
       and every zone in 0..@zones.size { stays_in_range(self, unit, outside, zone) }
+  }
+
+  claim if succeeds {
+    every zone in 0..@zones.size {
+      only_heats_the_bottom(result[zone], self, unit, outside, zone)
+    }
   }
 
   claim succeeds == is_workable(self, unit, outside)
@@ -259,8 +285,11 @@ pub fn Load.hold(self, unit: Unit, outside: Celsius) -> List<Duty> {
 
     spec network = @network(unit, outside)
     spec at = network.settle()
+    prove temperature == at.rounded_down(index)
     prove temperature.units * at.scale <= at.scaled[index]
     prove stays_in_range(self, unit, outside, index)
+    prove is_balanced(network, at, index) and has_watts(duties[index], network, index)
+    prove only_heats_the_bottom(duties[index], self, unit, outside, index)
   }
 
   duties
@@ -289,4 +318,24 @@ proof fn no_less_keeps_up(unit: Unit, network: Network, zone: Size, share: Perce
   require zone < network.cells.size <= unit.evaporators.size
     and keeps_up(unit, network, zone, share)
   claim least_share(unit, network, zone) <= share.units and not lacks_capacity(unit, network, zone)
+}
+
+// Heaters stay off in a load that's good without them, so it's accepted with them too.
+pub proof fn heaters_do_no_harm(load: Load, unit: Unit, outside: Celsius, shares: [Percent]) {
+  require shares.size == load.zones.size <= unit.evaporators.size
+  require shares.sum() <= unit.running_time
+
+  spec bare = unit.without_heaters()
+
+  require every zone in 0..load.zones.size {
+    stays_in_range(load, bare, outside, zone)
+      and keeps_up(bare, load.network(bare, outside), zone, shares[zone])
+  }
+
+  claim is_workable(load, unit, outside)
+
+  is_left_alone(load, unit, outside, 0, shares[0])
+  if shares.size > 1 { is_left_alone(load, unit, outside, 1, shares[1]) }
+  if shares.size > 2 { is_left_alone(load, unit, outside, 2, shares[2]) }
+  prove least_time(unit, load.network(unit, outside)) <= shares.sum().units
 }

@@ -70,6 +70,7 @@ pub type Plan {
   claim @withstands.max <= @loading.job.unit.hottest_rated()
   claim @duties == @loading.load().hold(@loading.job.unit, @loading.job.forecast.max)
   claim @low_duties == @loading.load().hold(@loading.job.unit, @loading.job.forecast.min)
+  claim @time == ranked_time(@loading.job.unit, running_time(@duties), running_time(@low_duties))
 
 // No pallet is ever outside its own range, in any weather that the plan says it withstands.
 pub proof fn nothing_spoils(plan: Plan, outside: Celsius, zone: Size, goods: Size) {

@@ -305,11 +305,20 @@ fn run_heated(job: Frozen<Job>, work: Int) -> Found {
 
 pub fn run(job: Frozen<Job>, work: Int = mixes.usual_work) -> Found {
   claim is_finished(result, job)
+  claim if job.unit.can_heat() {
+    result.pallet_count() >= run_unheated(Frozen.of(job.without_heaters()), work).pallet_count()
+  } else {
+    result.pallet_count() == run_unheated(job, work).pallet_count()
+  }
 
   if job.unit.can_heat() { run_heated(job, work) } else { run_unheated(job, work) }
 }
 
 pub proof fn heaters_never_cost_a_pallet(job: Frozen<Job>, work: Int) {
   require job.unit.can_heat()
-  claim run(job, work).pallet_count() >= run(Frozen.of(job.without_heaters()), work).pallet_count()
+  claim if run(job, work) returns with_them {
+    if run(Frozen.of(job.without_heaters()), work) returns without_them {
+      with_them.pallet_count() >= without_them.pallet_count()
+    }
+  }
 }

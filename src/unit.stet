@@ -45,6 +45,8 @@ pub Unit is Json {
 pub fn Unit.can_heat(self) -> Bool { @evaporators.any(evaporator => evaporator.heating > 0) }
 
 pub fn Unit.without_heaters(self) -> Unit {
+  claim not result.can_heat()
+
   Unit {
     ..self,
     evaporators: @evaporators.map(evaporator => Evaporator { ..evaporator, heating: 0 }),

@@ -113,6 +113,12 @@ spec fn is_cooled(network: Network, heated: [Bool; 3], at: Temperatures, index: 
   obeys_thermostat(network, at, index) and heat_into(network, at, index) >= 0
 }
 
+spec fn has_heaters(network: Network, heated: [Bool; 3]) -> Bool {
+  every index in 0..3 {
+    if heated[index] { network.cells.get(index)?.heats_at is not none }
+  }
+}
+
 spec fn true_count(flags: [Bool; 3]) -> Int {
   (if flags[0] { 1 } else { 0 }) + (if flags[1] { 1 } else { 0 }) + (if flags[2] { 1 } else { 0 })
 }
@@ -141,6 +147,7 @@ proof fn stays_below_thermostats(
   before: Temperatures,
   at: Temperatures,
 ) {
+  require has_heaters(network, heated)
   require true_count(idle) == 0 or is_upper_bound(network, heated, idle, before)
   require at.scale > 0
     and every index in 0..network.cells.size { is_solved(network, heated, idle, at, index) }
@@ -167,4 +174,55 @@ proof fn one_more_is_let_go(
 
   require any index in 0..network.cells.size { is_let_go(network, heated, at, index) }
   claim true_count(idle) > true_count(was_idle) and is_upper_bound(network, heated, idle, at)
+}
+
+spec fn is_not_too_cold(network: Network, at: Temperatures, index: Int) -> Bool {
+  heats_at = network.cells.get(index)?.heats_at else return true
+  at.scaled[index] >= heats_at.units * at.scale
+}
+
+// The heated ones are no warmer than their heaters' settings, and the rest could only get warmer.
+spec fn is_lower_bound(network: Network, heated: [Bool; 3], at: Temperatures) -> Bool {
+  at.scale > 0 and every index in 0..network.cells.size {
+    if heated[index] {
+      network.cells[index].heats_at is some(bottom) and at.scaled[index] <= bottom.units * at.scale
+    } else {
+      is_not_too_cold(network, at, index)
+        and is_not_too_warm(network, at, index)
+        and heat_into(network, at, index) >= 0
+    }
+  }
+}
+
+proof fn stays_above_heaters(
+  network: Network,
+  heated: [Bool; 3],
+  before: Temperatures,
+  at: Temperatures,
+) {
+  require is_lower_bound(network, heated, before)
+  require at.scale > 0
+    and every index in 0..network.cells.size { is_cooled(network, heated, at, index) }
+  claim every index in 0..network.cells.size { is_not_too_cold(network, at, index) }
+
+  none_is_warmer(network, before, at)
+}
+
+proof fn one_more_is_turned_off(
+  network: Network,
+  was_heated: [Bool; 3],
+  heated: [Bool; 3],
+  at: Temperatures,
+) {
+  require has_heaters(network, was_heated)
+  require at.scale > 0 and every index in 0..network.cells.size {
+    is_cooled(network, was_heated, at, index) and is_not_too_cold(network, at, index)
+  }
+
+  require every index in 0..3 {
+    heated[index] == (was_heated[index] and heat_into(network, at, index) <= 0)
+  }
+
+  require any index in 0..3 { heated[index] != was_heated[index] }
+  claim true_count(heated) < true_count(was_heated) and is_lower_bound(network, heated, at)
 }
