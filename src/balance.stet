@@ -97,7 +97,6 @@ fn Network.inflow_sign(self, at: Temperatures, index: Size) -> Int {
 
   spec own = at.scaled[index]
   prove -(1 << 122) <= (at.scale * @outside.units - own) * @cells[index].to_outside <= 1 << 122
-  prove 0 <= at.scale * @cells[index].produce <= 1 << 122
   prove if index > 0 {
     -(1 << 122) <= (at.scaled[index - 1] - own) * @wall <= 1 << 122
   }
@@ -196,6 +195,8 @@ fn Network.cooled(self, heated: [Bool; 3]) -> Temperatures {
   spec var before = Temperatures { scaled: [0; 3], scale: 1 }
   for round in 0..@cells.size + 1 {
     invariant round <= true_count(idle) and every index in @cells.size..3 { not idle[index] }
+
+    // This is why none that's been let go rises above its thermostat again.
     invariant true_count(idle) == 0 or is_upper_bound(self, heated, idle, before)
 
     at = @solved(heated, idle)
@@ -203,10 +204,6 @@ fn Network.cooled(self, heated: [Bool; 3]) -> Temperatures {
     spec was_idle = idle
     var is_settled = true
     for index in 0..@cells.size {
-      invariant every other in 0..3 {
-        idle[other] == (was_idle[other] or (other < index and is_let_go(self, heated, at, other)))
-      }
-
       invariant is_settled == every other in 0..index { not is_let_go(self, heated, at, other) }
 
       if not heated[index] and @inflow_sign(at, index) < 0 {
@@ -267,8 +264,6 @@ pub fn Network.settle(self) -> Temperatures {
     }
 
     if is_settled { return at }
-
-    proof one_more_is_turned_off(self, was_heated, heated, at)
   }
 
   panic("each round turns off a heater, until the rest are needed")

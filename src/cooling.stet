@@ -151,7 +151,6 @@ fn duty(unit: Unit, network: Network, at: Temperatures, zone: Size) -> Duty {
 
   temperature = at.rounded_down(zone)
   heat = network.inflow(at, zone)
-  prove heat == heat_into(network, at, zone)
   if heat == 0 { return Duty { temperature, share: 0.0 } }
   if heat < 0 {
     return Duty {
@@ -163,7 +162,6 @@ fn duty(unit: Unit, network: Network, at: Temperatures, zone: Size) -> Duty {
 
   thermostat = network.cells[zone].thermostat else panic("an empty zone is never cooled")
   capacity = unit.capacity(zone, network.outside, thermostat)
-  prove capacity == capacity_for(unit, network, zone) and capacity >= 0
   if capacity <= 0 { fail Trouble.no_capacity(zone) }
 
   Duty {

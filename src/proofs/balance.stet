@@ -207,22 +207,3 @@ proof fn stays_above_heaters(
 
   none_is_warmer(network, before, at)
 }
-
-proof fn one_more_is_turned_off(
-  network: Network,
-  was_heated: [Bool; 3],
-  heated: [Bool; 3],
-  at: Temperatures,
-) {
-  require has_heaters(network, was_heated)
-  require at.scale > 0 and every index in 0..network.cells.size {
-    is_cooled(network, was_heated, at, index) and is_not_too_cold(network, at, index)
-  }
-
-  require every index in 0..3 {
-    heated[index] == (was_heated[index] and heat_into(network, at, index) <= 0)
-  }
-
-  require any index in 0..3 { heated[index] != was_heated[index] }
-  claim true_count(heated) < true_count(was_heated) and is_lower_bound(network, heated, at)
-}

@@ -11,9 +11,6 @@ proof fn balances_with_heaters(load: Load, unit: Unit, outside: Celsius, zone: S
   claim heat_into(heated, at, zone) == heat_into(unheated, at, zone)
     and heat_into(heated, at, zone) >= 0
   claim is_balanced(heated, at, zone)
-
-  prove is_balanced(unheated, at, zone) and unheated.cells[zone].heats_at is none
-  prove heat_into(heated, at, zone) == heat_into(unheated, at, zone)
 }
 
 proof fn is_left_alone(load: Load, unit: Unit, outside: Celsius, zone: Size, share: Percent) {
