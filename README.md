@@ -1,9 +1,9 @@
 # reefer
 
-Finds out whether one cooling unit can hold frozen, chilled and fresh goods in the same trailer. It
-tries each order of up to three compartments and each position of the movable walls. Then it prints
-the best plan that it found, by most pallets and then least running time, and the hottest and
-coldest weather that the plan withstands.
+Finds out whether one unit can hold frozen, chilled and fresh goods in the same trailer, by cooling
+and by any heaters that it has. It tries each order of up to three compartments and each position of
+the movable walls. Then it prints the best plan that it found, by most pallets and then least
+running time, and the hottest and coldest weather that the plan withstands. No goods have priority.
 
     stet build -o tmp/reefer
     tmp/reefer examples/summer.json
@@ -45,9 +45,24 @@ Available                                                              85.00%
 Left behind: nothing
 ```
 
-In a heat wave, it says which pallets stay behind and why. With no file, it reads standard input:
+In a heat wave, it says which pallets stay behind, why, and in what weather. With no file, it reads
+standard input:
 
     sed 's/"max": 32/"max": 44/' examples/summer.json | tmp/reefer
+
+[examples/winter.json](examples/winter.json) is the same load in frost, with heaters. If a unit has
+any, the table has two more columns, and follows for the forecast's low too. Plans with as many
+pallets are then compared by the greater of the two totals.
+
+```text
+At the forecast's low of -10.0 °C:
+Compartment         Safe range  Thermostat  Heats at  Settles at  Cooling  Heating  Running time
+1            -25.0 to -18.0 °C    -18.0 °C  -25.0 °C    -18.0 °C    457 W      0 W         9.63%
+2                1.0 to 4.0 °C      4.0 °C    1.0 °C      1.0 °C      0 W    293 W         9.76%
+3              13.0 to 14.5 °C     14.5 °C   13.0 °C     13.0 °C      0 W    342 W        11.40%
+Total                                                                                     30.79%
+Available                                                                                 85.00%
+```
 
 It exits with 0 if everything is loaded, 1 if any pallet is left behind, 2 if the job can't be read
 and 3 if the plan can't be written.
@@ -62,12 +77,15 @@ tenth of a degree.
 | `goods` | For each, a `name`, how many `pallets`, the `range_c` to keep them in, and for produce the `heat_w` that one pallet gives off. |
 | `trailer` | Its inside size, the length of one row of pallets, the pallets in a row, and a movable wall's thickness. |
 | `trailer.insulation_w_m2k` | The U-values of the `body`, the `doors` and the movable `walls`. |
-| `unit.running_time_percent` | The time that's left for cooling after defrosting and any reserve. It's 100 if left out. |
-| `unit.evaporators` | One to three, from front to rear. `capacity_w` is what each removes while it has the compressor to itself, with a row for each of `unit.outside_c` and a column for each of `unit.inside_c`. |
+| `unit.running_time_percent` | The time that's left for cooling and heating after defrosting and any reserve. It's 100 if left out. |
+| `unit.evaporators` | One to three, from front to rear. `capacity_w` is what each removes while it has the compressor to itself, with a row for each of `unit.outside_c` and a column for each of `unit.inside_c`. A plan with fewer compartments uses the first ones in the list. |
+| `unit.evaporators[].heating_w` | The whole watts, 0 to 1,000,000, that it gives while heating, in any weather. If it's 0 or left out, it has no heater. |
 
-Each thermostat is set as warm as its goods allow, so narrow a range to leave a margin. The unit
-only cools: a compartment that loses more heat than it gains sinks below its thermostat. The model
-is a steady state, with no sun, open doors, fan heat or warm goods to pull down.
+Each thermostat is set as warm as its goods allow, and each heater as low, so narrow a range to
+leave a margin. A compartment that loses more heat than it gains sinks below its thermostat. A
+heater stops it at the bottom of its safe range, and takes running time to do so. With none it can
+be overchilled. The model is a steady state, with no sun, open doors, fan heat or warm goods to pull
+down.
 
 ## How sure it is
 The proofs start at the job that was read and stop at the plan that the search returns. They're
@@ -81,18 +99,24 @@ about 0.3 °C of the example's hottest weather.
 - The compartments are long enough for their rows, and with their walls they fit the trailer.
 - Each pallet that's left behind was tried in every compartment of that plan. It was refused only
   for a full compartment, ranges that don't overlap, or trouble that it would really cause in the
-  forecast's weather.
+  weather that's named.
 - A loading that's shown as `Rejected:` has more pallets than the plan, and really has that trouble
-  in the forecast's weather.
+  in the weather that's named.
+- That weather is the forecast's high if that fails, else its low, else the warmest between them
+  that fails.
+- A heater runs only in a loaded compartment that's exactly at the bottom of its safe range, and
+  never while that compartment is cooled.
+- A job with heaters loads at least as many pallets as the same job with none.
 
 **Checked for every plan,** from its coldest weather to its hottest, which takes in the forecast:
 - Each pallet is within its own range.
-- Each evaporator's share removes its compartment's heat, and together the shares fit in the
-  unit's running time.
+- Each evaporator's share removes the heat that its compartment gains, or makes up what it loses,
+  and together the shares fit in the unit's running time.
 
 That check is proved to let no other plan through, and to accept every loading that does both, with
 shares in hundredths of a percent. So the hottest and coldest weather are real limits: a tenth of a
-degree beyond either, the plan fails, unless the limit is the table's end or -80 °C.
+degree beyond either, the plan fails, unless the limit is the table's end or -80 °C. It's also
+proved that a loading which does both with no heaters is accepted with them.
 
 **Proved** of the formulas that the check rests on:
 - A compartment's conductance is that of its floor, roof, sides, and nose or doors, and a wall's is
@@ -111,13 +135,21 @@ degree beyond either, the plan fails, unless the limit is the table's end or -80
 - That the `Rejected:` loading is the fullest one.
 - That the plan is the best one. It matches an exhaustive search on trailers of up to 16 rows, with
   four kinds of goods or three of produce. It's also as good as any random loading that a job is
-  built around.
+  built around. With heaters, the exhaustive search is of four kinds of goods or two of produce, and
+  of three of produce on a short trailer. Six kinds are only held to the random loading.
+- That the page warns whenever a search has stopped while more pallets might fit.
 
 **With many kinds of produce, the plan isn't always the best.** The mixes can be too many to try, so
 that part of the search stops after about a second. If more pallets might then have fitted, the page
 ends by saying so. That happened to about 2% of jobs with 16 to 50 lines of different produce. A
 plan with less running time can be missed without a word.
 
-A dozen kinds of goods take under half a second. The time grows with the cube of the number of
-different temperature ranges: 33 took up to 6 seconds, and 100 took half a minute in summer and over
-four minutes in frost.
+**With heaters, the search can stop early too,** with or without produce. It takes up to about a
+second and a half, after planning the job with no heaters. If more pallets might still fit, the page
+ends with "There were too many plans to try them all". Here too, less running time can be missed
+without a word. Of some 8,000 full trailers of six kinds of goods, none had that warning, and the
+slowest took about 2 seconds. With 20 kinds, 1% had it, or 11% where most of the ranges overlapped.
+
+With no heater, a dozen kinds of goods take under half a second. The time grows with the cube of the
+number of different temperature ranges: 33 took up to 6 seconds, and 100 took half a minute in
+summer and over four minutes in frost.
