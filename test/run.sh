@@ -29,6 +29,11 @@ sed 's/"max": 32/"max": 44/' "$here/../examples/summer.json" > heat-wave.json
 expect_exit 1 "$PROGRAM" heat-wave.json
 expect_text out '4 pallets of frozen fish'
 
+# Six kinds of produce whose ranges all overlap are about the most work that six kinds can be.
+expect_exit 1 "$PROGRAM" "$here/six-kinds.json"
+expect_text out 'Loaded 19 of 61 pallets'
+if grep -F 'too many plans' out; then exit 1; fi
+
 expect_exit 2 "$PROGRAM" missing
 expect_text err 'no such file or folder'
 
