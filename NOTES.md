@@ -21,7 +21,7 @@ None.
 
 ## Other rules
 - There are three compartments at most, and they use the first evaporators in the list.
-- The forecast has a low and a high, and a plan has to hold in all the weather from one to the other.
+- The forecast has a low and a high, and a plan has to hold at both and all the way between.
 - An evaporator has a heater if its `heating_w` is above 0, and it gives that much in any weather.
 - A loaded compartment is cooled at the top of its safe range and, if it has a heater, heated at the
   bottom. In between it drifts. It's never heated and cooled at once, and an empty one is neither.
@@ -51,7 +51,7 @@ None.
 - Conductances, shares and watts are rounded up, and capacity and printed temperatures down.
 - Of two plans with the same pallet count and running time, the one that's found first wins. Fewer
   compartments are tried first, and work is counted and not timed, so the same job always gives the
-  same plan.
+  same plan. With a heater, a tie goes to the plan with fewer compartments even if it's found later.
 - Goods can't be named `(empty)`, and two names that would be printed alike count as the same name.
   Upper and lower case differ, and so do letters of different alphabets that only look alike.
 - A field that isn't known, a name that's used twice and a number with too many decimals are
