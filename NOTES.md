@@ -1,7 +1,13 @@
 # Notes
 
 ## Open questions about the spec
-None.
+- **May a thermostat be above its safe range?** The ticket for the dial asks for the setting that's
+  nearest to the top of the range, and the colder of two that are equally near. With a step of 1,
+  that could mean 5.0 °C for goods kept at 1 to 4.6 °C, and cooling them at that breaks rule 3. So
+  a thermostat never goes above the top, and those goods get 4.0 °C.
+- **What if the dial has no setting in a safe range,** such as 13.2 to 13.8 °C with a step of 1? The
+  setting below it overchills the goods, so that loading is refused. That goes for cold weather too,
+  where a heater could hold them with the dial at 14, since nothing would keep them from warming up.
 
 ## Rules that must always hold
 1. Every pallet is in one slot or is listed as left behind, and no slot holds two.
@@ -18,13 +24,20 @@ None.
 8. The printed page says what the plan does, slot by slot.
 9. A heater runs only to hold its compartment at the bottom of its safe range.
 10. Heaters never cost a pallet: a job loads at least as many as it would with no heaters.
+11. Every thermostat on the page is a setting that the dial has, and the page's figures are worked
+    out from it.
+12. A job with no `thermostat_step_c`, or a step of 0.1, has each thermostat at the very top of its
+    safe range, and the dial costs it no speed.
 
 ## Other rules
 - There are three compartments at most, and they use the first evaporators in the list.
 - The forecast has a low and a high, and a plan has to hold at both and all the way between.
 - An evaporator has a heater if its `heating_w` is above 0, and it gives that much in any weather.
-- A loaded compartment is cooled at the top of its safe range and, if it has a heater, heated at the
-  bottom. In between it drifts. It's never heated and cooled at once, and an empty one is neither.
+- A loaded compartment is cooled at the dial's warmest setting that isn't above the top of its safe
+  range. If it has a heater, it's heated at the bottom of that range, whatever the dial's step. In
+  between it drifts. It's never heated and cooled at once, and an empty one is neither.
+- Where that setting is below the safe range, a heater can't warm the compartment past it, since
+  cooling starts there. So the reason that's given is overchilling, unless the unit gives out first.
 - A compartment's share for heating is the heat that it needs divided by its `heating_w`.
 - The best plan has the most pallets, and then the least running time at the forecast's high. If any
   evaporator has a heater, even an unused one, the greater of the totals at the high and at the low
