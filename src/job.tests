@@ -127,6 +127,20 @@ test "any other heating_w is refused, with its place" {
     .starts_with(`"unit.evaporators[0].heating_w": `)
 }
 
+test "the dial's step is 0.1 to 5 °C, and 0.1 if it's left out" {
+  expect read(summer).unit.thermostat_step == 0.1
+
+  step = temperature.Degrees.units(each(1, 5, 10, 50))
+  source = summer.replace(`"unit": {`, `"unit": {"thermostat_step_c": ` + "{step},")
+  expect read(source).unit.thermostat_step == step
+}
+
+test "any other thermostat_step_c is refused, with its place" {
+  value = each("0", "-1", "5.1", "0.25", "0.05", "null", "true", `"0"`, `"fine"`)
+  expect complaint(`"unit": {`, `"unit": {"thermostat_step_c": ` + "{value},")
+    .starts_with(`"unit.thermostat_step_c": `)
+}
+
 test "a capacity table with a temperature twice, or a number too many, is refused" {
   expect complaint("[20, 35, 50]", "[20, 35, 35]")
     == `"unit.outside_c": must list one or more temperatures, from cold to warm`

@@ -8,6 +8,12 @@ pub const highest: Degrees = 80.0
 
 pub type Celsius = Degrees where lowest <= it <= highest
 
+// The distance between two settings of a thermostat's dial.
+pub type DialStep = Degrees where 0.1 <= it <= 5.0
+
+// A dial's setting may be almost a step below the lowest temperature that a job can give.
+pub type Setting = Degrees where lowest - 5.0 < it <= highest
+
 // Both ends are part of the range.
 pub data Range { min: Celsius, max: Celsius } where min <= max, "has its min above its max"
 

@@ -1,6 +1,6 @@
 // The cooling unit: one compressor, whose running time is shared among its evaporators.
 import json { Json }
-import ./temperature { Celsius }
+import ./temperature { Celsius, DialStep, Setting }
 
 pub const max_evaporators = 3
 
@@ -22,6 +22,7 @@ pub type RunningTime = Percent where 0.0 <= it <= 100.0
 
 pub data Unit {
   running_time: RunningTime = 100.0,
+  thermostat_step: DialStep = 0.1,
   outside: Axis,
   inside: Axis,
   evaporators: Evaporators,  // From front to rear.
@@ -38,6 +39,7 @@ pub Evaporator is Json {
 
 pub Unit is Json {
   running_time as "running_time_percent"
+  thermostat_step as "thermostat_step_c"
   outside as "outside_c"
   inside as "inside_c"
 }
@@ -51,6 +53,12 @@ pub fn Unit.without_heaters(self) -> Unit {
     ..self,
     evaporators: @evaporators.map(evaporator => Evaporator { ..evaporator, heating: 0 }),
   }
+}
+
+// Returns the dial's warmest setting that isn't above `top`. The one above may be nearer, but goods
+// that were cooled at that would be too warm.
+pub fn Unit.setting(self, top: Celsius) -> Setting {
+  Setting.units(top.units - top.units.floor_mod(@thermostat_step.units))
 }
 
 // The table says nothing about hotter weather than this.

@@ -32,3 +32,27 @@ test "a table may have a single entry" {
   expect unit.capacity(0, 38.0, 2.0) == 900
   expect unit.capacity(0, 10.0, 13.0) == 900
 }
+
+fn setting_for(top: Celsius, thermostat_step: DialStep) -> Setting {
+  Unit { ..sample(), thermostat_step }.setting(top)
+}
+
+test "the settings are the multiples of the step, above and below 0 °C" {
+  expect setting_for(4.4, 1.0) == 4.0
+  expect setting_for(4.0, 1.0) == 4.0
+  expect setting_for(-17.8, 0.5) == -18.0
+  expect setting_for(-18.0, 2.0) == -18.0
+  expect setting_for(1.0, 0.3) == 0.9
+  expect setting_for(-80.0, 4.7) == -84.6
+}
+
+test "of two settings that are equally near, the colder is taken" {
+  expect setting_for(14.5, 1.0) == 14.0
+  expect setting_for(-17.0, 2.0) == -18.0
+}
+
+test "a setting above the top isn't taken, though it's nearer" {
+  expect setting_for(4.9, 1.0) == 4.0
+  expect setting_for(-18.1, 1.0) == -19.0
+  expect setting_for(-0.1, 5.0) == -5.0
+}
