@@ -7,7 +7,7 @@
 //
 // The answer is exact. Conductances are in mW per degree and temperatures in tenths of a degree, so
 // heat is in tenths of a mW.
-import ./temperature { Celsius, Degrees }
+import ./temperature { Celsius, Degrees, Setting }
 
 part proofs/balance
 
@@ -22,8 +22,8 @@ pub type ProduceHeat = Int where 0 <= it <= 100_000_000_000
 pub data Cell {
   to_outside: Conductance,
   produce: ProduceHeat,
-  thermostat: Celsius?,
-  heats_at: Celsius? = none,
+  thermostat: Setting?,
+  heats_at: Setting? = none,
 } where heats_at is not some(bottom) or (thermostat is some(top) and bottom <= top)
 
 pub type Cells = List<Cell> where 1 <= it.size <= 3
@@ -110,7 +110,7 @@ fn Network.inflow_sign(self, at: Temperatures, index: Size) -> Int {
 }
 
 // Returns none if the compartment drifts.
-fn Cell.held_at(self, is_heated: Bool, is_idle: Bool) -> Celsius? {
+fn Cell.held_at(self, is_heated: Bool, is_idle: Bool) -> Setting? {
   if is_heated { @heats_at } else if is_idle { none } else { @thermostat }
 }
 

@@ -172,7 +172,8 @@ pub fn Budget.fit_weather(edit self, load: Load, unit: Unit, outside: Celsius, t
     cool[room].degrees = max(cool[room].degrees, bottom)
     inflow = min(max(cool[room].inflow, 0.0), warm[room].inflow)
     inflows[room] = inflow
-    cooling[room] = margin(warm[room].inflow - inflow, unit.capacity(room, outside, range.max))
+    capacity = unit.capacity(room, outside, unit.setting(range.max))
+    cooling[room] = margin(warm[room].inflow - inflow, capacity)
     heating[room] = margin(inflow - cool[room].inflow, unit.evaporators[room].heating)
     if inflow == 0.0 { continue }
 

@@ -2,7 +2,7 @@
 import ./balance {
   Cell, Conductance, Network, ProduceHeat, Temperatures, heat_into, heat_per_watt, is_balanced,
 }
-import ./temperature { Celsius, Degrees, Range }
+import ./temperature { Celsius, Degrees, Range, Setting }
 import ./unit { Percent, Unit }
 
 part proofs/cooling
@@ -23,12 +23,17 @@ pub type Trouble =
   | overloaded(running_time: Percent)
   | no_capacity(zone: Size)
 
-// A thermostat is as warm as the goods allow, which is the best defense against overchilling.
-pub fn Zone.thermostat(self) -> Celsius? { @range?.max }
+// A thermostat is as warm as the goods and the dial allow, which is the best defense against
+// overchilling. If the dial has no setting in the range, it's below it, and the zone can't be held.
+pub fn Zone.thermostat(self, unit: Unit) -> Setting? { unit.setting(try @range?.max) }
 
-// A heater is as low as the goods allow, and is off if there are none.
-pub fn Load.heats_at(self, unit: Unit, zone: Size) -> Celsius? {
-  if unit.evaporators[zone].heating > 0 { @zones[zone].range?.min } else { none }
+// A heater is as low as the goods allow, and is off if there are none. It can't warm a zone past
+// its thermostat, since cooling starts there.
+pub fn Load.heats_at(self, unit: Unit, zone: Size) -> Setting? {
+  if unit.evaporators[zone].heating == 0 { return none }
+
+  range = try @zones[zone].range
+  min(range.min, unit.setting(range.max))
 }
 
 pub fn Load.network(self, unit: Unit, outside: Celsius) -> Network {
@@ -38,8 +43,14 @@ pub fn Load.network(self, unit: Unit, outside: Celsius) -> Network {
     cell = result.cells[index]
     cell.to_outside == zone.to_outside
       and cell.produce == zone.produce
-      and cell.thermostat == zone.range?.max
-      and cell.heats_at == if unit.evaporators[index].heating > 0 { zone.range?.min } else { none }
+      and if zone.range is some(range) {
+        setting = unit.setting(range.max)
+        cell.thermostat == setting
+          and cell.heats_at
+            == if unit.evaporators[index].heating > 0 { min(range.min, setting) } else { none }
+      } else {
+        cell.thermostat is none and cell.heats_at is none
+      }
   }
 
   cells = List.filled_by(@zones.size, index => {
@@ -47,7 +58,7 @@ pub fn Load.network(self, unit: Unit, outside: Celsius) -> Network {
     Cell {
       to_outside: zone.to_outside,
       produce: zone.produce,
-      thermostat: zone.thermostat(),
+      thermostat: zone.thermostat(unit),
       heats_at: @heats_at(unit, index),
     }
   })

@@ -90,3 +90,28 @@ test "goods that are colder than the table can still be heated" {
   vaccine = Range { min: -30.0, max: -25.0 }
   expect pair(vaccine, none).hold(heating_unit(3000, 0), -36.0)[0].heating == 160
 }
+
+test "a zone is cooled at the dial's setting, and heated at the bottom of its range" {
+  unit = Unit { ..heating_unit(3000, 0), thermostat_step: 1.0 }
+  load = pair(Range { min: 1.3, max: 4.9 }, none)
+  expect load.hold(unit, 34.0)[0] == Duty { temperature: 4.0, cooling: 800, share: 20.0 }
+  expect load.hold(unit, -1.7)[0] == Duty { temperature: 1.3, heating: 80, share: 2.67 }
+}
+
+test "a range with no setting in it is overchilled, though there's a heater" {
+  unit = Unit { ..heating_unit(3000, 0), thermostat_step: 1.0 }
+  load = pair(Range { min: 13.2, max: each(13.4, 13.9) }, none)
+  expect load.hold(unit, each(-10.0, 13.3, 30.0)) fails Trouble.overchilled(0, 13.0)
+}
+
+test "a range whose only setting is its bottom can be held" {
+  unit = Unit { ..heating_unit(3000, 0), thermostat_step: 1.0 }
+  load = pair(Range { min: 13.0, max: 13.9 }, none)
+  expect load.hold(unit, each(-10.0, 13.3, 30.0))[0].temperature == 13.0
+}
+
+test "a setting that's colder than the table has no capacity, even below -80 °C" {
+  unit = Unit { ..heating_unit(each(0, 3000), 0), thermostat_step: 3.0 }
+  range = each(Range { min: -25.0, max: -19.0 }, Range { min: -80.0, max: -79.0 })
+  expect pair(range, none).hold(unit, 30.0) fails Trouble.no_capacity(0)
+}

@@ -44,6 +44,31 @@ test "prints the owner's cases for cold weather" with scenarios {
   })
 }
 
+test "prints the owner's cases for the dial" with scenarios {
+  (name, exit_code) = each(
+    ("whole-degrees", 0),
+    ("half-degrees", 0),
+    ("dial-and-heaters", 0),
+    ("two-degrees", 0),
+    ("dial-costs-a-pallet", 1),
+    ("tenths", 0),
+  )
+  with_tool(() => {
+    expect run_command("", input: case_file("{name}.json"))
+      == CommandResult { exit_code, stdout: case_file("{name}.txt") }
+  })
+}
+
+test "a step of 0, or one that's finer than tenths, exits with 2" with scenarios {
+  (step, complaint) =
+    each(("0", "must be 0.1 to 5.0"), ("0.25", "must have at most 1 digits after the point"))
+  job_text = case_file("tenths.json").replace(`_step_c": 0.1`, `_step_c": ` + step)
+  with_tool(() => {
+    expect run_command("", input: job_text)
+      == CommandResult { exit_code: 2, stderr: "reefer: \"unit.thermostat_step_c\": {complaint}\n" }
+  })
+}
+
 test "a heater of negative watts exits with 2" with scenarios {
   job_text = case_file("milk-in-frost.json").replace(`"heating_w": 3000`, `"heating_w": -3000`)
   with_tool(() => {

@@ -109,7 +109,7 @@ fn Mixer.headroom(self, load: Load) -> Int? {
   // A loaded room can only rise to its thermostat, and an empty one no further than those do.
   var strongest = 0, rise: Degrees = 0.0
   for index, zone in load.zones {
-    thermostat = zone.thermostat() else continue
+    thermostat = zone.thermostat(@job.unit) else continue
     strongest = max(strongest, @job.unit.capacity(index, high, thermostat))
     rise = max(rise, thermostat - duties[index].temperature)
   }

@@ -6,7 +6,7 @@ import ./leftovers { Obstacle, Outcome }
 import ./loading { Loading }
 import ./plan { Plan, Setback }
 import ./search { Found, Rejected }
-import ./temperature { Celsius }
+import ./temperature { Celsius, Setting }
 import ./trailer { Meters }
 import ./unit { Unit }
 
@@ -58,7 +58,7 @@ fn weather(plan: Plan) -> Text {
   "Hottest weather: {hottest}\nColdest weather: {coldest}\n"
 }
 
-fn setting(temperature: Celsius?) -> Text { temperature.map(degrees => "{degrees} °C") else "off" }
+fn setting(temperature: Setting?) -> Text { temperature.map(degrees => "{degrees} °C") else "off" }
 
 // Returns a cell that's only there if the unit has a heater.
 fn if_heated(unit: Unit, cell: Str) -> List<Text> {
@@ -80,7 +80,7 @@ fn duty_table(loading: Loading, duties: [Duty]) -> Text {
     duty = duties[index]
     safe_range = zone.range.map(range => "{range.min} to {range.max} °C") else empty_label
     rows.push(
-      ["{index + 1}", safe_range, setting(zone.thermostat())]
+      ["{index + 1}", safe_range, setting(zone.thermostat(unit))]
         + if_heated(unit, setting(load.heats_at(unit, index)))
         + ["{duty.temperature} °C", "{duty.cooling} W"]
         + if_heated(unit, "{duty.heating} W")

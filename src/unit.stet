@@ -73,7 +73,7 @@ data Between { before: Size, after: Size, past: Int, span: Int }
   where 0 <= past <= span and span > 0
 
 // These two entries are on either side of the temperature, or are both the end that it's beyond.
-spec fn surround(axis: Axis, temperature: Celsius, low: Size, high: Size) -> Bool {
+spec fn surround(axis: Axis, temperature: Setting, low: Size, high: Size) -> Bool {
   last = axis.size - 1
   if temperature < axis[0] { return low == 0 and high == 0 }
   if temperature >= axis[last] { return low == last and high == last }
@@ -81,13 +81,13 @@ spec fn surround(axis: Axis, temperature: Celsius, low: Size, high: Size) -> Boo
 }
 
 // Each of two entries counts for as much as the temperature is away from the other one.
-spec fn weights(axis: Axis, temperature: Celsius, low: Size, high: Size) -> (Int, Int) {
+spec fn weights(axis: Axis, temperature: Setting, low: Size, high: Size) -> (Int, Int) {
   if low == high { return (1, 0) }
   (axis[high].units - temperature.units, temperature.units - axis[low].units)
 }
 
 // A temperature beyond either end is put at that end.
-fn locate(axis: Axis, temperature: Celsius) -> Between {
+fn locate(axis: Axis, temperature: Setting) -> Between {
   claim surround(axis, temperature, result.before, result.after)
   claim weights(axis, temperature, result.before, result.after)
     == (result.span - result.past, result.past)
@@ -115,7 +115,7 @@ fn Between.blend(self, entry: fn(Size) -> Int) -> Int {
 //
 // A unit is stronger in cooler weather and in a warmer compartment, so past those edges of the
 // table it's safe to use the edge. Past the other two, nothing can be promised.
-pub fn Unit.capacity(self, evaporator: Size, outside: Celsius, inside: Celsius) -> Int {
+pub fn Unit.capacity(self, evaporator: Size, outside: Celsius, inside: Setting) -> Int {
   require evaporator < @evaporators.size
   claim never panics
   claim result >= 0
@@ -133,7 +133,7 @@ pub fn Unit.capacity(self, evaporator: Size, outside: Celsius, inside: Celsius) 
 spec data Corners { top: Size, bottom: Size, left: Size, right: Size }
 
 // The table rates this place, and these are its corners.
-spec fn is_rated(unit: Unit, outside: Celsius, inside: Celsius, corners: Corners) -> Bool {
+spec fn is_rated(unit: Unit, outside: Celsius, inside: Setting, corners: Corners) -> Bool {
   outside <= unit.outside[unit.outside.size - 1]
     and inside >= unit.inside[0]
     and surround(unit.outside, outside, corners.top, corners.bottom)
@@ -154,7 +154,7 @@ pub proof fn capacity_is_interpolated(
   unit: Unit,
   evaporator: Size,
   outside: Celsius,
-  inside: Celsius,
+  inside: Setting,
   corners: Corners,
 ) {
   require evaporator < unit.evaporators.size and is_rated(unit, outside, inside, corners)
@@ -190,7 +190,7 @@ pub proof fn capacity_is_between_its_corners(
   unit: Unit,
   evaporator: Size,
   outside: Celsius,
-  inside: Celsius,
+  inside: Setting,
   corners: Corners,
   least: Int,
   most: Int,
