@@ -3,7 +3,7 @@
 import ./job { Goods, Job }
 import ./page { Page }
 import ./report
-import ./samples { road_job, with_heaters }
+import ./samples { road_job, with_dial, with_heaters }
 import ./search
 import ./temperature { Degrees }
 import ./trailer
@@ -14,7 +14,14 @@ const slack = 0.000001
 fn float<D: Decimal>(number: D) -> F64 { F64(number.units) / 10.0.powi(D.places) }
 
 // A compartment, in watts and degrees. An empty one may be at any temperature.
-data Space { to_outside: F64, produce: F64, coldest: F64, warmest: F64, heater: F64 }
+data Space {
+  to_outside: F64,
+  produce: F64,
+  coldest: F64,
+  warmest: F64,
+  thermostat: F64,
+  heater: F64,
+}
 
 // `watts` is negative for heating.
 data State { degrees: F64, watts: F64, percent: F64 }
@@ -27,6 +34,15 @@ fn cargo(given: Job, compartment: page.Compartment) -> List<Goods> {
   compartment.pallets().map(name => {
     copy given.goods.first_where(goods => goods.name == name) else panic("{name} isn't in the job")
   })
+}
+
+// Clicks the dial down from its warmest setting, until none of the goods would be too warm.
+fn dialed(given: Job, aboard: [Goods]) -> Degrees? {
+  if aboard.is_empty() { return none }
+
+  var setting: Degrees = given.unit.thermostat_step * 800
+  while aboard.any(goods => setting > goods.range.max) { setting -= given.unit.thermostat_step }
+  setting
 }
 
 fn spaces(given: Job, shown: Page) -> List<Space> {
@@ -44,6 +60,8 @@ fn spaces(given: Job, shown: Page) -> List<Space> {
       produce: 0.0,
       coldest: -F64.infinity(),
       warmest: F64.infinity(),
+      thermostat: dialed(given, cargo(given, compartment)).map(setting => float(setting))
+        else F64.infinity(),
       heater: F64(given.unit.evaporators[index].heating),
     }
 
@@ -96,7 +114,7 @@ fn settled(given: Job, all: [Space], weather: Degrees) -> List<State> {
         }
       }
 
-      var degrees = min(heat / pull, space.warmest)
+      var degrees = min(heat / pull, space.thermostat)
       if space.heater > 0.0 { degrees = max(degrees, space.coldest) }
       change += (degrees - states[index].degrees).abs()
       states[index] = State { degrees, watts: heat - pull * degrees, percent: 0.0 }
@@ -124,6 +142,7 @@ fn is_safe(given: Job, all: [Space], weather: Degrees) -> Bool {
   var percent = 0.0
   for index, state in states {
     if state.degrees < all[index].coldest - slack { return false }
+    if state.degrees > all[index].warmest + slack { return false }
     percent += state.percent
   }
 
@@ -143,9 +162,10 @@ fn check_pallets(given: Job, shown: Page) {
     aboard = cargo(given, compartment)
     expect aboard.all(one => aboard.all(other => one.range.min <= other.range.max))
     for line in shown.tables.map(each => each.lines[index]) {
-      expect line.thermostat == aboard.map(goods => Degrees(goods.range.max)).min()
+      expect line.thermostat == dialed(given, aboard)
+      expect aboard.all(goods => line.thermostat is some(setting) and goods.range.has(setting))
       expect line.safe_range?.0 == aboard.map(goods => Degrees(goods.range.min)).max()
-      expect line.safe_range?.1 == line.thermostat
+      expect line.safe_range?.1 == aboard.map(goods => Degrees(goods.range.max)).min()
       expect line.heats_at
         == if given.unit.evaporators[index].heating > 0 { line.safe_range?.0 } else { none }
     }
@@ -216,6 +236,11 @@ test "a printed plan keeps every rule" (seed: Int) {
 
 test "it does with heaters, in any season" (seed: Int) {
   check(with_heaters(road_job(seed, kinds: 4, max_heat: 200), seed))
+}
+
+test "it does with a coarse dial" (seed: Int) {
+  given = with_dial(road_job(seed, kinds: 4, max_heat: 200), seed)
+  check(each(given, with_heaters(given, seed)))
 }
 
 test "it does with a capacity table that rises and dips at random" (

@@ -29,6 +29,16 @@ test "the night sets the least heat, and the day the most" {
   expect budget.fit_weather(load, unit_with([1000]), 20.0, 10.0) fails Unmet {}
 }
 
+test "capacity is taken at the dial's setting, where a table may have more than at the top" {
+  // At 20 °C the milk gains 320 W, and a tenth of the time cools with 400.
+  milk = Zone { to_outside: 20_000, produce: 0, range: Range { min: 1.0, max: 4.9 } }
+  evaporators = [Evaporator { capacity: [[4000, 0]] }]
+  unit = Unit { thermostat_step: 1.0, outside: [80.0], inside: [4.0, 5.0], evaporators }
+  var budget = roomy(1)
+  budget.fit_weather(Load { zones: [milk], wall: 10_000 }, unit, 20.0, 10.0)
+  expect budget.most[1] >= 80 * watt
+}
+
 test "the hot pallets can't be in two rooms at once, and some have to go" {
   lots = [Lot { pallets: 3, heat: 10, rooms: 0b11 }, Lot { pallets: 2, heat: 50, rooms: 0b11 }]
   var budget = Budget {}

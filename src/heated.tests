@@ -1,7 +1,7 @@
 import ./exhaustive
 import ./job { ProduceHeat }
 import ./loading { Loading }
-import ./samples { goods, road_job, winter, with_heaters }
+import ./samples { goods, road_job, winter, with_dial, with_heaters }
 
 // With no good plan to start from, a mix that's wrongly given up on can't go unnoticed.
 fn from_empty(job: Job, work: Int = mixes.usual_work) -> Improved {
@@ -22,6 +22,11 @@ fn expect_the_best(job: Job) {
 test "from an empty trailer, it reaches the best plan in any season" (seed: Int) {
   (kinds, max_heat) = each((2, 400), (4, 0))
   expect_the_best(with_heaters(road_job(seed, kinds, max_heat), seed))
+}
+
+test "it does with a coarse dial" (seed: Int) {
+  (kinds, max_heat) = each((2, 400), (4, 0))
+  expect_the_best(with_heaters(with_dial(road_job(seed, kinds, max_heat), seed), seed))
 }
 
 test "it does with three kinds of produce, and capacity that rises and dips at random" (

@@ -1,5 +1,5 @@
 import ./exhaustive
-import ./samples { carrying, goods, road_job }
+import ./samples { carrying, goods, road_job, with_dial }
 
 fn empty_plan(job: Job) -> Plan {
   plan.approve(Loading(Frozen.of(job), [job.trailer.rows(1)])) catch _ {
@@ -12,6 +12,8 @@ test "from an empty trailer, it reaches the best plan in any season" (seed: Int,
   var job = road_job(seed, kinds: 2, max_heat: 400)
   shift = Degrees.units(colder)
   job.forecast = Range { min: job.forecast.min - shift, max: job.forecast.max - shift }
+  if each(false, true) { job = with_dial(job, seed) }
+
   found = improve(empty_plan(job), usual_work).plan
   pallets = found.loading.pallet_count()
   expect (-pallets, running_time(found.duties)) == exhaustive.best_score(job, at_least: pallets)

@@ -63,6 +63,24 @@ test "goods that are colder than the table are left behind for that reason" {
   )
 }
 
+test "the thermostat stays in the safe range, though the setting above it is nearer" {
+  var job = carrying([goods("milk", 26, 1.0, 4.9)])
+  job.unit.thermostat_step = 1.0
+  expect printed(job).contains("1.0 to 4.9 °C      4.0 °C      4.0 °C   2151 W")
+}
+
+test "goods with no setting in their range are left behind, with or without a heater" {
+  var job = Job { ..each(summer(), winter()), goods: [goods("bananas", 2, 13.2, 13.9)] }
+  job.forecast.max = 32.0
+  job.unit.thermostat_step = 1.0
+  trouble = "compartment 1 would be overchilled, to 13.0 °C, in weather of 32.0 °C.\n"
+  job.unit.evaporators = copy job.unit.evaporators[..1]
+  expect printed(job).ends_with(
+    "  2 pallets of bananas\n    Not in any compartment: {trouble}"
+      + "\nRejected: 2 pallets, as bananas\n  In that plan, {trouble}"
+  )
+}
+
 test "goods that share a compartment each have their own slots" {
   var job = carrying([goods("milk", 3, 1.0, 4.0), goods("cheese", 2, 2.0, 8.0)])
   job.trailer.length = 3.0
@@ -220,13 +238,14 @@ test "the page says just what the plan does, slot by slot and number by number" 
 }
 
 // The trailer is kept to four rows for speed. test/largest.sh has the longest one.
-test "any trailer, goods, weather and table get a plan" (
+test "any trailer, goods, weather, dial and table get a plan" (
   any_trailer: trailer.Trailer,
   loads: [(job.PalletCount, temperature.Range, job.ProduceHeat); 3],
   forecast: temperature.Range,
   capacities: [[unit.Capacity; 4]; 3],
   heaters: [unit.Capacity; 3],
   available: unit.RunningTime,
+  any_step: temperature.DialStep,
 ) {
   row_length = max(any_trailer.row_length, any_trailer.length.div(4, :down))
   is_heated = each(false, true)
@@ -247,6 +266,7 @@ test "any trailer, goods, weather and table get a plan" (
     trailer: trailer.Trailer { ..any_trailer, row_length },
     unit: unit.Unit {
       running_time: available,
+      thermostat_step: each(0.1, any_step),
       outside: [0.0, 80.0],
       inside: [-40.0, 20.0],
       evaporators,

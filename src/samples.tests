@@ -78,3 +78,16 @@ pub fn with_heaters(take given: Job, seed: Int) -> Job {
   if not given.unit.can_heat() { given.unit.evaporators[0].heating = rng.between(300, 5000) }
   given
 }
+
+// The job with a coarser dial, and ranges that end at any tenth of a degree. Some are so narrow
+// that the dial has no setting in them.
+pub fn with_dial(take given: Job, seed: Int) -> Job {
+  var rng = random.new(seed ^ 0x5555)
+  given.unit.thermostat_step = Degrees.units([5, 10, 20, rng.between(2, 50)][rng.below(4)])
+  for edit kind in given.goods {
+    kind.range.max = kind.range.max - Degrees.units(rng.below(10))
+    kind.range.min = kind.range.min + Degrees.units(rng.below(10))
+  }
+
+  given
+}

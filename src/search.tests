@@ -1,7 +1,7 @@
 import random
 import ./exhaustive
 import ./job { ProduceHeat }
-import ./samples { carrying, goods, road_job, summer, winter, with_heaters }
+import ./samples { carrying, goods, road_job, summer, winter, with_dial, with_heaters }
 import ./trailer { Trailer }
 import ./unit { Evaporator, Unit }
 
@@ -298,6 +298,28 @@ test "with heaters and little work, it takes as many pallets or says that it was
 test "with heaters, no plan is better" (seed: Int) {
   (found, best) = found_and_best(with_heaters(small_job(seed, max_heat: each(0, 60, 300)), seed))
   expect found == best
+}
+
+test "with a coarse dial, no plan is better" (seed: Int) {
+  job = with_dial(small_job(seed, max_heat: each(0, 60, 300)), seed)
+  expect score(planned(job)) == best_possible(job)
+
+  (found, best) = found_and_best(with_heaters(job, seed))
+  expect found == best
+}
+
+test "nor is any on a trailer of full length" (seed: Int) {
+  (found, best) = found_and_best(with_dial(road_job(seed, kinds: 4, max_heat: 0), seed))
+  expect found == best
+}
+
+test "goods whose overlap has no setting in it ride apart" {
+  var job = carrying([goods("milk", 13, 1.0, 4.8), goods("cheese", 13, 4.2, 8.0)])
+  expect planned(job).loading.left_behind == [0, 0]
+
+  job.unit.thermostat_step = 1.0
+  expect not contents(planned(job)).any(names => names.contains(", "))
+  expect planned(job).loading.pallet_count() == 25
 }
 
 test "heaters that are never needed don't change the example's plan" {
