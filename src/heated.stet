@@ -177,9 +177,12 @@ fn Explorer.try_all(edit self) {
   job = @job
   pallets = @kinds.map(kind => kind.lines.sum(line => job.goods[line].pallets))
 
-  // A safe range has the top of some goods' range, and the bottom of the same or other goods'.
+  // A safe range has the top of some goods' range, and the bottom of the same or other goods'. It
+  // can only be held if the dial has a setting in it.
   ranges = Set.of(@kinds.map(kind => kind.range)).keys()
-  overlaps = ranges.flat_map(one => ranges.filter_map(other => one.overlap(other)))
+  overlaps = ranges
+    .flat_map(one => ranges.filter_map(other => one.overlap(other)))
+    .filter(range => job.unit.setting_in(range) is not none)
   off: List<Range?> = [none]
   choices = Set.of(overlaps).keys().map(range => some(range)) + off
   for count in 1..=job.unit.evaporators.size {

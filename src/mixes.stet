@@ -227,9 +227,10 @@ fn Mixer.try_settings(edit self, settings: Climates, walls: [Layout], pallets: [
   }
 }
 
-// Returns each way to set a room's thermostat: to the top of some goods' range, or off.
+// Returns each way to set a room's thermostat: to the warmest setting in some goods' range, or off.
 fn Mixer.thermostats(self) -> List<Range?> {
-  warmest_first = Set.of(@kinds.map(kind => kind.range.max)).keys().sorted().reversed()
+  settings = @kinds.filter_map(kind => @job.unit.setting_in(kind.range))
+  warmest_first = Set.of(settings).keys().sorted().reversed()
   warmest_first.map(setting => some(Range { min: setting, max: setting })) + [none]
 }
 

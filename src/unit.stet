@@ -1,6 +1,6 @@
 // The cooling unit: one compressor, whose running time is shared among its evaporators.
 import json { Json }
-import ./temperature { Celsius, DialStep, Setting }
+import ./temperature { Celsius, DialStep, Range, Setting }
 
 pub const max_evaporators = 3
 
@@ -59,6 +59,12 @@ pub fn Unit.without_heaters(self) -> Unit {
 // that were cooled at that would be too warm.
 pub fn Unit.setting(self, top: Celsius) -> Setting {
   Setting.units(top.units - top.units.floor_mod(@thermostat_step.units))
+}
+
+// Returns the dial's warmest setting in the range, or none if it has none there.
+pub fn Unit.setting_in(self, range: Range) -> Celsius? {
+  setting = @setting(range.max)
+  if range.has(setting) { setting } else { none }
 }
 
 // The table says nothing about hotter weather than this.

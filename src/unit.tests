@@ -56,3 +56,10 @@ test "a setting above the top isn't taken, though it's nearer" {
   expect setting_for(-18.1, 1.0) == -19.0
   expect setting_for(-0.1, 5.0) == -5.0
 }
+
+test "a range has a setting in it only if it reaches down to one" {
+  unit = Unit { ..sample(), thermostat_step: 1.0 }
+  expect unit.setting_in(Range { min: 13.0, max: 13.9 }) == 13.0
+  expect unit.setting_in(Range { min: 13.1, max: 13.9 }) is none
+  expect unit.setting_in(Range { min: 13.1, max: 14.0 }) == 14.0
+}
