@@ -58,6 +58,8 @@ pub fn Unit.without_heaters(self) -> Unit {
 // Returns the dial's warmest setting that isn't above `top`. The one above may be nearer, but goods
 // that were cooled at that would be too warm.
 pub fn Unit.setting(self, top: Celsius) -> Setting {
+  if @thermostat_step == 0.1 { return top }  // The search calls this a lot, and dividing is slow.
+
   Setting.units(top.units - top.units.floor_mod(@thermostat_step.units))
 }
 
