@@ -75,7 +75,7 @@ test "the largest and smallest numbers settle" {
   extreme = Cell {
     to_outside: each(1, 40_000_000),
     produce: each(0, 100_000_000_000),
-    thermostat: each(none, -80.0, 80.0),
+    thermostat: each(none, -84.9, -80.0, 80.0),
   }
 
   empty = Cell { to_outside: each(1, 40_000_000), produce: 0, thermostat: none }

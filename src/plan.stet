@@ -6,7 +6,7 @@ import ./cooling {
 }
 import ./loading { Loading }
 import ./temperature { Celsius, Degrees, Range }
-import ./unit { Percent, Unit }
+import ./unit { Percent, Unit, is_on_the_dial }
 
 const step: Degrees = 0.1
 
@@ -86,6 +86,28 @@ pub proof fn nothing_spoils(plan: Plan, outside: Celsius, zone: Size, goods: Siz
   load = plan.loading.load()
   prove holds(load, plan.loading.job.unit, outside)
   prove stays_in_range(load, plan.loading.job.unit, outside, zone)
+}
+
+// A loaded compartment's thermostat is the dial's warmest setting in its safe range, and its heat
+// is balanced at that setting. Any heater is at the bottom of the range, whatever the dial.
+pub proof fn thermostats_are_on_the_dial(plan: Plan, outside: Celsius, zone: Size, range: Range) {
+  require zone < plan.loading.compartments.size
+    and plan.loading.compartments[zone].zone.range == range
+
+  spec unit = plan.loading.job.unit
+  spec load = plan.loading.load()
+  spec cell = load.network(unit, outside).cells[zone]
+  claim cell.thermostat == load.zones[zone].thermostat(unit)
+    and cell.heats_at == load.heats_at(unit, zone)
+  claim cell.thermostat is some(setting)
+    and is_on_the_dial(unit, setting)
+    and range.has(setting)
+    and not range.has(setting + unit.thermostat_step)
+  claim cell.heats_at == if unit.evaporators[zone].heating > 0 { range.min } else { none }
+
+  high = plan.loading.job.forecast.max
+  prove holds(load, unit, high)
+  prove stays_in_range(load, unit, high, zone)
 }
 
 // What goes wrong, and in which weather.

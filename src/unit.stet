@@ -1,6 +1,6 @@
 // The cooling unit: one compressor, whose running time is shared among its evaporators.
 import json { Json }
-import ./temperature { Celsius, DialStep, Range, Setting }
+import ./temperature { Celsius, Degrees, DialStep, Range, Setting }
 
 pub const max_evaporators = 3
 
@@ -55,9 +55,18 @@ pub fn Unit.without_heaters(self) -> Unit {
   }
 }
 
+// The dial's settings are the multiples of its step, above and below 0 °C.
+pub spec fn is_on_the_dial(unit: Unit, temperature: Degrees) -> Bool {
+  temperature.units.floor_mod(unit.thermostat_step.units) == 0
+}
+
 // Returns the dial's warmest setting that isn't above `top`. The one above may be nearer, but goods
 // that were cooled at that would be too warm.
 pub fn Unit.setting(self, top: Celsius) -> Setting {
+  claim never panics
+  claim is_on_the_dial(self, result) and result <= top < result + @thermostat_step
+  claim if @thermostat_step == 0.1 { result == top }
+
   if @thermostat_step == 0.1 { return top }  // The search calls this a lot, and dividing is slow.
 
   Setting.units(top.units - top.units.floor_mod(@thermostat_step.units))
