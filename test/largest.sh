@@ -3,15 +3,20 @@
 set -eu
 
 # Prints a job. The arguments are its goods, its trailer and each number in its capacity tables,
-# and then perhaps each heater's watts and the forecast's low.
+# and then perhaps each heater's watts, the forecast's low and the dial's step.
 job() {
   table="{\"capacity_w\": [[$3]], \"heating_w\": ${4:-0}}"
+  dial=
+  if [ $# -ge 6 ]; then dial="\"thermostat_step_c\": $6,"; fi
   cat <<END
 {
   "forecast_c": {"min": ${5:-18}, "max": 32},
   "goods": [$1],
   "trailer": {$2},
-  "unit": {"outside_c": [80], "inside_c": [-80], "evaporators": [$table, $table, $table]}
+  "unit": {
+    $dial
+    "outside_c": [80], "inside_c": [-80], "evaporators": [$table, $table, $table]
+  }
 }
 END
 }
@@ -64,3 +69,10 @@ expect_headline 'Loaded 33 of 2,000 pallets'
 
 job "$hot" "$largest" 1000000 1000000 -80 > job.json
 expect_headline 'Loaded 92 of 1,000,000 pallets'
+
+# With the coarsest dial, and with one that cools the hot pallets to 18 °C, which costs one of them.
+job "$(order_book 34 34)" "$usual" 9000 0 18 5 > job.json
+expect_headline 'Loaded 33 of 34 pallets'
+
+job "$hot" "$largest" 1000000 1000000 -80 3 > job.json
+expect_headline 'Loaded 91 of 1,000,000 pallets'
