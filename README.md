@@ -78,14 +78,21 @@ tenth of a degree.
 | `trailer` | Its inside size, the length of one row of pallets, the pallets in a row, and a movable wall's thickness. |
 | `trailer.insulation_w_m2k` | The U-values of the `body`, the `doors` and the movable `walls`. |
 | `unit.running_time_percent` | The time that's left for cooling and heating after defrosting and any reserve. It's 100 if left out. |
+| `unit.thermostat_step_c` | The step of the thermostats' dial, from 0.1 to 5, in every compartment. Its settings are the multiples of that, above and below 0 °C. It's 0.1 if left out. |
 | `unit.evaporators` | One to three, from front to rear. `capacity_w` is what each removes while it has the compressor to itself, with a row for each of `unit.outside_c` and a column for each of `unit.inside_c`. A plan with fewer compartments uses the first ones in the list. |
 | `unit.evaporators[].heating_w` | The whole watts, 0 to 1,000,000, that it gives while heating, in any weather. If it's 0 or left out, it has no heater. |
 
-Each thermostat is set as warm as its goods allow, and each heater as low, so narrow a range to
-leave a margin. A compartment that loses more heat than it gains sinks below its thermostat. A
-heater stops it at the bottom of its safe range, and takes running time to do so. With none it can
-be overchilled. The model is a steady state, with no sun, open doors, fan heat or warm goods to pull
-down.
+Each thermostat is set as warm as its goods and the dial allow, and each heater as low as its goods
+allow, so narrow a range to leave a margin. A compartment that loses more heat than it gains sinks
+below its thermostat. A heater stops it at the bottom of its safe range, and takes running time to
+do so. With none it can be overchilled. The model is a steady state, with no sun, open doors, fan
+heat or warm goods to pull down.
+
+A thermostat is never above its safe range, even if that setting is nearer. With a step of 1, goods
+kept at 1 to 4.4 °C get 4.0 °C, and so do goods kept at 1 to 4.9 °C. All of the page's figures
+follow from the setting, so a coarse dial can cost a pallet. If the dial has no setting in a safe
+range, the one below would overchill the goods, so they aren't loaded that way. Heaters take tenths,
+whatever the dial.
 
 ## How sure it is
 The proofs start at the job that was read and stop at the plan that the search returns. They're
@@ -104,6 +111,8 @@ about 0.3 °C of the example's hottest weather.
   in the weather that's named.
 - That weather is the forecast's high if that fails, else its low, else the warmest between them
   that fails.
+- Each loaded compartment's thermostat is the dial's warmest setting in its safe range, and the heat
+  is balanced at that setting. With a step of 0.1, it's the very top of the range.
 - A heater runs only in a loaded compartment that's exactly at the bottom of its safe range, and
   never while that compartment is cooled.
 - A job with heaters loads at least as many pallets as the same job with none.
@@ -114,9 +123,10 @@ about 0.3 °C of the example's hottest weather.
   and together the shares fit in the unit's running time.
 
 That check is proved to let no other plan through, and to accept every loading that does both, with
-shares in hundredths of a percent. So the hottest and coldest weather are real limits: a tenth of a
-degree beyond either, the plan fails, unless the limit is the table's end or -80 °C. It's also
-proved that a loading which does both with no heaters is accepted with them.
+its thermostats set as above and shares in hundredths of a percent. So the hottest and coldest
+weather are real limits: a tenth of a degree beyond either, the plan fails, unless the limit is the
+table's end or -80 °C. It's also proved that a loading which does both with no heaters is accepted
+with them.
 
 **Proved** of the formulas that the check rests on:
 - A compartment's conductance is that of its floor, roof, sides, and nose or doors, and a wall's is
@@ -136,7 +146,9 @@ proved that a loading which does both with no heaters is accepted with them.
 - That the plan is the best one. It matches an exhaustive search on trailers of up to 16 rows, with
   four kinds of goods or three of produce. It's also as good as any random loading that a job is
   built around. With heaters, the exhaustive search is of four kinds of goods or two of produce, and
-  of three of produce on a short trailer. Six kinds are only held to the random loading.
+  of three of produce on a short trailer. Six kinds are only held to the random loading. With a
+  coarser dial, the exhaustive search is of four kinds of goods or two of produce, and of three of
+  produce on a short trailer.
 - That the page warns whenever a search has stopped while more pallets might fit.
 
 **With many kinds of produce, the plan isn't always the best.** The mixes can be too many to try, so
