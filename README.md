@@ -97,22 +97,22 @@ whatever the dial.
 ## How sure it is
 The proofs start at the job that was read and stop at the plan that the search returns. They're
 about the model above, at each tenth of a degree of weather, and not about the weather in between.
-The model counts no heat through the strip of the body that a wall's edge covers, which is worth
-about 0.3 °C of the example's hottest weather.
+The model counts no heat through the strip of the body that a wall's edge covers. That adds about
+0.3 °C to the example's hottest weather, and a load at the unit's limit may only pass because of it.
 
 **Proved** of any plan that the search returns:
 - Every pallet is in one slot or is left behind, and no compartment has more pallets than slots.
 - Goods share a compartment only if their ranges overlap, and its safe range is just that overlap.
 - The compartments are long enough for their rows, and with their walls they fit the trailer.
-- Each pallet that's left behind was tried in every compartment of that plan. It was refused only
-  for a full compartment, ranges that don't overlap, or trouble that it would really cause in the
-  weather that's named.
+- Each pallet that's left behind was tried by itself in every compartment, without moving a wall or
+  another pallet. It was refused only for a full compartment, ranges that don't overlap, or trouble
+  that it would really cause in the weather that's named. Another arrangement might still take it.
 - A loading that's shown as `Rejected:` has more pallets than the plan, and really has that trouble
   in the weather that's named.
 - That weather is the forecast's high if that fails, else its low, else the warmest between them
   that fails.
-- Each loaded compartment's thermostat is the dial's warmest setting in its safe range, and the heat
-  is balanced at that setting. With a step of 0.1, it's the very top of the range.
+- Each loaded compartment's thermostat is the dial's warmest setting in its safe range, and the
+  plan's figures are worked out from that setting. With a step of 0.1, it's the top of the range.
 - A heater runs only in a loaded compartment that's exactly at the bottom of its safe range, and
   never while that compartment is cooled.
 - A job with heaters loads at least as many pallets as the same job with none.
@@ -122,19 +122,22 @@ about 0.3 °C of the example's hottest weather.
 - Each evaporator's share removes the heat that its compartment gains, or makes up what it loses,
   and together the shares fit in the unit's running time.
 
-That check is proved to let no other plan through, and to accept every loading that does both, with
-its thermostats set as above and shares in hundredths of a percent. So the hottest and coldest
-weather are real limits: a tenth of a degree beyond either, the plan fails, unless the limit is the
-table's end or -80 °C. It's also proved that a loading which does both with no heaters is accepted
-with them.
+**Proved** of that check:
+- No plan gets past it without keeping both rules.
+- It passes every loading that keeps them, with thermostats set as above and each share rounded up
+  to a hundredth of a percent. That doesn't mean that the search finds every such loading.
+- The hottest and coldest weather are this plan's real limits. A tenth of a degree beyond either, it
+  fails, unless the limit is the table's end or -80 °C. Another plan may withstand more.
+- A loading that passes with no heaters also passes with them.
 
 **Proved** of the formulas that the check rests on:
-- A compartment's conductance is that of its floor, roof, sides, and nose or doors, and a wall's is
-  that of the trailer's cross section. Each is rounded up, by less than 2 mW per degree.
+- Heat from outside is counted through a compartment's floor, roof, sides, and nose or doors, and
+  heat from a neighbor through the whole wall. Each is rounded up, by less than 2 mW per degree.
 - Capacity is the weighted average of the four table entries around it, rounded down, and lies
-  between them. It's 0 in hotter weather or a colder compartment than the table has.
-- The heat can balance in only one way, and the solver always finds it, exactly and without
-  overflow.
+  between them. It's 0 in hotter weather or a colder compartment than the table has. In cooler
+  weather or a warmer compartment, the table's edge is used.
+- There's only one set of temperatures that the compartments can settle at, and the solver always
+  finds it, exactly and without overflow.
 
 **Only tested:**
 - Reading the job, printing the plan and the exit code. Tests read printed plans back, compare them
@@ -142,7 +145,7 @@ with them.
   cover the units of heat, which the proofs share with the code.
 - That the command always ends with a plan. The proofs don't rule out a crash outside the solver and
   the capacity lookup.
-- That the `Rejected:` loading is the fullest one.
+- That the `Rejected:` loading is the fullest one, apart from any that the table has no capacity for.
 - That the plan is the best one. It matches an exhaustive search on trailers of up to 16 rows, with
   four kinds of goods or three of produce. It's also as good as any random loading that a job is
   built around. With heaters, the exhaustive search is of four kinds of goods or two of produce, and
@@ -151,10 +154,11 @@ with them.
   produce on a short trailer.
 - That the page warns whenever a search has stopped while more pallets might fit.
 
-**With many kinds of produce, the plan isn't always the best.** The mixes can be too many to try, so
-that part of the search stops after about a second. If more pallets might then have fitted, the page
-ends by saying so. That happened to about 2% of jobs with 16 to 50 lines of different produce. A
-plan with less running time can be missed without a word.
+**With produce, the plan isn't always the best.** The mixes can be too many to try, so that part of
+the search stops after about a second. If more pallets might then have fitted, the page ends by
+saying so. That happened to about 2% of jobs with 16 to 50 lines of different produce, and to about
+0.2% of full trailers of six kinds of goods. A plan with much less running time can be missed
+without a word, even with three kinds of produce.
 
 **With heaters, the search can stop early too,** with or without produce. It takes up to about a
 second and a half, after planning the job with no heaters. If more pallets might still fit, the page
