@@ -74,7 +74,7 @@ These are gaps that README.md or NOTES.md names, or that could be meant. Each wa
    6 melon (7 to 13, 30 W), 4 potatoes (7 to 10, 20 W) and 6 avocado (5 to 12, 120 W). The plan has
    33 pallets, runs 72.55% of the time and withstands 8.8 °C. Another has 33 pallets, runs 29.15%
    and withstands 22.8 °C. A heater of 1 W, which never runs, finds it. Of some 3,000 jobs of six
-   kinds with no heater, 12 were seen to miss some running time, the rest by about 3 points at most.
+   kinds with no heater, 11 others were seen to miss running time, by about 3 points at most.
    Should the page say so?
 2. **Walls that part nothing can get a load accepted,** since no heat passes through the strip under
    a wall's edge. In examples/summer.json, offer just 26 frozen fish, give all three evaporators the
