@@ -59,6 +59,13 @@ test "prints the owner's cases for the dial" with scenarios {
   })
 }
 
+test "prints the best plan for six kinds of goods with no heater" with scenarios {
+  with_tool(() => {
+    expect run_command("", input: case_file("little-margin.json"))
+      == CommandResult { exit_code: 1, stdout: case_file("little-margin.txt") }
+  })
+}
+
 test "a step of 0, or one that's finer than tenths, exits with 2" with scenarios {
   (step, complaint) =
     each(("0", "must be 0.1 to 5.0"), ("0.25", "must have at most 1 digits after the point"))
