@@ -1,4 +1,6 @@
+import ./exhaustive
 import ./job { Job }
+import ./mixes
 import ./page
 import ./samples { carrying, goods, road_job, summer, winter, with_heaters }
 import ./unit
@@ -154,6 +156,41 @@ test "with a heater, the warning is about plans, and needs a pallet that might s
   cut_short = text(search.run(Frozen.of(job), work: 0))
   expect cut_short.ends_with(warning) and cut_short.count("too many") == 1
   expect not printed(job).contains("too many")
+}
+
+// Three kinds of produce whose ranges overlap, in a trailer that's short enough to try every plan.
+fn short_job(seed: Int) -> Job {
+  var job = road_job(seed, kinds: 3, max_heat: 300)
+  job.trailer.length = 5.5
+  job.forecast.min = min(job.forecast.min, 2.0)
+  for edit kind in job.goods {
+    kind.pallets = min(kind.pallets, 4)
+    kind.range.max = max(kind.range.max, 12.5)
+  }
+
+  job
+}
+
+test "wherever the search stops, the page shows a best plan or says what another may do better" (
+  batch: u32,
+) {
+  is_heated = each(false, true)
+  for seed in Int(batch) * 5..Int(batch) * 5 + 5 {
+    job = if is_heated { with_heaters(short_job(seed), seed) } else { short_job(seed) }
+    best = exhaustive.best_score(job, at_least: 0)
+    for work in [0, 300, 3000, 30_000, 100_000, mixes.usual_work] {
+      found = search.run(Frozen.of(job), work)
+      plan = found.outcome.plan
+      shown = text(found)
+      expect shown.count("too many") <= 1
+      if shown.ends_with(" may take more pallets.\n") { continue }
+
+      expect (seed, work, plan.loading.pallet_count()) == (seed, work, -best.0)
+      if shown.ends_with(" may need less running time.\n") { continue }
+
+      expect (seed, work, plan.time) == (seed, work, best.1)
+    }
+  }
 }
 
 test "the table for the low is given even if that equals the high, or the heater isn't used" {
