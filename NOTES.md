@@ -28,6 +28,8 @@
     out from it.
 12. A job with no `thermostat_step_c`, or a step of 0.1, has each thermostat at the very top of its
     safe range, and the dial costs it no speed.
+13. A page with no warning shows a best plan: no other loads more pallets, or as many with less
+    running time.
 
 ## Other rules
 - There are three compartments at most, and they use the first evaporators in the list.
@@ -44,7 +46,8 @@
   counts instead. No goods have priority.
 - The search among mixes stops after about a second, and a hundred different ranges may be slow. If
   it stops while more pallets might fit, the page ends by saying so: of "mixes of produce" with no
-  heater, and of "plans" with one. A full trailer of six kinds of goods should get its fullest plan
+  heater, and of "plans" with one. If it stops while only less running time is possible, the page
+  ends by saying that instead, even if everything is loaded. Neither changes the exit code. A full trailer of six kinds of goods should get its fullest plan
   in a few seconds.
 - If any evaporator has a heater, the table has the columns "Heats at" and "Heating", and is given
   for the forecast's low too, even if that equals the high.

@@ -217,13 +217,10 @@ pub fn improve(take start: Plan, most_pallets: Int, work: Int) -> Improved {
   }
 
   explorer.try_all()
-  ran_out = explorer.work_left < 0
+  is_fullest = explorer.work_left >= 0
 
   explorer.aim = :less_time
   explorer.work_left = max(explorer.work_left, 0) + work / 4
   explorer.try_all()
-  Improved {
-    plan: explorer.best,
-    is_cut_short: ran_out and explorer.best.loading.pallet_count() < most_pallets,
-  }
+  Improved { plan: explorer.best, is_fullest, is_quickest: explorer.work_left >= 0 }
 }

@@ -263,8 +263,12 @@ pub fn kinds(manifest: [Goods]) -> List<Kind> {
     .sorted_by(kind => kind.heat)
 }
 
-// If it's cut short, the work ran out before a plan with more pallets was ruled out.
-pub data Improved { plan: Plan, is_cut_short: Bool }
+// The best plan that a search found, and what it had ruled out when it stopped.
+pub data Improved {
+  plan: Plan,
+  is_fullest: Bool,   // No plan has more pallets.
+  is_quickest: Bool,  // No plan with as many needs less running time.
+}
 
 // Spends up to this much work on more pallets, and then a quarter as much on less running time.
 pub fn improve(take start: Plan, work: Int) -> Improved {
@@ -280,10 +284,10 @@ pub fn improve(take start: Plan, work: Int) -> Improved {
   }
 
   mixer.try_all()
-  is_cut_short = mixer.work_left < 0
+  is_fullest = mixer.work_left >= 0
 
   mixer.aim = :less_time
   mixer.work_left = work / 4
   mixer.try_all()
-  Improved { plan: mixer.best, is_cut_short }
+  Improved { plan: mixer.best, is_fullest, is_quickest: mixer.work_left >= 0 }
 }

@@ -192,9 +192,12 @@ fn describe_rejected(rejected: Rejected) -> Text {
 }
 
 fn caution(found: Found) -> Text {
-  loading = found.outcome.plan.loading
-  if not found.is_cut_short or loading.left_behind.sum() == 0 { return "" }
-  if loading.job.unit.can_heat() {
+  doubt = found.doubt else return ""
+  if doubt is :less_time {
+    return "\nThere were too many plans to try them all, so another may need less running time.\n"
+  }
+
+  if found.outcome.plan.loading.job.unit.can_heat() {
     return "\nThere were too many plans to try them all, so another may take more pallets.\n"
   }
 

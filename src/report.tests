@@ -134,23 +134,31 @@ test "a rejected plan shows its empty compartments, and which one is in trouble"
       + "in weather of 16.0 °C.\n"
 }
 
-test "it says so if the search was cut short, unless everything is loaded" {
+const time_warning =
+  "\nThere were too many plans to try them all, so another may need less running time.\n"
+
+test "it says so if less running time wasn't ruled out, though everything is loaded" {
+  job = each(summer(), winter())
+  expect text(search.run(Frozen.of(job), work: 0)) == printed(job) + time_warning
+}
+
+test "if more pallets weren't ruled out either, it only says that" {
   warning = "\n\nThere were too many mixes of produce to try them all, so another plan may take more pallets.\n"
   var job = summer()
-  expect text(Found { ..search.run(Frozen.of(job)), is_cut_short: true }) == printed(job)
-
   job.forecast.max = 44.0
-  expect text(search.run(Frozen.of(job), work: 100)).ends_with(warning)
+  cut_short = text(search.run(Frozen.of(job), work: 100))
+  expect cut_short.ends_with(warning) and cut_short.count("too many") == 1
   expect not printed(job).contains("too many mixes")
 }
 
 test "with a heater, the warning is about plans, and needs a pallet that might still fit" {
   warning = "\n\nThere were too many plans to try them all, so another may take more pallets.\n"
   var job = winter()
-  expect text(search.run(Frozen.of(job), work: 0)).ends_with("Left behind: nothing\n")
+  expect text(search.run(Frozen.of(job), work: 0))
+    .ends_with("Left behind: nothing\n" + time_warning)
 
   job.goods[1].pallets = 20
-  expect not text(search.run(Frozen.of(job), work: 0)).contains("too many")
+  expect not text(search.run(Frozen.of(job), work: 0)).contains("more pallets")
 
   job.unit.running_time = 10.0
   cut_short = text(search.run(Frozen.of(job), work: 0))

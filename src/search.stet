@@ -11,7 +11,7 @@ import ./job { Goods, Job }
 import ./layout { Layout, layouts }
 import ./leftovers { Outcome }
 import ./loading { Loading, with_pallets }
-import ./mixes { Improved }
+import ./mixes { Aim, Improved }
 import ./plan { Plan, Setback }
 import ./temperature { Celsius, Range }
 import ./unit { Percent }
@@ -231,8 +231,8 @@ fn Search.rejected(self, more_than: Int) -> Rejected? {
   none
 }
 
-// If it's cut short, a plan with more pallets wasn't ruled out.
-pub data Found { outcome: Outcome, rejected: Rejected?, is_cut_short: Bool }
+// `doubt` is what another plan may do better, if the search stopped before it ruled that out.
+pub data Found { outcome: Outcome, rejected: Rejected?, doubt: Aim? }
 
 fn Found.pallet_count(self) -> Int { @outcome.plan.loading.pallet_count() }
 
@@ -265,6 +265,16 @@ spec fn is_finished(found: Found, job: Frozen<Job>) -> Bool {
     }
 }
 
+// Topping up may have added pallets since the search stopped, and what it had ruled out for fewer
+// pallets says nothing about the running time of these.
+fn Search.doubt(self, improved: Improved, topped_up: Plan) -> Aim? {
+  loaded = topped_up.loading.pallet_count()
+  if not improved.is_fullest and loaded < @most_pallets { return :more_pallets }
+
+  is_quickest = improved.is_quickest and loaded == improved.plan.loading.pallet_count()
+  if is_quickest or topped_up.time == 0.0 { none } else { :less_time }
+}
+
 fn Search.finish(self, improved: Improved) -> Found {
   proved require identical(improved.plan.loading.job, @job)
   claim is_finished(result, @job)
@@ -272,7 +282,7 @@ fn Search.finish(self, improved: Improved) -> Found {
 
   outcome = leftovers.top_up(improved.plan)
   loaded = outcome.plan.loading.pallet_count()
-  Found { outcome, rejected: @rejected(more_than: loaded), is_cut_short: improved.is_cut_short }
+  Found { outcome, rejected: @rejected(more_than: loaded), doubt: @doubt(improved, outcome.plan) }
 }
 
 fn run_unheated(job: Frozen<Job>, work: Int) -> Found {
@@ -283,7 +293,7 @@ fn run_unheated(job: Frozen<Job>, work: Int) -> Found {
     if job.has_produce() {
       mixes.improve(leftovers.top_up(search.best).plan, work)
     } else {
-      Improved { plan: search.best, is_cut_short: false }
+      Improved { plan: search.best, is_fullest: true, is_quickest: true }
     }
   )
 }

@@ -284,7 +284,7 @@ test "six kinds of goods with heaters get as many pallets as a known plan, and n
   set_time_limit(120s)
   (job, known) = around_a_heated_plan(seed, kinds: 6)
   found = run(Frozen.of(job))
-  expect found.pallet_count() >= known and not found.is_cut_short
+  expect found.pallet_count() >= known and found.doubt is none
 }
 
 test "with heaters and little work, it takes as many pallets or says that it was cut short" (
@@ -292,7 +292,7 @@ test "with heaters and little work, it takes as many pallets or says that it was
 ) {
   (job, known) = around_a_heated_plan(seed, kinds: 3)
   found = run(Frozen.of(job), work: each(0, 1000, 30_000))
-  expect found.is_cut_short or found.pallet_count() >= known
+  expect found.doubt is some(:more_pallets) or found.pallet_count() >= known
 }
 
 test "with heaters, no plan is better" (seed: Int) {
@@ -333,8 +333,20 @@ test "however little work is allowed, it takes as many pallets or says that it w
   for seed in 0..100 {
     (job, known) = around_a_known_plan(seed, kinds)
     found = run(Frozen.of(job), work)
-    expect found.is_cut_short or score(found.outcome.plan).0 <= known.0
+    expect found.doubt is some(:more_pallets) or score(found.outcome.plan).0 <= known.0
   }
+}
+
+test "running time is in doubt again once topping up has added a pallet" {
+  job = Frozen.of(summer())
+  empty = plan.approve(Loading(job, [5, 4, 4]))
+  found = Search(job).finish(Improved { plan: empty, is_fullest: false, is_quickest: true })
+  expect found.pallet_count() == 24 and found.doubt is some(:less_time)
+}
+
+test "a plan that takes no running time can't be beaten, however little work is allowed" {
+  job = Job { ..each(summer(), winter()), goods: [goods("tins", 4, -20.0, 40.0, heat: 10.0)] }
+  expect run(Frozen.of(job), work: 0).doubt is none
 }
 
 test "heaters never cost a pallet, however weak they are and however little work is allowed" (
