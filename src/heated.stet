@@ -1,4 +1,4 @@
-// Improves on a plan for a unit that can heat, by trying every loading that could beat it.
+// Improves on a plan, with or without heaters, by trying every loading that could beat it.
 //
 // Here both ends of a safe range matter, and produce heat can save running time as well as cost it.
 // So for each safe range of each room and each position of the walls, it picks a kind of goods and
@@ -49,10 +49,15 @@ fn Explorer.least_pallets(self) -> Int {
 
 fn Explorer.is_done(self) -> Bool { @work_left < 0 or @least_pallets() > @most_pallets }
 
-// A tie goes to the plan with fewer compartments.
-fn Explorer.most_time(self, compartments: Int) -> Percent {
-  if @aim is :more_pallets { return @job.unit.running_time }
-  if compartments < @best.loading.compartments.size { @best.time } else { @best.time - 0.01 }
+// Returns the running time that a plan may need at one end of the forecast. With no heater, plans
+// are only compared at the high. With one, a tie goes to the plan with fewer compartments.
+fn Explorer.most_time(self, compartments: Int, outside: Celsius) -> Percent {
+  can_heat = @job.unit.can_heat()
+  is_compared = @aim is :less_time and (can_heat or outside == @job.forecast.max)
+  if not is_compared { return @job.unit.running_time }
+
+  wins_a_tie = can_heat and compartments < @best.loading.compartments.size
+  if wins_a_tie { @best.time } else { @best.time - 0.01 }
 }
 
 // Fails only if no way of adding to the mix gives it the goal's ranges and meets the aim.
@@ -64,7 +69,7 @@ fn Explorer.narrow(edit self, goal: Load, edit mix: Mix) {
   mix.budget.fit_pallets(aboard, mix.lots, mix.free, @least_pallets() - mix.aboard.size)
   for outside in [@job.forecast.min, @job.forecast.max] {
     @work_left -= work_per_weather
-    mix.budget.fit_weather(goal, @job.unit, outside, @most_time(goal.zones.size))
+    mix.budget.fit_weather(goal, @job.unit, outside, @most_time(goal.zones.size, outside))
   }
 
   for outside in @dips {
@@ -80,7 +85,7 @@ fn Explorer.consider(edit self, layout: Layout, mix: Mix) {
   @work_left -= work_per_weather
   for outside in [@job.forecast.min, @job.forecast.max] {
     duties = mix.load.hold(@job.unit, outside) catch _ { return }
-    if running_time(duties) > @most_time(layout.rows.size) { return }
+    if running_time(duties) > @most_time(layout.rows.size, outside) { return }
   }
 
   for outside in @dips {

@@ -1,7 +1,8 @@
 import ./exhaustive
 import ./job { ProduceHeat }
 import ./loading { Loading }
-import ./samples { goods, road_job, winter, with_dial, with_heaters }
+import ./samples { goods, road_job, summer, winter, with_dial, with_heaters }
+import ./temperature { Degrees }
 
 // With no good plan to start from, a mix that's wrongly given up on can't go unnoticed.
 fn from_empty(job: Job, work: Int = mixes.usual_work) -> Improved {
@@ -24,6 +25,14 @@ test "from an empty trailer, it reaches the best plan in any season" (seed: Int)
   expect_the_best(with_heaters(road_job(seed, kinds, max_heat), seed))
 }
 
+test "it does with no heater" (seed: Int, colder: u8) {
+  (kinds, max_heat) = each((2, 400), (4, 0))
+  var job = road_job(seed, kinds, max_heat)
+  shift = Degrees.units(colder)
+  job.forecast = Range { min: job.forecast.min - shift, max: job.forecast.max - shift }
+  expect_the_best(job)
+}
+
 test "it does with a coarse dial" (seed: Int) {
   (kinds, max_heat) = each((2, 400), (4, 0))
   expect_the_best(with_heaters(with_dial(road_job(seed, kinds, max_heat), seed), seed))
@@ -33,7 +42,8 @@ test "it does with three kinds of produce, and capacity that rises and dips at r
   seed: Int,
   watts: [[u8; 12]; 3],
 ) {
-  var job = with_heaters(road_job(seed, kinds: 3, max_heat: 300), seed)
+  plain = road_job(seed, kinds: 3, max_heat: 300)
+  var job = each(plain, with_heaters(plain, seed))
   job.trailer.length = 5.5
   job.unit.outside = [-10.0, 10.0, 50.0]
   for edit kind in job.goods { kind.pallets = min(kind.pallets, 5) }
@@ -85,11 +95,28 @@ test "a dip in capacity between the low and the high is learned, and doesn't use
   expect found.plan.loading.pallet_count() == 20
 }
 
-test "a tie goes to the plan with fewer compartments" {
-  job = Frozen.of(Job { ..winter(), goods: [goods("tins", 2, -20.0, 40.0)] })
+test "a tie goes to the plan with fewer compartments, or with no heater to the one found first" {
+  (season, compartments) = each((winter(), 1), (summer(), 3))
+  job = Frozen.of(Job { ..season, goods: [goods("tins", 2, -20.0, 40.0)] })
   var loading = Loading(job, [5, 4, 4])
   loading.put(0, 0)
   loading.put(0, 2)
   found = improve(plan.approve(loading), most_pallets: 2, mixes.usual_work)
-  expect found.plan.loading.compartments.size == 1
+  expect found.plan.loading.compartments.size == compartments
+}
+
+test "with no heater, a plan may need more running time at the low than it saves at the high" {
+  // The first evaporator is the stronger at the low, and the second at the high.
+  var job = Job { ..summer(), goods: [goods("meat", 2, 0.0, 0.0)] }
+  job.trailer.length = 2.1
+  job.unit = unit.Unit {
+    outside: [16.0, 32.0],
+    inside: [0.0],
+    evaporators: [
+      unit.Evaporator { capacity: [[4000], [2000]] },
+      unit.Evaporator { capacity: [[500], [4000]] },
+    ],
+  }
+
+  expect from_empty(job).plan.loading.compartments.map(each => each.pallets.size) == [0, 2]
 }

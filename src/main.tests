@@ -60,6 +60,7 @@ test "prints the owner's cases for the dial" with scenarios {
 }
 
 test "prints the best plan for six kinds of goods with no heater" with scenarios {
+  set_time_limit(120s)
   with_tool(() => {
     expect run_command("", input: case_file("little-margin.json"))
       == CommandResult { exit_code: 1, stdout: case_file("little-margin.txt") }

@@ -2,8 +2,8 @@
 //
 // It tries every number of compartments, every order of the goods' ranges in them and every
 // position of the walls. Each of those is filled, and then trimmed until the unit can hold it.
-// With produce heat that's only a good start, which the mixes module then improves on. With a
-// heater it's the heated module that does.
+// With produce heat that's only a good start, which the mixes module then improves on. The heated
+// module does if there's a heater, or if the mixes are too many.
 import ./cooling { Load, Zone, running_time }
 import ./draft { Draft, Room, Supply }
 import ./heated
@@ -285,17 +285,37 @@ fn Search.finish(self, improved: Improved) -> Found {
   Found { outcome, rejected: @rejected(more_than: loaded), doubt: @doubt(improved, outcome.plan) }
 }
 
+// With no heater and no produce, trying each anchoring has already found a best plan.
+fn Search.try_mixes(self, work: Int) -> Found {
+  claim is_finished(result, @job)
+
+  @finish(
+    if @job.has_produce() {
+      mixes.improve(leftovers.top_up(@best).plan, work)
+    } else {
+      Improved { plan: @best, is_fullest: true, is_quickest: true }
+    }
+  )
+}
+
+// Takes a plan that's known to be the fullest, and looks for one that needs less running time.
+fn Search.save_time(self, fullest: Found, work: Int) -> Found {
+  proved require is_finished(fullest, @job)
+  claim is_finished(result, @job) and result.pallet_count() == fullest.pallet_count()
+
+  found = @finish(heated.improve(fullest.outcome.plan, fullest.pallet_count(), work))
+  if found.pallet_count() > fullest.pallet_count() { panic("more pallets were ruled out") }
+  found
+}
+
+// Mixes are the quicker to try for many different ranges, and safe ranges for many pallets of a
+// few.
 fn run_unheated(job: Frozen<Job>, work: Int) -> Found {
   claim is_finished(result, job)
 
   search = Search(job)
-  search.finish(
-    if job.has_produce() {
-      mixes.improve(leftovers.top_up(search.best).plan, work)
-    } else {
-      Improved { plan: search.best, is_fullest: true, is_quickest: true }
-    }
-  )
+  mixed = search.try_mixes(work)
+  if mixed.doubt is some(:less_time) { search.save_time(mixed, work) } else { mixed }
 }
 
 // Either search may stop early, so the plan for no heaters is the one to beat.
@@ -303,7 +323,7 @@ fn run_heated(job: Frozen<Job>, work: Int) -> Found {
   claim is_finished(result, job)
   claim result.pallet_count() >= run_unheated(Frozen.of(job.without_heaters()), work).pallet_count()
 
-  unheated = run_unheated(Frozen.of(job.without_heaters()), work).outcome.plan.loading
+  unheated = Search(Frozen.of(job.without_heaters())).try_mixes(work).outcome.plan.loading
   fallback = plan.approve(unheated.for_job(job)) catch _ {
     panic("heaters stay off in a load that holds without them")
   }
