@@ -2,11 +2,11 @@
 //
 // It tries every number of compartments, every order of the goods' ranges in them and every
 // position of the walls. Each of those is filled, and then trimmed until the unit can hold it.
-// With produce heat that's only a good start, which the mixes module then improves on. The heated
+// With produce heat that's only a good start, which the mixes module then improves on. The explorer
 // module does if there's a heater, or if the mixes are too many.
 import ./cooling { Load, Zone, running_time }
 import ./draft { Draft, Room, Supply }
-import ./heated
+import ./explorer
 import ./job { Goods, Job }
 import ./layout { Layout, layouts }
 import ./leftovers { Outcome }
@@ -303,7 +303,7 @@ fn Search.save_time(self, fullest: Found, work: Int) -> Found {
   proved require is_finished(fullest, @job)
   claim is_finished(result, @job) and result.pallet_count() == fullest.pallet_count()
 
-  found = @finish(heated.improve(fullest.outcome.plan, fullest.pallet_count(), work))
+  found = @finish(explorer.improve(fullest.outcome.plan, fullest.pallet_count(), work))
   if found.pallet_count() > fullest.pallet_count() { panic("more pallets were ruled out") }
   found
 }
@@ -330,7 +330,7 @@ fn run_heated(job: Frozen<Job>, work: Int) -> Found {
 
   var search = Search(job)
   if search.would_improve(fallback.loading.pallet_count(), fallback.time) { search.best = fallback }
-  search.finish(heated.improve(search.best, search.most_pallets, work))
+  search.finish(explorer.improve(search.best, search.most_pallets, work))
 }
 
 pub fn run(job: Frozen<Job>, work: Int = mixes.usual_work) -> Found {
