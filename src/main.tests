@@ -61,9 +61,10 @@ test "prints the owner's cases for the dial" with scenarios {
 
 test "prints the best plan for six kinds of goods with no heater" with scenarios {
   set_time_limit(120s)
+  name = each("little-margin", "two-pallets-more", "every-slot")
   with_tool(() => {
-    expect run_command("", input: case_file("little-margin.json"))
-      == CommandResult { exit_code: 1, stdout: case_file("little-margin.txt") }
+    expect run_command("", input: case_file("{name}.json"))
+      == CommandResult { exit_code: 1, stdout: case_file("{name}.txt") }
   })
 }
 
