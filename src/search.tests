@@ -267,6 +267,29 @@ test "a job that's built around a known plan gets one that's as good" (batch: u3
   }
 }
 
+// Six kinds of produce that can share in many ways, on a night that takes their heat to get
+// through.
+fn cool_night(seed: Int) -> Job {
+  var rng = random.new(seed), job = summer()
+  job.trailer.row_length = 0.8
+  job.forecast = Range { min: Celsius.units(rng.between(-60, 0)), max: 9.0 }
+  job.goods = List.filled_by(6, index => {
+    low = rng.between(0, 100)
+    high = low + rng.between(20, 150)
+    heat = ProduceHeat.units(rng.between(0, 600))
+    goods("goods {index}", rng.between(3, 9), Celsius.units(low), Celsius.units(high), heat)
+  })
+
+  job
+}
+
+// A twentieth of the usual work keeps this quick, and leaves a margin for harder jobs than these.
+test "six kinds of goods with no heater are searched to the end" {
+  set_time_limit(120s)
+  seed = each(0..30)
+  expect run(Frozen.of(cool_night(seed)), work: mixes.usual_work / 20).doubt is none
+}
+
 // The same with heaters, where the night and the day both take all of the running time.
 fn around_a_heated_plan(seed: Int, kinds: Size) -> (Job, Int) {
   var job = with_heaters(road_job(seed, kinds, max_heat: 400), seed)
