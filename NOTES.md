@@ -48,7 +48,7 @@
   it stops while more pallets might fit, the page ends by saying so: of "mixes of produce" with no
   heater, and of "plans" with one. If it stops while only less running time is possible, the page
   ends by saying that instead, even if everything is loaded. Neither changes the exit code. A full trailer of six kinds of goods should get its fullest plan
-  in a few seconds.
+  in a few seconds, with or without heaters.
 - If any evaporator has a heater, the table has the columns "Heats at" and "Heating", and is given
   for the forecast's low too, even if that equals the high.
 - Each trouble under "Left behind" or "Rejected" ends with its weather: the forecast's high if that

@@ -298,6 +298,16 @@ fn Search.try_mixes(self, work: Int) -> Found {
   )
 }
 
+// Goes on looking for more pallets, if the mixes left that in doubt.
+fn Search.fill_up(self, take mixed: Found, work: Int) -> Found {
+  proved require is_finished(mixed, @job)
+  claim is_finished(result, @job)
+  claim result.pallet_count() >= old mixed.pallet_count()
+
+  if mixed.doubt is not some(:more_pallets) { return mixed }
+  @finish(explorer.improve(mixed.outcome.plan, @most_pallets, work))
+}
+
 // Takes a plan that's known to be the fullest, and looks for one that needs less running time.
 fn Search.save_time(self, fullest: Found, work: Int) -> Found {
   proved require is_finished(fullest, @job)
@@ -315,22 +325,43 @@ fn run_unheated(job: Frozen<Job>, work: Int) -> Found {
 
   search = Search(job)
   mixed = search.try_mixes(work)
-  if mixed.doubt is some(:less_time) { search.save_time(mixed, work) } else { mixed }
+  if mixed.doubt is some(:less_time) {
+    search.save_time(mixed, work)
+  } else {
+    search.fill_up(mixed, work)
+  }
 }
 
-// Either search may stop early, so the plan for no heaters is the one to beat.
+// Takes what was found for the job without its heaters, and returns the same loading with them.
+fn with_heaters_idle(unheated: Found, job: Frozen<Job>) -> Plan {
+  claim identical(result.loading.job, job)
+  claim result.loading.pallet_count() == unheated.pallet_count()
+
+  plan.approve(unheated.outcome.plan.loading.for_job(job)) catch _ {
+    panic("heaters stay off in a load that holds without them")
+  }
+}
+
+// Any search may stop early, so the plans for no heaters are the ones to beat. The explorer's is
+// only a last resort, so that it doesn't win a tie with a plan that uses the heaters.
 fn run_heated(job: Frozen<Job>, work: Int) -> Found {
   claim is_finished(result, job)
   claim result.pallet_count() >= run_unheated(Frozen.of(job.without_heaters()), work).pallet_count()
 
-  unheated = Search(Frozen.of(job.without_heaters())).try_mixes(work).outcome.plan.loading
-  fallback = plan.approve(unheated.for_job(job)) catch _ {
-    panic("heaters stay off in a load that holds without them")
-  }
-
+  unheated = Search(Frozen.of(job.without_heaters()))
+  mixed = unheated.try_mixes(work)
+  fallback = with_heaters_idle(mixed, job)
   var search = Search(job)
   if search.would_improve(fallback.loading.pallet_count(), fallback.time) { search.best = fallback }
-  search.finish(explorer.improve(search.best, search.most_pallets, work))
+  found = search.finish(explorer.improve(search.best, search.most_pallets, work))
+
+  fullest = unheated.fill_up(mixed, work)
+  if found.pallet_count() >= fullest.pallet_count() { return found }
+  search.finish(Improved {
+    plan: with_heaters_idle(fullest, job),
+    is_fullest: false,
+    is_quickest: false,
+  })
 }
 
 pub fn run(job: Frozen<Job>, work: Int = mixes.usual_work) -> Found {

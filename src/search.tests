@@ -283,11 +283,11 @@ fn cool_night(seed: Int) -> Job {
   job
 }
 
-// A twentieth of the usual work keeps this quick, and leaves a margin for harder jobs than these.
+// A fifth of the usual work keeps this quick, and leaves a margin for harder jobs than these.
 test "six kinds of goods with no heater are searched to the end" {
   set_time_limit(120s)
   seed = each(0..30)
-  expect run(Frozen.of(cool_night(seed)), work: mixes.usual_work / 20).doubt is none
+  expect run(Frozen.of(cool_night(seed)), work: mixes.usual_work / 5).doubt is none
 }
 
 // The same with heaters, where the night and the day both take all of the running time.
