@@ -34,6 +34,10 @@ expect_exit 1 "$PROGRAM" "$here/six-kinds.json"
 expect_text out 'Loaded 19 of 61 pallets'
 if grep -F 'too many plans' out; then exit 1; fi
 
+# Five of these 14 kinds make 13 pallets, and the heaters are too weak for most of the others.
+expect_exit 1 "$PROGRAM" "$here/many-goods.json"
+expect_text out 'Loaded 13 of 32 pallets'
+
 expect_exit 2 "$PROGRAM" missing
 expect_text err 'no such file or folder'
 
