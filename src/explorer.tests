@@ -1,3 +1,4 @@
+import random
 import ./exhaustive
 import ./job { ProduceHeat }
 import ./loading { Loading }
@@ -54,6 +55,28 @@ test "it does with three kinds of produce, and capacity that rises and dips at r
   }
 
   expect_the_best(job)
+}
+
+// Fourteen kinds of goods in a hard frost, with weak heaters. The last four are the hardiest.
+fn hard_frost(seed: Int) -> Job {
+  var rng = random.new(seed), job = winter()
+  job.forecast = Range { min: Celsius.units(rng.between(-200, -140)), max: -10.0 }
+  for edit evaporator in job.unit.evaporators { evaporator.heating = rng.between(0, 500) }
+  job.goods = List.filled_by(14, index => {
+    low = 10 * if index < 10 { rng.between(2, 13) } else { rng.between(-3, 0) }
+    high = low + 10 * rng.between(2, 10)
+    heat = ProduceHeat.units(rng.between(0, 600))
+    goods("goods {index}", rng.between(1, 4), Celsius.units(low), Celsius.units(high), heat)
+  })
+
+  job
+}
+
+test "offering more goods loads no fewer pallets, though most of them can't be kept warm" {
+  set_time_limit(120s)
+  job = hard_frost(each(0..8))
+  hardiest = from_empty(Job { ..job, goods: job.goods[10..] })
+  expect from_empty(job).plan.loading.pallet_count() >= hardiest.plan.loading.pallet_count()
 }
 
 test "goods go together so that one heater runs higher, and warms a room that has none" {
