@@ -87,6 +87,55 @@ pub fn Budget.fit_pallets(edit self, aboard: [Int; 3], lots: [Lot], free: [Int; 
   @reconcile()
 }
 
+// Returns the most heat that a room's slots could get from the lots, which end with the hottest.
+fn most_heat(lots: [Lot], room: Int, slots: Int) -> Int {
+  var heat = 0, free = slots
+  for lot in reverse lots {
+    if not has(lot.rooms, room) { continue }
+
+    pallets = min(lot.pallets, free)
+    heat += pallets * lot.heat
+    free -= pallets
+  }
+
+  heat
+}
+
+// Returns true only if the heaters can't keep a load warm enough within this much running time,
+// however it's filled from the lots. A Budget would find that too, but takes far longer.
+//
+// It gives each room the hottest pallets, and neighbors that are at the top of their ranges. An
+// empty one is no warmer than the weather or the warmest of the others.
+pub fn is_too_cold(
+  load: Load,
+  lots: [Lot],
+  slots: [Int; 3],
+  unit: Unit,
+  outside: Celsius,
+  time: Percent,
+) -> Bool {
+  var warmest = outside
+  for zone in load.zones { warmest = max(warmest, zone.range?.max else outside) }
+
+  var needed = 0
+  for room, zone in load.zones {
+    bottom = zone.range?.min else continue
+    var missing = zone.to_outside * (bottom - outside).units - most_heat(lots, room, slots[room])
+    for beside in [room - 1, room + 1] {
+      neighbor = load.zones.get(beside) else continue
+      missing += load.wall * (bottom - (neighbor.range?.max else warmest)).units
+    }
+
+    if missing <= 0 { continue }
+
+    heating = unit.evaporators[room].heating
+    if heating == 0 { return true }
+    needed += missing * 10_000 / (heating * heat_per_watt)
+  }
+
+  needed > time.units
+}
+
 // A room's temperature in tenths of a degree, and the heat that flows into it. Floats are quicker
 // here than exact fractions.
 data State { degrees: F64 = 0.0, inflow: F64 = 0.0 }

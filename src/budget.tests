@@ -48,6 +48,21 @@ test "the hot pallets can't be in two rooms at once, and some have to go" {
   expect budget.fit_pallets([0; 3], lots, free: [2, 2, 0], wanted: 5) fails Unmet {}
 }
 
+test "a load is too cold if its hottest pallets and its heater can't make up what it loses" {
+  // At -10 °C the milk loses 220 W, and two slots can have 50 + 20 W of produce.
+  milk = Zone { to_outside: 20_000, produce: 0, range: Range { min: 1.0, max: 4.0 } }
+  load = Load { zones: [milk], wall: 10_000 }
+  lots = [
+    Lot { pallets: 5, heat: 20 * watt, rooms: 0b01 },
+    Lot { pallets: 1, heat: 50 * watt, rooms: 0b01 },
+    Lot { pallets: 5, heat: 90 * watt, rooms: 0b10 },
+  ]
+  expect not is_too_cold(load, lots, [2, 0, 0], unit_with([1000]), -10.0, 15.0)
+  expect is_too_cold(load, lots, [2, 0, 0], unit_with([1000]), -10.0, 14.99)
+  expect not is_too_cold(load, lots, [2, 0, 0], unit_with([0]), -2.5, 100.0)
+  expect is_too_cold(load, lots, [2, 0, 0], unit_with([0]), -2.6, 100.0)
+}
+
 fn expect_within(budget: Budget, heat: [Int; 3]) {
   for set, total in by_set(heat) { expect budget.least[set] <= total <= budget.most[set] }
 }
@@ -88,12 +103,14 @@ test "no load that holds is ruled out, though it has no time to spare" (seed: In
   })
 
   for room, zone in zones { heat[room] = zone.produce }
+  lots = List.filled_by(3, room => Lot { pallets: 1, heat: heat[room], rooms: 1 << room })
   load = Load { zones, wall: rng.between(1000, 20_000) }
   unit = unit_with(zones.map(_ => [0, 700, 5000][rng.below(3)]))
   var budget = each(roomy(zones.size), Budget { least: by_set(heat), most: by_set(heat) })
   for degrees in -30..=30 by 5 {
     outside = Celsius.units(degrees * 10)
     duties = load.hold(unit, outside) catch _ { continue }
+    expect not is_too_cold(load, lots, [1; 3], unit, outside, running_time(duties))
     budget.fit_weather(load, unit, outside, running_time(duties))
     expect_within(budget, heat)
   }

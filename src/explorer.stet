@@ -16,6 +16,7 @@ import ./temperature { Celsius, Range }
 import ./unit { Percent }
 
 // These are in the units of mixes.usual_work.
+const work_per_glance = 3
 const work_per_weather = 20
 const work_per_approval = 20_000
 
@@ -172,6 +173,14 @@ fn Explorer.try_ranges(edit self, ranges: Climates, walls: [Layout], pallets: [I
 
     var goal = copy layout.empty
     for room, edit zone in goal.zones { zone.range = ranges[room] }
+
+    // In frost nearly all goals end here, which leaves the work for those that can be held.
+    low = @job.forecast.min
+    time = @most_time(layout.rows.size, low)
+    if budget.is_too_cold(goal, lots, layout.slots, @job.unit, low, time) {
+      @work_left -= work_per_glance + lots.size / 4
+      continue
+    }
 
     mix = Mix { load: layout.empty, free: layout.slots, aboard: [], lots, budget: Budget {} }
     @explore(layout, goal, mix)
