@@ -52,6 +52,9 @@ test "prints the owner's cases for the dial" with scenarios {
     ("two-degrees", 0),
     ("dial-costs-a-pallet", 1),
     ("tenths", 0),
+    ("coarsest-dial", 1),
+    ("overlap-off-the-dial", 1),
+    ("heater-off-the-dial", 1),
   )
   with_tool(() => {
     expect run_command("", input: case_file("{name}.json"))
