@@ -2,11 +2,12 @@
 // `approve` makes one, so no mistake in the search can put a bad plan in print.
 import ./balance { Temperatures }
 import ./cooling {
-  Duty, Load, Trouble, is_real, is_within, is_workable, keeps_up, running_time, stays_in_range,
+  Duty, Load, Trouble, Zone, is_real, is_within, is_workable, keeps_up, running_time,
+  stays_in_range,
 }
 import ./loading { Loading }
 import ./temperature { Celsius, Degrees, Range }
-import ./unit { Percent, Unit, is_on_the_dial }
+import ./unit { Percent, Unit, has_no_setting, is_on_the_dial }
 
 const step: Degrees = 0.1
 
@@ -175,6 +176,13 @@ fn widen(load: Load, unit: Unit, known: Range) -> Range {
   Range { min: coldest, max: hottest }
 }
 
+// The dial has a setting for each of the zones that's loaded.
+spec fn can_be_dialed(zones: [Zone], unit: Unit) -> Bool {
+  every zone in zones {
+    not (zone.range is some(range) and has_no_setting(unit, range))
+  }
+}
+
 // Fails if anything goes wrong in weather that the forecast allows.
 pub fn approve(loading: Loading) -> Plan fails Setback {
   claim if succeeds { identical(result.loading, loading) }
@@ -187,6 +195,9 @@ pub fn approve(loading: Loading) -> Plan fails Setback {
   claim if fails setback {
     is_the_first(setback, loading.load(), loading.job.unit, loading.job.forecast)
   }
+
+  // The weather is never blamed for a range that has no setting.
+  claim if fails { can_be_dialed(loading.load().zones, loading.job.unit) }
 
   load = loading.load()
   unit = loading.job.unit

@@ -60,6 +60,12 @@ pub spec fn is_on_the_dial(unit: Unit, temperature: Degrees) -> Bool {
   temperature.units.floor_mod(unit.thermostat_step.units) == 0
 }
 
+pub spec fn has_no_setting(unit: Unit, range: Range) -> Bool {
+  every temperature: Celsius {
+    not (range.has(temperature) and is_on_the_dial(unit, temperature))
+  }
+}
+
 // Returns the dial's warmest setting that isn't above `top`. The one above may be nearer, but goods
 // that were cooled at that would be too warm.
 pub fn Unit.setting(self, top: Celsius) -> Setting {
@@ -74,6 +80,8 @@ pub fn Unit.setting(self, top: Celsius) -> Setting {
 
 // Returns the dial's warmest setting in the range, or none if it has none there.
 pub fn Unit.setting_in(self, range: Range) -> Celsius? {
+  claim (result is none) == has_no_setting(self, range)
+
   setting = @setting(range.max)
   if range.has(setting) { setting } else { none }
 }
