@@ -1,13 +1,7 @@
 # Notes
 
 ## Open questions about the spec
-- **May a thermostat be above its safe range?** The ticket for the dial asks for the setting that's
-  nearest to the top of the range, and the colder of two that are equally near. With a step of 1,
-  that could mean 5.0 °C for goods kept at 1 to 4.6 °C, and cooling them at that breaks rule 3. So
-  a thermostat never goes above the top, and those goods get 4.0 °C.
-- **What if the dial has no setting in a safe range,** such as 13.2 to 13.8 °C with a step of 1? The
-  setting below it overchills the goods, so that loading is refused. That goes for cold weather too,
-  where a heater could hold them with the dial at 14, since nothing would keep them from warming up.
+None.
 
 ## Rules that must always hold
 1. Every pallet is in one slot or is listed as left behind, and no slot holds two.
@@ -30,6 +24,8 @@
     safe range, and the dial costs it no speed.
 13. A page with no warning shows a best plan: no other loads more pallets, or as many with less
     running time.
+14. The dial is named as the reason only for a safe range that really has no setting, and such a
+    range is never blamed on the weather.
 
 ## Other rules
 - There are three compartments at most, and they use the first evaporators in the list.
@@ -38,8 +34,9 @@
 - A loaded compartment is cooled at the dial's warmest setting that isn't above the top of its safe
   range. If it has a heater, it's heated at the bottom of that range, whatever the dial's step. In
   between it drifts. It's never heated and cooled at once, and an empty one is neither.
-- Where that setting is below the safe range, a heater can't warm the compartment past it, since
-  cooling starts there. So the reason that's given is overchilling, unless the unit gives out first.
+- Goods aren't loaded where their compartment's safe range would have no setting, even in cold
+  weather with a heater. That reason comes after a full compartment and ranges that don't overlap,
+  and before any trouble in any weather. "Rejected" gives it for the frontmost such compartment.
 - A compartment's share for heating is the heat that it needs divided by its `heating_w`.
 - The best plan has the most pallets, and then the least running time at the forecast's high. If any
   evaporator has a heater, even an unused one, the greater of the totals at the high and at the low
@@ -51,9 +48,9 @@
   in a few seconds, with or without heaters.
 - If any evaporator has a heater, the table has the columns "Heats at" and "Heating", and is given
   for the forecast's low too, even if that equals the high.
-- Each trouble under "Left behind" or "Rejected" ends with its weather: the forecast's high if that
-  fails, else its low, else the warmest weather between them that fails. The same trouble in other
-  weather is another reason, and gets its own line.
+- Each trouble under "Left behind" or "Rejected", apart from the dial's, ends with its weather: the
+  forecast's high if that fails, else its low, else the warmest weather between them that fails. The
+  same trouble in other weather is another reason, and gets its own line.
 - No heat passes through the strip of the body that a wall's edge covers.
 - Walls stand right behind a row, and their thickness can cost a row. Any length that's left over
   goes to the compartment at the doors. A wall that isn't used takes no space.

@@ -1,9 +1,9 @@
 // Tries each pallet that a plan leaves behind in each of its compartments. One that can go is
 // loaded, and for the rest the dispatcher learns what's in the way.
 import ./loading { Loading, Refusal, has_one_more, is_fair }
-import ./plan { Plan, Setback }
+import ./plan { Objection, Plan }
 
-pub type Obstacle = refused(Refusal) | trouble(Setback)
+pub type Obstacle = refused(Refusal) | trouble(Objection)
 
 // For each of the job's goods, `obstacles` says why each compartment can't take one more pallet.
 // That list is empty if none are left behind.
@@ -29,15 +29,15 @@ fn with_one_more(current: Plan, goods: Size, compartment: Size) -> Plan {
   }
 
   claim if fails :trouble(given) {
-    plan.approve(after_putting(current.loading, goods, compartment)) fails setback
-      and setback == given
+    plan.approve(after_putting(current.loading, goods, compartment)) fails objection
+      and objection == given
   }
 
   loading = after_putting(copy current.loading, goods, compartment) catch refusal {
     fail Obstacle.refused(refusal)
   }
 
-  plan.approve(loading) catch setback { fail Obstacle.trouble(setback) }
+  plan.approve(loading) catch objection { fail Obstacle.trouble(objection) }
 }
 
 // Each compartment was tried for one more pallet of these goods, and that's what was in the way.

@@ -1,4 +1,5 @@
 import ./job { Job }
+import ./plan { Setback }
 import ./samples { carrying, goods }
 
 // Tops up a trailer that has only its walls.
@@ -18,12 +19,13 @@ test "each compartment has its own reason" {
   expect outcome.plan.loading.left_behind == [0, 2]
   expect outcome.obstacles[0] == []
   expect outcome.obstacles[1]
-    is [:refused(:no_overlap), :trouble(Setback { trouble: :overchilled(1, _), .. })]
+    is [:refused(:no_overlap), :trouble(:weather(Setback { trouble: :overchilled(1, _), .. }))]
 }
 
 test "a pallet isn't added if it would take too much running time" {
   // 85% of 7320 W, less 2150 W from outside, leaves 4072 W.
   outcome = topped_up(carrying([goods("asparagus", 26, 1.0, 4.0, heat: 1000.0)]), [13])
   expect outcome.plan.loading.left_behind == [22]
-  expect outcome.obstacles[0] is [:trouble(Setback { trouble: :overloaded(_), outside: 32.0 })]
+  expect outcome.obstacles[0]
+    is [:trouble(:weather(Setback { trouble: :overloaded(_), outside: 32.0 }))]
 }

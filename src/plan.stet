@@ -183,8 +183,35 @@ spec fn can_be_dialed(zones: [Zone], unit: Unit) -> Bool {
   }
 }
 
+// Why a loading can't be approved: the dial has no setting in a safe range, or else the weather.
+pub type Objection = no_setting(Range) | weather(Setback)
+
+// The dial is named only for the frontmost safe range that has no setting, and the weather only if
+// there's no such range.
+spec fn is_the_cause(objection: Objection, load: Load, unit: Unit, forecast: Range) -> Bool {
+  match objection {
+    :no_setting(range) => has_no_setting(unit, range) and any index, zone in load.zones {
+      zone.range == range and can_be_dialed(load.zones[..index], unit)
+    }
+    :weather(setback) =>
+      can_be_dialed(load.zones, unit) and is_the_first(setback, load, unit, forecast)
+  }
+}
+
+// A range with no setting has a setback in any weather, but that isn't what's in its way.
+fn blame(load: Load, unit: Unit, forecast: Range, setback: Setback) -> Objection {
+  proved require is_the_first(setback, load, unit, forecast)
+  claim is_the_cause(result, load, unit, forecast)
+
+  for zone in load.zones {
+    if zone.range is some(range) and unit.setting_in(range) is none { return :no_setting(range) }
+  }
+
+  :weather(setback)
+}
+
 // Fails if anything goes wrong in weather that the forecast allows.
-pub fn approve(loading: Loading) -> Plan fails Setback {
+pub fn approve(loading: Loading) -> Plan fails Objection {
   claim if succeeds { identical(result.loading, loading) }
   claim succeeds == holds_throughout(
     loading.load(),
@@ -192,19 +219,20 @@ pub fn approve(loading: Loading) -> Plan fails Setback {
     loading.job.forecast.min,
     loading.job.forecast.max,
   )
-  claim if fails setback {
-    is_the_first(setback, loading.load(), loading.job.unit, loading.job.forecast)
+  claim if fails objection {
+    is_the_cause(objection, loading.load(), loading.job.unit, loading.job.forecast)
   }
-
-  // The weather is never blamed for a range that has no setting.
-  claim if fails { can_be_dialed(loading.load().zones, loading.job.unit) }
 
   load = loading.load()
   unit = loading.job.unit
   forecast = loading.job.forecast
-  check_forecast(load, unit, forecast)
-  duties = check_weather(load, unit, forecast.max)
-  low_duties = check_weather(load, unit, forecast.min)
+  (duties, low_duties) = {
+    check_forecast(load, unit, forecast)
+    (check_weather(load, unit, forecast.max), check_weather(load, unit, forecast.min))
+  } catch setback {
+    fail blame(load, unit, forecast, setback)
+  }
+
   time = ranked_time(unit, running_time(duties), running_time(low_duties))
   Plan { loading, duties, low_duties, time, withstands: widen(load, unit, forecast) }
 }

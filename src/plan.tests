@@ -57,7 +57,10 @@ test "the hottest weather stops at a dip in capacity, though hotter weather woul
 
 test "a dip in capacity inside the forecast rejects the plan" {
   // At 16 °C and at 32 °C there's enough.
-  expect approve(milk_run([3000, 1900, 9000])) fails Setback { trouble: :overloaded(_), .. }
+  expect approve(milk_run([3000, 1900, 9000])) fails :weather(Setback {
+    trouble: :overloaded(_),
+    ..,
+  })
 }
 
 test "the weather that's named is the high, else the low, else the warmest that fails" {
@@ -82,8 +85,19 @@ test "the weather that's named is the high, else the low, else the warmest that 
 
 test "milk between the fish and the bananas works, and bananas beside the fish don't" {
   expect approve(loaded(summer(), [5, 5, 3], [0, 1, 2])).withstands.max > 32.0
-  expect approve(loaded(summer(), [5, 3, 5], [0, 2, 1])) fails Setback {
+  expect approve(loaded(summer(), [5, 3, 5], [0, 2, 1])) fails :weather(Setback {
     trouble: :overchilled(1, _),
     ..,
-  }
+  })
+}
+
+test "the frontmost range with no setting is blamed, though there's other trouble ahead of it" {
+  var job = summer()
+  job.goods[0].range = Range { min: -80.0, max: -60.0 }
+  job.unit.thermostat_step = 5.0
+  expect approve(loaded(job, [5, 4, 4], [0, 1, 2])) fails :no_setting(Range { min: 1.0, max: 4.0 })
+  expect approve(loaded(job, [5, 4, 4], [0, 2, 1])) fails :no_setting(Range {
+    min: 13.0,
+    max: 14.5,
+  })
 }

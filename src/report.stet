@@ -4,7 +4,7 @@ import ./cooling { Duty, Trouble, running_time }
 import ./job { empty_label }
 import ./leftovers { Obstacle, Outcome }
 import ./loading { Loading }
-import ./plan { Plan, Setback }
+import ./plan { Objection, Plan }
 import ./search { Found, Rejected }
 import ./temperature { Celsius, Setting }
 import ./trailer { Meters }
@@ -28,8 +28,11 @@ fn describe_trouble(trouble: Trouble) -> Text {
   }
 }
 
-fn describe_setback(setback: Setback) -> Text {
-  "{describe_trouble(setback.trouble)}, in weather of {setback.outside} °C"
+fn describe_objection(objection: Objection) -> Text {
+  match objection {
+    :no_setting(range) => "the dial has no setting from {range.min} to {range.max} °C"
+    :weather(setback) => "{describe_trouble(setback.trouble)}, in weather of {setback.outside} °C"
+  }
 }
 
 // Says what goes wrong just outside the weather that the plan withstands.
@@ -149,7 +152,7 @@ fn describe_obstacle(obstacle: Obstacle) -> Text {
   match obstacle {
     :refused(:no_free_slot) => "there's no free slot"
     :refused(:no_overlap) => "the temperature ranges don't overlap"
-    :trouble(setback) => describe_setback(setback)
+    :trouble(objection) => describe_objection(objection)
   }
 }
 
@@ -188,7 +191,7 @@ fn describe_rejected(rejected: Rejected) -> Text {
   })
 
   "\nRejected: {loading.pallet_count().with_noun("pallet", "pallets")}, as {contents.join(" | ")}\n"
-    + "  In that plan, {describe_setback(rejected.setback)}.\n"
+    + "  In that plan, {describe_objection(rejected.objection)}.\n"
 }
 
 fn caution(found: Found) -> Text {

@@ -2,6 +2,7 @@ import ./exhaustive
 import ./job { Job }
 import ./mixes
 import ./page
+import ./plan { Setback }
 import ./samples { carrying, goods, road_job, summer, winter, with_heaters }
 import ./unit
 
@@ -50,7 +51,7 @@ test "the same trouble with other numbers or in other weather isn't the same rea
   first = Setback { trouble: :overloaded(90.0), outside: 32.0 }
   second = each(Setback { ..first, trouble: :overloaded(91.5) }, Setback { ..first, outside: -5.0 })
   :overloaded(time) = second.trouble else panic("both are overloaded")
-  expect reasons([:trouble(first), :trouble(second)])
+  expect reasons([:trouble(:weather(first)), :trouble(:weather(second))])
     == "    Not in compartment 1: the unit would have to run 90.00% of the time, "
       + "in weather of 32.0 °C.\n"
       + "    Not in compartment 2: the unit would have to run {time}% of the time, "
@@ -75,12 +76,21 @@ test "goods with no setting in their range are left behind, with or without a he
   var job = Job { ..each(summer(), winter()), goods: [goods("bananas", 2, 13.2, 13.9)] }
   job.forecast.max = 32.0
   job.unit.thermostat_step = 1.0
-  trouble = "compartment 1 would be overchilled, to 13.0 °C, in weather of 32.0 °C.\n"
+  job.unit.running_time = each(85.0, 1.0)  // The dial comes before the unit's giving out, too.
+  trouble = "the dial has no setting from 13.2 to 13.9 °C.\n"
   job.unit.evaporators = copy job.unit.evaporators[..1]
   expect printed(job).ends_with(
     "  2 pallets of bananas\n    Not in any compartment: {trouble}"
       + "\nRejected: 2 pallets, as bananas\n  In that plan, {trouble}"
   )
+}
+
+test "ranges that don't overlap come before the dial" {
+  var job = carrying([goods("milk", 2, 1.0, 4.0), goods("bananas", 1, 13.2, 13.9)])
+  job.unit.thermostat_step = 1.0
+  job.unit.evaporators = copy job.unit.evaporators[..1]
+  expect printed(job)
+    .contains("    Not in any compartment: the temperature ranges don't overlap.\n")
 }
 
 test "goods that share a compartment each have their own slots" {
@@ -128,7 +138,7 @@ test "a rejected plan shows its empty compartments, and which one is in trouble"
   loading.put(1, 0)
   loading.put(0, 2)
   setback = Setback { trouble: :no_capacity(2), outside: 16.0 }
-  expect describe_rejected(Rejected { loading, setback })
+  expect describe_rejected(Rejected { loading, objection: :weather(setback) })
     == "\nRejected: 2 pallets, as milk | (empty) | frozen fish\n"
       + "  In that plan, the table has no capacity for compartment 3 at that temperature, "
       + "in weather of 16.0 °C.\n"

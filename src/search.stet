@@ -12,7 +12,7 @@ import ./layout { Layout, layouts }
 import ./leftovers { Outcome }
 import ./loading { Loading, with_pallets }
 import ./mixes { Aim, Improved }
-import ./plan { Plan, Setback }
+import ./plan { Objection, Plan }
 import ./temperature { Celsius, Range }
 import ./unit { Percent }
 
@@ -105,7 +105,7 @@ fn Search.remove_hottest(self, edit draft: Draft) -> Bool {
 }
 
 // Takes out pallets until the unit can keep up, and keeps the draft if it beats the best so far.
-// It fails if a room is overchilled, or the unit can't keep up in some cooler weather.
+// It fails if a room is overchilled or the unit can't keep up at the forecast's low.
 fn Search.trim(edit self, layout: Layout, take draft: Draft) {
   while @would_improve(draft.pallet_count(), 0.0) {
     load = @load(layout, draft)
@@ -119,7 +119,10 @@ fn Search.trim(edit self, layout: Layout, take draft: Draft) {
     // This is much quicker than approval, and is where most drafts fail.
     low_duties = plan.check_weather(load, @job.unit, @job.forecast.min)
     time = plan.ranked_time(@job.unit, running_time(duties), running_time(low_duties))
-    if @would_improve(draft.pallet_count(), time) { @best = plan.approve(@loading(layout, draft)) }
+    if @would_improve(draft.pallet_count(), time) {
+      @best = plan.approve(@loading(layout, draft)) catch _ { return }
+    }
+
     return
   }
 }
@@ -211,13 +214,13 @@ fn Search.try_all(edit self, order: [Size]) {
 }
 
 // A loading with more pallets than the best plan, and why the unit can't hold it.
-pub data Rejected { loading: Loading, setback: Setback }
+pub data Rejected { loading: Loading, objection: Objection }
 
 spec fn is_rightly_rejected(rejected: Rejected, job: Frozen<Job>, more_than: Int) -> Bool {
   identical(rejected.loading.job, job)
     and rejected.loading.pallet_count() > more_than
-    and plan.approve(rejected.loading) fails setback
-    and setback == rejected.setback
+    and plan.approve(rejected.loading) fails objection
+    and objection == rejected.objection
 }
 
 fn Search.rejected(self, more_than: Int) -> Rejected? {
@@ -227,7 +230,7 @@ fn Search.rejected(self, more_than: Int) -> Rejected? {
   loading = @loading(fullest.layout, @filled(fullest.rooms, @coolest_first))
   if loading.pallet_count() <= more_than { return none }
 
-  _ = plan.approve(loading) catch setback { return Rejected { loading, setback } }
+  _ = plan.approve(loading) catch objection { return Rejected { loading, objection } }
   none
 }
 

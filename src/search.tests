@@ -1,6 +1,7 @@
 import random
 import ./exhaustive
 import ./job { ProduceHeat }
+import ./plan { Setback }
 import ./samples { carrying, goods, road_job, summer, winter, with_dial, with_heaters }
 import ./trailer { Trailer }
 import ./unit { Evaporator, Unit }
@@ -400,10 +401,12 @@ test "the fullest loading that the unit can't hold is kept, with its trouble" {
 
   job.forecast.max = 44.0
   expect run(Frozen.of(job)).rejected?.loading.pallet_count() == 24
-  expect run(Frozen.of(job)).rejected?.setback.trouble is some(:overloaded(_))
+  expect run(Frozen.of(job)).rejected?.objection
+    is some(:weather(Setback { trouble: :overloaded(_), .. }))
 
   job.forecast = Range { min: 4.0, max: 20.0 }
-  expect run(Frozen.of(job)).rejected?.setback.trouble is some(:overchilled(_, _))
+  expect run(Frozen.of(job)).rejected?.objection
+    is some(:weather(Setback { trouble: :overchilled(_, _), .. }))
 }
 
 test "a loading is only said to be rejected if it has more pallets than the plan" (seed: Int) {
