@@ -200,6 +200,7 @@ spec fn is_the_cause(objection: Objection, load: Load, unit: Unit, forecast: Ran
 
 // A range with no setting has a setback in any weather, but that isn't what's in its way.
 fn blame(load: Load, unit: Unit, forecast: Range, setback: Setback) -> Objection {
+  require load.zones.size <= unit.evaporators.size
   proved require is_the_first(setback, load, unit, forecast)
   claim is_the_cause(result, load, unit, forecast)
 

@@ -302,10 +302,10 @@ fn Search.try_mixes(self, work: Int) -> Found {
 }
 
 // Goes on looking for more pallets, if the mixes left that in doubt.
-fn Search.fill_up(self, take mixed: Found, work: Int) -> Found {
+fn Search.fill_up(self, mixed: Found, work: Int) -> Found {
   proved require is_finished(mixed, @job)
   claim is_finished(result, @job)
-  claim result.pallet_count() >= old mixed.pallet_count()
+  claim result.pallet_count() >= mixed.pallet_count()
 
   if mixed.doubt is not some(:more_pallets) { return mixed }
   @finish(explorer.improve(mixed.outcome.plan, @most_pallets, work))
@@ -325,14 +325,13 @@ fn Search.save_time(self, fullest: Found, work: Int) -> Found {
 // few.
 fn run_unheated(job: Frozen<Job>, work: Int) -> Found {
   claim is_finished(result, job)
+  claim result.pallet_count()
+    == Search(job).fill_up(Search(job).try_mixes(work), work).pallet_count()
 
   search = Search(job)
   mixed = search.try_mixes(work)
-  if mixed.doubt is some(:less_time) {
-    search.save_time(mixed, work)
-  } else {
-    search.fill_up(mixed, work)
-  }
+  fullest = search.fill_up(mixed, work)
+  if mixed.doubt is some(:less_time) { search.save_time(fullest, work) } else { fullest }
 }
 
 // Takes what was found for the job without its heaters, and returns the same loading with them.
@@ -349,7 +348,9 @@ fn with_heaters_idle(unheated: Found, job: Frozen<Job>) -> Plan {
 // only a last resort, so that it doesn't win a tie with a plan that uses the heaters.
 fn run_heated(job: Frozen<Job>, work: Int) -> Found {
   claim is_finished(result, job)
-  claim result.pallet_count() >= run_unheated(Frozen.of(job.without_heaters()), work).pallet_count()
+  claim if run_unheated(Frozen.of(job.without_heaters()), work) returns without_them {
+    result.pallet_count() >= without_them.pallet_count()
+  }
 
   unheated = Search(Frozen.of(job.without_heaters()))
   mixed = unheated.try_mixes(work)
@@ -370,7 +371,9 @@ fn run_heated(job: Frozen<Job>, work: Int) -> Found {
 pub fn run(job: Frozen<Job>, work: Int = mixes.usual_work) -> Found {
   claim is_finished(result, job)
   claim if job.unit.can_heat() {
-    result.pallet_count() >= run_unheated(Frozen.of(job.without_heaters()), work).pallet_count()
+    if run_unheated(Frozen.of(job.without_heaters()), work) returns without_them {
+      result.pallet_count() >= without_them.pallet_count()
+    }
   } else {
     result.pallet_count() == run_unheated(job, work).pallet_count()
   }
