@@ -28,7 +28,8 @@ None.
     range is never blamed on the weather.
 
 ## Other rules
-- There are three compartments at most, and they use the first evaporators in the list.
+- There are three compartments at most, and they use the first evaporators in the list. An empty one
+  needs an evaporator too, though its table may be all zeros.
 - The forecast has a low and a high, and a plan has to hold at both and all the way between.
 - An evaporator has a heater if its `heating_w` is above 0, and it gives that much in any weather.
 - A loaded compartment is cooled at the dial's warmest setting that isn't above the top of its safe

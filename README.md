@@ -94,6 +94,24 @@ follow from the setting, so a coarse dial can cost a pallet. If the dial has no 
 range, the one below would overchill the goods, so they aren't loaded that way. Heaters take tenths,
 whatever the dial.
 
+### Using a spare wall
+A plan has at most one wall fewer than the evaporators that are listed, since the job doesn't say
+how many walls are aboard. So a unit with one evaporator gets no wall, even where a wall behind the
+load would let all of it go. To use a spare wall, list an evaporator whose table is all zeros where
+the compartment has none:
+
+```json
+"evaporators": [
+  {"capacity_w": [[3000, 4400, 7800, 9000], [2400, 3700, 6800, 8000], [1600, 2700, 5300, 6400]]},
+  {"capacity_w": [[0, 0, 0, 0], [0, 0, 0, 0], [0, 0, 0, 0]]}
+]
+```
+
+At the rear, as here, it closes off space that needn't be cooled. That takes
+[ten pallets of frozen fish](test/cases/spare-wall.json) from none loaded to all ten. Between two
+others it makes a buffer, such as between fish and bananas. It counts as one of the three, and its
+compartment stays empty unless some goods can ride there with no cooling.
+
 ## How sure it is
 The proofs start at the job that was read and stop at the plan that the search returns. They're
 about the model above, at each tenth of a degree of weather, and not about the weather in between.

@@ -71,6 +71,14 @@ test "prints the best plan for six kinds of goods with no heater" with scenarios
   })
 }
 
+test "a spare wall is used only if an evaporator of all zeros is listed for it" with scenarios {
+  (name, exit_code) = each(("one-evaporator", 1), ("spare-wall", 0))
+  with_tool(() => {
+    expect run_command("", input: case_file("{name}.json"))
+      == CommandResult { exit_code, stdout: case_file("{name}.txt") }
+  })
+}
+
 test "a step of 0, or one that's finer than tenths, exits with 2" with scenarios {
   (step, complaint) =
     each(("0", "must be 0.1 to 5.0"), ("0.25", "must have at most 1 digits after the point"))

@@ -26,6 +26,18 @@ test "an empty compartment keeps the fish from overchilling the bananas" {
   expect contents(planned(job)) == ["fish", "", "bananas"]
 }
 
+test "a unit with two evaporators gets that buffer if one of all zeros is listed between them" {
+  var job = carrying([goods("fish", 10, -25.0, -18.0), goods("bananas", 6, 13.0, 14.5, heat: 45.0)])
+  job.forecast.min = 5.0
+  job.unit.evaporators = copy job.unit.evaporators[..2]
+  expect planned(job).loading.left_behind == [0, 6]
+
+  job.unit.evaporators.insert(1, Evaporator { capacity: List.filled(3, List.filled(4, 0)) })
+  expect contents(planned(job)) == ["bananas", "", "fish"]
+  expect planned(job).loading.left_behind == [0, 0]
+  expect score(planned(job)) == exhaustive.best_score(job, at_least: 16)
+}
+
 test "walls are left out when they would cost slots" {
   var job = carrying([goods("milk", 25, 1.0, 4.0), goods("fish", 1, -25.0, -18.0)])
   job.trailer.length = 13.0
