@@ -42,11 +42,10 @@ None.
 - The best plan has the most pallets, and then the least running time at the forecast's high. If any
   evaporator has a heater, even an unused one, the greater of the totals at the high and at the low
   counts instead. No goods have priority.
-- The search among mixes stops after about a second, and a hundred different ranges may be slow. If
-  it stops while more pallets might fit, the page ends by saying so: of "mixes of produce" with no
-  heater, and of "plans" with one. If it stops while only less running time is possible, the page
-  ends by saying that instead, even if everything is loaded. Neither changes the exit code. A full trailer of six kinds of goods should get its fullest plan
-  in a few seconds, with or without heaters.
+- The search stops after a few seconds, and a hundred different ranges may be slow. If it stops
+  while more pallets might fit, the page ends by saying just that. Otherwise, if it hasn't ruled out
+  less running time, the page ends by saying so. A full trailer of six kinds of goods should get its
+  fullest plan in a few seconds, with or without heaters.
 - If any evaporator has a heater, the table has the columns "Heats at" and "Heating", and is given
   for the forecast's low too, even if that equals the high.
 - Each trouble under "Left behind" or "Rejected", apart from the dial's, ends with its weather: the

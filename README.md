@@ -91,8 +91,9 @@ heat or warm goods to pull down.
 A thermostat is never above its safe range, even if that setting is nearer. With a step of 1, goods
 kept at 1 to 4.4 °C get 4.0 °C, and so do goods kept at 1 to 4.9 °C. All of the page's figures
 follow from the setting, so a coarse dial can cost a pallet. If the dial has no setting in a safe
-range, the one below would overchill the goods, so they aren't loaded that way. Heaters take tenths,
-whatever the dial.
+range, the goods aren't loaded that way, and the page gives that as the reason: "the dial has no
+setting from 1.0 to 4.0 °C". No other weather or heater would help. Heaters take tenths, whatever
+the dial.
 
 ### Using a spare wall
 A plan has at most one wall fewer than the evaporators that are listed, since the job doesn't say
@@ -123,12 +124,15 @@ The model counts no heat through the strip of the body that a wall's edge covers
 - Goods share a compartment only if their ranges overlap, and its safe range is just that overlap.
 - The compartments are long enough for their rows, and with their walls they fit the trailer.
 - Each pallet that's left behind was tried by itself in every compartment, without moving a wall or
-  another pallet. It was refused only for a full compartment, ranges that don't overlap, or trouble
-  that it would really cause in the weather that's named. Another arrangement might still take it.
-- A loading that's shown as `Rejected:` has more pallets than the plan, and really has that trouble
-  in the weather that's named.
-- That weather is the forecast's high if that fails, else its low, else the warmest between them
-  that fails.
+  another pallet. It was refused only for a full compartment, ranges that don't overlap, the dial,
+  or trouble that it would really cause in the weather that's named. Another arrangement might still
+  take it.
+- A loading that's shown as `Rejected:` has more pallets than the plan, and really fails for the
+  reason that's given.
+- The dial is named only for a safe range that has no setting in it, and for the frontmost of those.
+  A loading with such a range is never blamed on the weather.
+- The weather that's named is the forecast's high if that fails, else its low, else the warmest
+  between them that fails.
 - Each loaded compartment's thermostat is the dial's warmest setting in its safe range, and the
   plan's figures are worked out from that setting. With a step of 0.1, it's the top of the range.
 - A heater runs only in a loaded compartment that's exactly at the bottom of its safe range, and
@@ -164,26 +168,28 @@ The model counts no heat through the strip of the body that a wall's edge covers
 - That the command always ends with a plan. The proofs don't rule out a crash outside the solver and
   the capacity lookup.
 - That the `Rejected:` loading is the fullest one, apart from any that the table has no capacity for.
-- That the plan is the best one. It matches an exhaustive search on trailers of up to 16 rows, with
-  four kinds of goods or three of produce. It's also as good as any random loading that a job is
-  built around. With heaters, the exhaustive search is of four kinds of goods or two of produce, and
-  of three of produce on a short trailer. Six kinds are only held to the random loading. With a
-  coarser dial, the exhaustive search is of four kinds of goods or two of produce, and of three of
-  produce on a short trailer.
-- That the page warns whenever a search has stopped while more pallets might fit.
+- That a page with no warning shows a best plan. It matches an exhaustive search on trailers of up
+  to 16 rows, with four kinds of goods or three of produce. It's also as good as any random loading
+  that a job is built around. With heaters or a coarser dial, the exhaustive search is of four kinds
+  of goods or two of produce, and of three of produce on a short trailer. Six kinds are only checked
+  to be searched to the end, and with heaters to match the random loading.
+- That the page warns whenever the search has stopped early. Tests stop it after several amounts of
+  work, and compare the page with the exhaustive search.
 
-**With produce, the plan isn't always the best.** The mixes can be too many to try, so that part of
-the search stops after about a second. If more pallets might then have fitted, the page ends by
-saying so. That happened to about 2% of jobs with 16 to 50 lines of different produce, and to about
-0.2% of full trailers of six kinds of goods. A plan with much less running time can be missed
-without a word, even with three kinds of produce.
+**On a big job, the search may stop early, and the page then says so.** With produce or heaters, the
+plans can be too many to try, so that part of the search stops after a few seconds. The page then
+ends with one of these, and the exit code is the same:
 
-**With heaters, the search can stop early too,** with or without produce. It takes up to about a
-second and a half, after planning the job with no heaters. If more pallets might still fit, the page
-ends with "There were too many plans to try them all". Here too, less running time can be missed
-without a word. Of some 8,000 full trailers of six kinds of goods, none had that warning, and the
-slowest took about 2 seconds. With 20 kinds, 1% had it, or 11% where most of the ranges overlapped.
+    There were too many mixes of produce to try them all, so another plan may take more pallets.
+    There were too many plans to try them all, so another may take more pallets.
+    There were too many plans to try them all, so another may need less running time.
 
-With no heater, a dozen kinds of goods take under half a second. The time grows with the cube of the
-number of different temperature ranges: 33 took up to 6 seconds, and 100 took half a minute in
-summer and over four minutes in frost.
+The first is for a unit with no heater, and the second for one with any. The last means that no plan
+has more pallets, but another may leave more margin, and it can come when everything is loaded.
+
+Of 2,600 random jobs of six kinds of goods, with and without heaters, none had a warning, and the
+slowest took just over a second. With 14 kinds about 1% had one, and with 20 kinds about 6%.
+
+With no heater, most jobs of a dozen kinds take under half a second. The time grows with the cube of
+the number of different temperature ranges, and with the number of lines too. In frost, 33 ranges
+took about 10 seconds, 50 took 45, and 100 take many minutes.
