@@ -137,7 +137,8 @@ The model counts no heat through the strip of the body that a wall's edge covers
   plan's figures are worked out from that setting. With a step of 0.1, it's the top of the range.
 - A heater runs only in a loaded compartment that's exactly at the bottom of its safe range, and
   never while that compartment is cooled.
-- A job with heaters loads at least as many pallets as the same job with none.
+- A job with heaters loads at least as many pallets as the same job with none. One step of that is
+  checked on every call: a search for less running time never finds a pallet that was ruled out.
 
 **Checked for every plan,** from its coldest weather to its hottest, which takes in the forecast:
 - Each pallet is within its own range.
