@@ -2,10 +2,16 @@
 import server/scenarios { CommandResult, run_command, start_command }
 
 const summer: Str = embed "../examples/summer.json"
-const summer_plan: Str = embed "../test/summer.txt"
+const summer_plan: Str = embed "../test/examples/summer.txt"
 const winter: Str = embed "../examples/winter.json"
-const winter_plan: Str = embed "../test/winter.txt"
+const winter_plan: Str = embed "../test/examples/winter.txt"
+
+// Each case is a job, NAME.json, and the page that it gets, NAME.txt.
 const cases = embed "../test/cases/"
+
+fn case_names() -> List<Text> {
+  cases.filter_map(file => file.0.strip_suffix(".json").map(name => Text(name)))
+}
 
 fn case_file(name: Str) -> Text {
   (_, contents) = cases.first_where(file => file.0 == name) else panic("there's no {name}")
@@ -29,53 +35,14 @@ test "plans the winter example" with scenarios {
   })
 }
 
-test "prints the owner's cases for cold weather" with scenarios {
-  (name, exit_code) = each(
-    ("milk-in-frost", 0),
-    ("one-heater", 0),
-    ("weak-heater", 1),
-    ("one-temperature", 0),
-    ("produce-spares-heater", 1),
-    ("no-heater", 1),
-  )
-  with_tool(() => {
-    expect run_command("", input: case_file("{name}.json"))
-      == CommandResult { exit_code, stdout: case_file("{name}.txt") }
-  })
-}
-
-test "prints the owner's cases for the dial" with scenarios {
-  (name, exit_code) = each(
-    ("whole-degrees", 0),
-    ("half-degrees", 0),
-    ("dial-and-heaters", 0),
-    ("two-degrees", 0),
-    ("dial-costs-a-pallet", 1),
-    ("tenths", 0),
-    ("coarsest-dial", 1),
-    ("overlap-off-the-dial", 1),
-    ("heater-off-the-dial", 1),
-  )
-  with_tool(() => {
-    expect run_command("", input: case_file("{name}.json"))
-      == CommandResult { exit_code, stdout: case_file("{name}.txt") }
-  })
-}
-
-test "prints the best plan for six kinds of goods with no heater" with scenarios {
+test "each job in test/cases gets its page and its exit code" with scenarios {
   set_time_limit(120s)
-  name = each("little-margin", "two-pallets-more", "every-slot")
+  name = each(case_names())
+  page = case_file("{name}.txt")
+  exit_code = if page.contains("\nLeft behind: nothing\n") { 0 } else { 1 }
   with_tool(() => {
     expect run_command("", input: case_file("{name}.json"))
-      == CommandResult { exit_code: 1, stdout: case_file("{name}.txt") }
-  })
-}
-
-test "a spare wall is used only if an evaporator of all zeros is listed for it" with scenarios {
-  (name, exit_code) = each(("one-evaporator", 1), ("spare-wall", 0))
-  with_tool(() => {
-    expect run_command("", input: case_file("{name}.json"))
-      == CommandResult { exit_code, stdout: case_file("{name}.txt") }
+      == CommandResult { exit_code, stdout: page }
   })
 }
 
@@ -107,7 +74,7 @@ test "a plan that leaves pallets behind exits with 1" with scenarios {
   })
 }
 
-test "it exits with 1 whichever goods are left behind" with scenarios {
+test "the exit code is 1 whichever goods are left behind" with scenarios {
   range = each(`"min": -25, "max": -18`, `"min": 1, "max": 4`, `"min": 13, "max": 14.5`)
   with_tool(() => {
     result = run_command("", input: summer.replace(range, `"min": -80, "max": -60`))

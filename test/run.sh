@@ -19,24 +19,31 @@ expect_text() {
 }
 
 here=$(dirname "$0")
+
+# The examples in README.md, whose pages are in examples/ here.
 expect_exit 0 "$PROGRAM" "$here/../examples/summer.json"
-diff "$here/summer.txt" out
+diff "$here/examples/summer.txt" out
 
 expect_exit 0 "$PROGRAM" "$here/../examples/winter.json"
-diff "$here/winter.txt" out
+diff "$here/examples/winter.txt" out
 
 sed 's/"max": 32/"max": 44/' "$here/../examples/summer.json" > heat-wave.json
 expect_exit 1 "$PROGRAM" heat-wave.json
-expect_text out '4 pallets of frozen fish'
+diff "$here/examples/heat-wave.txt" out
 
-# Six kinds of produce whose ranges all overlap are about the most work that six kinds can be.
-expect_exit 1 "$PROGRAM" "$here/six-kinds.json"
-expect_text out 'Loaded 19 of 61 pallets'
-if grep -F 'too many plans' out; then exit 1; fi
+# Checks the page of a job in long-cases/. Those all leave pallets behind, and take too long for
+# src/main.tests, which runs the jobs in cases/ without optimizing.
+expect_page() {
+  expect_exit 1 "$PROGRAM" "$here/long-cases/$1.json"
+  diff "$here/long-cases/$1.txt" out
+}
+
+# Six kinds of produce whose ranges all overlap are about the most work that six kinds can be. They
+# have to be searched to the end, with no warning.
+expect_page six-kinds
 
 # Five of these 14 kinds make 13 pallets, and the heaters are too weak for most of the others.
-expect_exit 1 "$PROGRAM" "$here/many-goods.json"
-expect_text out 'Loaded 13 of 32 pallets'
+expect_page many-goods
 
 expect_exit 2 "$PROGRAM" missing
 expect_text err 'no such file or folder'
