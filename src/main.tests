@@ -1,5 +1,5 @@
 // These tests run the real main on a simulated machine.
-import server/scenarios { CommandResult, run_command, start_command }
+import server/scenarios { CommandResult, run_command, start_command, write_file }
 
 const summer: Str = embed "../examples/summer.json"
 const summer_plan: Str = embed "../test/examples/summer.txt"
@@ -43,6 +43,21 @@ test "each job in test/cases gets its page and its exit code" with scenarios {
   with_tool(() => {
     expect run_command("", input: case_file("{name}.json"))
       == CommandResult { exit_code, stdout: page }
+  })
+}
+
+test "a job in a file that leaves pallets behind exits with 1" with scenarios {
+  with_tool(() => {
+    write_file("monday.json", case_file("no-overlap.json"))
+    expect run_command("monday.json")
+      == CommandResult { exit_code: 1, stdout: case_file("no-overlap.txt") }
+  })
+}
+
+test "two names that look alike exit with 2" with scenarios {
+  with_tool(() => {
+    expect run_command("", input: summer.replace("milk", `frozen\u00a0fish`))
+      == CommandResult { exit_code: 2, stderr: "reefer: \"goods\": has the same name twice\n" }
   })
 }
 

@@ -45,6 +45,10 @@ expect_page six-kinds
 # Five of these 14 kinds make 13 pallets, and the heaters are too weak for most of the others.
 expect_page many-goods
 
+# These two end with a warning, so their pages depend on just where the search stops.
+expect_page time-in-doubt
+expect_page pallets-in-doubt
+
 expect_exit 2 "$PROGRAM" missing
 expect_text err 'no such file or folder'
 
