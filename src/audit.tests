@@ -3,7 +3,7 @@
 import ./job { Goods, Job }
 import ./page { Page }
 import ./report
-import ./samples { road_job, with_dial, with_heaters }
+import ./samples { TableBytes, road_job, with_dial, with_heaters, with_random_capacity }
 import ./search
 import ./temperature { Degrees }
 import ./trailer
@@ -243,16 +243,7 @@ test "it does with a coarse dial" (seed: Int) {
   check(each(given, with_heaters(given, seed)))
 }
 
-test "it does with a capacity table that rises and dips at random" (
-  seed: Int,
-  watts: [[u8; 12]; 3],
-) {
-  var given = road_job(seed, kinds: 3, max_heat: 200)
-  for index, edit evaporator in given.unit.evaporators {
-    evaporator.capacity = List.filled_by(3, row => {
-      List.filled_by(4, column => Int(watts[index][row * 4 + column]) * 37 % 256 * 40)
-    })
-  }
-
+test "it does with a capacity table that rises and dips at random" (seed: Int, bytes: TableBytes) {
+  given = with_random_capacity(road_job(seed, kinds: 3, max_heat: 200), bytes, step_watts: 40)
   check(each(given, with_heaters(given, seed)))
 }

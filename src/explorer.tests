@@ -2,16 +2,15 @@ import random
 import ./exhaustive
 import ./job { ProduceHeat }
 import ./loading { Loading }
-import ./samples { goods, road_job, summer, winter, with_dial, with_heaters }
+import ./samples {
+  TableBytes, colder, empty_plan, goods, road_job, summer, winter, with_dial, with_heaters,
+  with_random_capacity,
+}
 import ./temperature { Degrees }
 
 // With no good plan to start from, a mix that's wrongly given up on can't go unnoticed.
 fn from_empty(job: Job, work: Int = mixes.usual_work) -> Improved {
-  empty = plan.approve(Loading(Frozen.of(job), [job.trailer.rows(1)])) catch _ {
-    panic("an empty trailer holds")
-  }
-
-  improve(empty, most_pallets: job.goods.sum(each => each.pallets), work)
+  improve(empty_plan(job), most_pallets: job.goods.sum(each => each.pallets), work)
 }
 
 fn expect_the_best(job: Job) {
@@ -26,12 +25,9 @@ test "from an empty trailer, it reaches the best plan in any season" (seed: Int)
   expect_the_best(with_heaters(road_job(seed, kinds, max_heat), seed))
 }
 
-test "it does with no heater" (seed: Int, colder: u8) {
+test "it does with no heater" (seed: Int, drop: u8) {
   (kinds, max_heat) = each((2, 400), (4, 0))
-  var job = road_job(seed, kinds, max_heat)
-  shift = Degrees.units(colder)
-  job.forecast = Range { min: job.forecast.min - shift, max: job.forecast.max - shift }
-  expect_the_best(job)
+  expect_the_best(colder(road_job(seed, kinds, max_heat), Degrees.units(drop)))
 }
 
 test "it does with a coarse dial" (seed: Int) {
@@ -41,20 +37,14 @@ test "it does with a coarse dial" (seed: Int) {
 
 test "it does with three kinds of produce, and capacity that rises and dips at random" (
   seed: Int,
-  watts: [[u8; 12]; 3],
+  bytes: TableBytes,
 ) {
   plain = road_job(seed, kinds: 3, max_heat: 300)
   var job = each(plain, with_heaters(plain, seed))
   job.trailer.length = 5.5
   job.unit.outside = [-10.0, 10.0, 50.0]
   for edit kind in job.goods { kind.pallets = min(kind.pallets, 5) }
-  for index, edit evaporator in job.unit.evaporators {
-    evaporator.capacity = List.filled_by(3, row => {
-      List.filled_by(4, column => Int(watts[index][row * 4 + column]) * 37 % 256 * 10)
-    })
-  }
-
-  expect_the_best(job)
+  expect_the_best(with_random_capacity(job, bytes, step_watts: 10))
 }
 
 // Fourteen kinds of goods in a hard frost, with weak heaters. The last four are the hardiest.

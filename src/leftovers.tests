@@ -1,21 +1,15 @@
-import ./job { Job }
 import ./plan { Setback }
-import ./samples { carrying, goods }
-
-// Tops up a trailer that has only its walls.
-fn topped_up(job: Job, rows: [Size]) -> Outcome {
-  top_up(plan.approve(Loading(Frozen.of(job), rows)) catch _ { panic("an empty trailer holds") })
-}
+import ./samples { carrying, empty_plan, goods }
 
 test "pallets are added until the slots run out" {
-  outcome = topped_up(carrying([goods("milk", 30, 1.0, 4.0)]), [6, 7])
+  outcome = top_up(empty_plan(carrying([goods("milk", 30, 1.0, 4.0)]), [6, 7]))
   expect outcome.plan.loading.left_behind == [4]
   expect outcome.obstacles == [[:refused(:no_free_slot), :refused(:no_free_slot)]]
 }
 
 test "each compartment has its own reason" {
   job = carrying([goods("fish", 2, -25.0, -18.0), goods("bananas", 2, 13.0, 14.5)])
-  outcome = topped_up(job, [10, 3])
+  outcome = top_up(empty_plan(job, [10, 3]))
   expect outcome.plan.loading.left_behind == [0, 2]
   expect outcome.obstacles[0] == []
   expect outcome.obstacles[1]
@@ -24,7 +18,7 @@ test "each compartment has its own reason" {
 
 test "a pallet isn't added if it would take too much running time" {
   // 85% of 7320 W, less 2150 W from outside, leaves 4072 W.
-  outcome = topped_up(carrying([goods("asparagus", 26, 1.0, 4.0, heat: 1000.0)]), [13])
+  outcome = top_up(empty_plan(carrying([goods("asparagus", 26, 1.0, 4.0, heat: 1000.0)])))
   expect outcome.plan.loading.left_behind == [22]
   expect outcome.obstacles[0]
     is [:trouble(:weather(Setback { trouble: :overloaded(_), outside: 32.0 }))]

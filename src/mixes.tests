@@ -1,17 +1,9 @@
 import ./exhaustive
-import ./samples { carrying, goods, road_job, with_dial }
-
-fn empty_plan(job: Job) -> Plan {
-  plan.approve(Loading(Frozen.of(job), [job.trailer.rows(1)])) catch _ {
-    panic("an empty trailer holds")
-  }
-}
+import ./samples { carrying, colder, empty_plan, goods, road_job, with_dial }
 
 // With no good plan to start from, a mix that's wrongly given up on can't go unnoticed.
-test "from an empty trailer, it reaches the best plan in any season" (seed: Int, colder: u8) {
-  var job = road_job(seed, kinds: 2, max_heat: 400)
-  shift = Degrees.units(colder)
-  job.forecast = Range { min: job.forecast.min - shift, max: job.forecast.max - shift }
+test "from an empty trailer, it reaches the best plan in any season" (seed: Int, drop: u8) {
+  var job = colder(road_job(seed, kinds: 2, max_heat: 400), Degrees.units(drop))
   if each(false, true) { job = with_dial(job, seed) }
 
   found = improve(empty_plan(job), usual_work).plan

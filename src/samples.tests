@@ -1,6 +1,8 @@
-// Jobs that several modules' tests share.
+// Jobs and plans that several modules' tests share.
 import random
 import ./job { Goods, Job, Manifest, PalletCount, ProduceHeat }
+import ./loading { Loading }
+import ./plan { Plan }
 import ./temperature { Celsius, Degrees, Range }
 import ./trailer { Meters, UValue }
 import ./unit { Percent }
@@ -30,6 +32,13 @@ pub fn goods(
 
 // The example's trailer, unit and forecast, with other goods.
 pub fn carrying(take manifest: Manifest) -> Job { Job { ..summer(), goods: manifest } }
+
+// A trailer that has only its walls, with this many rows in each compartment. With no rows given,
+// it has no walls either.
+pub fn empty_plan(given: Job, rows: [Size] = []) -> Plan {
+  all_rows: List<Size> = if rows.is_empty() { [given.trailer.rows(1)] } else { rows }
+  plan.approve(Loading(Frozen.of(given), all_rows)) catch _ { panic("an empty trailer holds") }
+}
 
 // A trailer of 6 to 16 rows, with some kinds of goods whose ranges often overlap. Between them,
 // these jobs run out of slots, of running time and of warmth. `max_heat` is in watts.
@@ -66,11 +75,34 @@ pub fn road_job(seed: Int, kinds: Size, max_heat: Int) -> Job {
   given
 }
 
+// The job with both ends of its forecast lowered.
+pub fn colder(given: Job, drop: Degrees) -> Job {
+  Job {
+    ..given,
+    forecast: Range { min: given.forecast.min - drop, max: given.forecast.max - drop },
+  }
+}
+
+// A byte for each entry of three capacity tables, which have the example's three rows of four.
+pub type TableBytes = [[[u8; 4]; 3]; 3]
+
+// The job with capacity that rises and dips at random, from 0 to 255 steps of `step_watts`.
+pub fn with_random_capacity(take given: Job, bytes: TableBytes, step_watts: Int) -> Job {
+  for index, edit evaporator in given.unit.evaporators {
+    evaporator.capacity = bytes[index].map(row => row.map(byte => scattered(byte) * step_watts))
+  }
+
+  given
+}
+
+// Generated bytes lean toward small numbers, and a unit that weak would load nothing. Multiplying
+// by an odd number spreads those over the whole range, and still lets every value come up.
+fn scattered(byte: u8) -> Int { Int(byte) * 37 % 256 }
+
 // The job in any season, with strong and weak heaters on most of its evaporators.
 pub fn with_heaters(take given: Job, seed: Int) -> Job {
   var rng = random.new(~seed)
-  colder = Degrees.units(rng.between(0, 500))
-  given.forecast = Range { min: given.forecast.min - colder, max: given.forecast.max - colder }
+  given = colder(given, Degrees.units(rng.between(0, 500)))
   for edit evaporator in given.unit.evaporators {
     evaporator.heating = [0, rng.between(300, 1500), rng.between(1000, 5000)][rng.below(3)]
   }

@@ -2,7 +2,7 @@ import random
 import ./exhaustive
 import ./job { ProduceHeat }
 import ./plan { Setback }
-import ./samples { carrying, goods, road_job, summer, winter, with_dial, with_heaters }
+import ./samples { carrying, empty_plan, goods, road_job, summer, winter, with_dial, with_heaters }
 import ./trailer { Trailer }
 import ./unit { Evaporator, Unit }
 
@@ -374,9 +374,9 @@ test "however little work is allowed, it takes as many pallets or says that it w
 }
 
 test "running time is in doubt again once topping up has added a pallet" {
-  job = Frozen.of(summer())
-  empty = plan.approve(Loading(job, [5, 4, 4]))
-  found = Search(job).finish(Improved { plan: empty, is_fullest: false, is_quickest: true })
+  empty = empty_plan(summer(), [5, 4, 4])
+  found =
+    Search(empty.loading.job).finish(Improved { plan: empty, is_fullest: false, is_quickest: true })
   expect found.pallet_count() == 24 and found.doubt is some(:less_time)
 }
 
