@@ -3,7 +3,7 @@
 import ./job { Goods, Job }
 import ./page { Page }
 import ./report
-import ./samples { TableBytes, road_job, with_dial, with_heaters, with_random_capacity }
+import ./random_jobs { TableBytes, road_job, with_dial, with_heaters, with_random_capacity }
 import ./search
 import ./temperature { Degrees }
 import ./trailer

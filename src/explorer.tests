@@ -2,10 +2,8 @@ import random
 import ./exhaustive
 import ./job { ProduceHeat }
 import ./loading { Loading }
-import ./samples {
-  TableBytes, colder, empty_plan, goods, road_job, summer, winter, with_dial, with_heaters,
-  with_random_capacity,
-}
+import ./random_jobs { TableBytes, colder, road_job, with_dial, with_heaters, with_random_capacity }
+import ./samples { empty_plan, goods, summer, winter }
 import ./temperature { Degrees }
 
 // With no good plan to start from, a mix that's wrongly given up on can't go unnoticed.

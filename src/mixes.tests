@@ -1,5 +1,6 @@
 import ./exhaustive
-import ./samples { carrying, colder, empty_plan, goods, road_job, with_dial }
+import ./random_jobs { colder, road_job, with_dial }
+import ./samples { carrying, empty_plan, goods }
 
 // With no good plan to start from, a mix that's wrongly given up on can't go unnoticed.
 test "from an empty trailer, it reaches the best plan in any season" (seed: Int, drop: u8) {

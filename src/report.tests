@@ -3,7 +3,8 @@ import ./job { Job }
 import ./mixes
 import ./page
 import ./plan { Setback }
-import ./samples { carrying, goods, road_job, summer, winter, with_heaters }
+import ./random_jobs { road_job, short_job, with_heaters }
+import ./samples { carrying, goods, summer, winter }
 import ./unit
 
 fn printed(job: Job) -> Text { text(search.run(Frozen.of(job))) }
@@ -174,19 +175,6 @@ test "with a heater, the warning is about plans, and needs a pallet that might s
   cut_short = text(search.run(Frozen.of(job), work: 0))
   expect cut_short.ends_with(warning) and cut_short.count("too many") == 1
   expect not printed(job).contains("too many")
-}
-
-// Three kinds of produce whose ranges overlap, in a trailer that's short enough to try every plan.
-fn short_job(seed: Int) -> Job {
-  var job = road_job(seed, kinds: 3, max_heat: 300)
-  job.trailer.length = 5.5
-  job.forecast.min = min(job.forecast.min, 2.0)
-  for edit kind in job.goods {
-    kind.pallets = min(kind.pallets, 4)
-    kind.range.max = max(kind.range.max, 12.5)
-  }
-
-  job
 }
 
 test "wherever the search stops, the page shows a best plan or says what another may do better" (

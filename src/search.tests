@@ -1,12 +1,12 @@
-import random
+import ./brute_force { best_possible }
 import ./exhaustive
-import ./job { ProduceHeat }
 import ./plan { Setback }
-import ./samples { carrying, empty_plan, goods, road_job, summer, winter, with_dial, with_heaters }
-import ./trailer { Trailer }
+import ./random_jobs {
+  around_a_heated_plan, around_a_known_plan, cool_night, road_job, small_job, with_dial,
+  with_heaters,
+}
+import ./samples { carrying, empty_plan, goods, planned, score, summer, winter }
 import ./unit { Evaporator, Unit }
-
-fn planned(job: Job) -> Plan { run(Frozen.of(job)).outcome.plan }
 
 // The names of the goods in each compartment, from front to rear.
 fn contents(plan: Plan) -> List<Text> {
@@ -75,79 +75,9 @@ test "a job with no pallets, or none that can be held, gets an empty trailer" {
   expect contents(planned(job)) == [""]
 }
 
-// A trailer of up to four slots' length, and three kinds of goods, whose ranges often overlap.
-fn small_job(seed: Int, max_heat: Int) -> Job {
-  var rng = random.new(seed), job = summer()
-  job.trailer.length = trailer.Meters.units(rng.between(3000, 4400))
-  job.trailer.pallets_per_row = rng.between(1, 2)
-  job.trailer.insulation.walls = trailer.UValue.units(rng.between(100, 1500))
-  job.unit.running_time = Percent.units(rng.between(500, 6000))
-  job.unit.evaporators = copy job.unit.evaporators[..rng.between(2, 3)]
-  job.forecast.min = temperature.Degrees.units(rng.between(50, 320))
-  job.goods = ["a", "b", "c"].map(name => {
-    low = [-250, -10, 20, 60, 120][rng.below(5)]
-    high = low + [20, 50, 150][rng.below(3)]
-    heat = ProduceHeat.units(rng.below(2) * rng.between(0, max_heat * 10))
-    goods(
-      name,
-      rng.between(1, 3),
-      temperature.Degrees.units(low),
-      temperature.Degrees.units(high),
-      heat,
-    )
-  })
-
-  job
-}
-
-// Lower is better.
-fn score(plan: Plan) -> (Int, Percent) { (-plan.loading.pallet_count(), plan.time) }
-
-// Tries every way to add pallets. `first_move` keeps it from trying the same ones in another order.
-fn try_every_loading(loading: Loading, first_move: Int, edit best: (Int, Percent)) {
-  job = loading.job
-  count = loading.compartments.size
-  {
-    time = running_time(loading.load().hold(job.unit, job.forecast.max))
-    if (-loading.pallet_count(), time) < best {
-      plan.check_forecast(loading.load(), job.unit, job.forecast)
-      best = (-loading.pallet_count(), time)
-    }
-  } catch _ {}
-
-  for move in first_move..job.goods.size * count {
-    if loading.left_behind[move / count] == 0 { continue }
-    var next = copy loading
-    next.put(move / count, move % count) catch _ { continue }
-    try_every_loading(next, move, edit best)
-  }
-}
-
-fn best_possible(job: Job) -> (Int, Percent) {
-  var best: (Int, Percent) = (0, 0.0)
-  for front in 1..=4 {
-    for middle in 0..=4 {
-      for rear in 0..=4 {
-        rows: List<Size> =
-          [front, middle, rear].filter(count => count > 0).map(count => Size(count))
-        if rows.size <= job.unit.evaporators.size and rows.sum() == job.trailer.rows(rows.size) {
-          try_every_loading(Loading(Frozen.of(job), rows), 0, edit best)
-        }
-      }
-    }
-  }
-
-  best
-}
-
 test "without produce heat, no plan is better" (seed: Int) {
   job = small_job(seed, max_heat: 0)
   expect score(planned(job)) == best_possible(job)
-}
-
-test "the quicker exhaustive search agrees with the one that tries every loading" (seed: Int) {
-  job = small_job(seed, max_heat: 300)
-  expect exhaustive.best_score(job, at_least: 0) == best_possible(job)
 }
 
 // Returns the search's score, and the best that any plan has.
@@ -242,35 +172,6 @@ test "nor for these, where neither the coolest goods nor the hottest can go firs
   }
 }
 
-// Loads a trailer at random, with pallets that it can hold at the forecast's high.
-fn random_plan(take job: Job, seed: Int) -> Plan {
-  var rng = random.new(seed)
-  job.forecast.min = job.forecast.max
-  shared_job = Frozen.of(job)
-  walls = layouts(shared_job, rng.between(1, job.unit.evaporators.size))
-  var loading = Loading(shared_job, walls[rng.below(walls.size)].rows)
-  for _ in 0..rng.between(1, 150) {
-    line = rng.below(job.goods.size)
-    if loading.left_behind[line] == 0 { continue }
-
-    var next = copy loading
-    next.put(line, rng.below(next.compartments.size)) catch _ { continue }
-    if plan.holds(next.load(), job.unit, job.forecast.max) { loading = next }
-  }
-
-  plan.approve(loading) catch _ { panic("each pallet was checked") }
-}
-
-// Returns a random plan's score, and a job that it only just meets: the night is as cold as it
-// withstands, and the unit has no time to spare.
-fn around_a_known_plan(seed: Int, kinds: Size) -> (Job, exhaustive.Score) {
-  var job = road_job(seed, kinds, max_heat: 400)
-  known = random_plan(job, seed)
-  job.forecast.min = known.withstands.min
-  job.unit.running_time = running_time(known.duties)
-  (job, score(known))
-}
-
 test "a job that's built around a known plan gets one that's as good" (batch: u32) {
   kinds = each(2..=4)
   for offset in 0..20 {
@@ -280,38 +181,11 @@ test "a job that's built around a known plan gets one that's as good" (batch: u3
   }
 }
 
-// Six kinds of produce that can share in many ways, on a night that takes their heat to get
-// through.
-fn cool_night(seed: Int) -> Job {
-  var rng = random.new(seed), job = summer()
-  job.trailer.row_length = 0.8
-  job.forecast = Range { min: Celsius.units(rng.between(-60, 0)), max: 9.0 }
-  job.goods = List.filled_by(6, index => {
-    low = rng.between(0, 100)
-    high = low + rng.between(20, 150)
-    heat = ProduceHeat.units(rng.between(0, 600))
-    goods("goods {index}", rng.between(3, 9), Celsius.units(low), Celsius.units(high), heat)
-  })
-
-  job
-}
-
 // A fifth of the usual work keeps this quick, and leaves a margin for harder jobs than these.
 test "six kinds of goods with no heater are searched to the end" {
   set_time_limit(120s)
   seed = each(0..30)
   expect run(Frozen.of(cool_night(seed)), work: mixes.usual_work / 5).doubt is none
-}
-
-// The same with heaters, where the night and the day both take all of the running time.
-fn around_a_heated_plan(seed: Int, kinds: Size) -> (Job, Int) {
-  var job = with_heaters(road_job(seed, kinds, max_heat: 400), seed)
-  loose = random_plan(job, seed)
-  job.forecast.min = job.forecast.max
-  job.unit.running_time = loose.time
-  known = plan.approve(loose.loading.for_job(Frozen.of(job))) catch _ { panic("it needs no more") }
-  job.forecast.min = known.withstands.min
-  (job, known.loading.pallet_count())
 }
 
 test "six kinds of goods with heaters get as many pallets as a known plan, and no warning" (
