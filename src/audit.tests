@@ -234,16 +234,19 @@ test "a printed plan keeps every rule" (seed: Int) {
   check(road_job(seed, kinds: 4, max_heat: 200))
 }
 
-test "it does with heaters, in any season" (seed: Int) {
+test "a printed plan keeps every rule with heaters, in any season" (seed: Int) {
   check(with_heaters(road_job(seed, kinds: 4, max_heat: 200), seed))
 }
 
-test "it does with a coarse dial" (seed: Int) {
+test "a printed plan keeps every rule with a coarse dial" (seed: Int) {
   given = with_dial(road_job(seed, kinds: 4, max_heat: 200), seed)
   check(each(given, with_heaters(given, seed)))
 }
 
-test "it does with a capacity table that rises and dips at random" (seed: Int, bytes: TableBytes) {
+test "a printed plan keeps every rule with a capacity table that rises and dips at random" (
+  seed: Int,
+  bytes: TableBytes,
+) {
   given = with_random_capacity(road_job(seed, kinds: 3, max_heat: 200), bytes, step_watts: 40)
   check(each(given, with_heaters(given, seed)))
 }

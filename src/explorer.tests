@@ -18,22 +18,27 @@ fn expect_the_best(job: Job) {
   expect (-pallets, found.plan.time) == exhaustive.best_score(job, at_least: pallets)
 }
 
-test "from an empty trailer, it reaches the best plan in any season" (seed: Int) {
+test "safe ranges lead from an empty trailer to the best plan, with heaters in any season" (
+  seed: Int,
+) {
   (kinds, max_heat) = each((2, 400), (4, 0))
   expect_the_best(with_heaters(road_job(seed, kinds, max_heat), seed))
 }
 
-test "it does with no heater" (seed: Int, drop: u8) {
+test "safe ranges lead from an empty trailer to the best plan, with no heater" (
+  seed: Int,
+  drop: u8,
+) {
   (kinds, max_heat) = each((2, 400), (4, 0))
   expect_the_best(colder(road_job(seed, kinds, max_heat), Degrees.units(drop)))
 }
 
-test "it does with a coarse dial" (seed: Int) {
+test "safe ranges lead from an empty trailer to the best plan, with a coarse dial" (seed: Int) {
   (kinds, max_heat) = each((2, 400), (4, 0))
   expect_the_best(with_heaters(with_dial(road_job(seed, kinds, max_heat), seed), seed))
 }
 
-test "it does with three kinds of produce, and capacity that rises and dips at random" (
+test "safe ranges lead to the best plan for three kinds of produce and random capacity tables" (
   seed: Int,
   bytes: TableBytes,
 ) {

@@ -3,7 +3,10 @@ import ./random_jobs { colder, road_job, with_dial }
 import ./samples { carrying, empty_plan, goods }
 
 // With no good plan to start from, a mix that's wrongly given up on can't go unnoticed.
-test "from an empty trailer, it reaches the best plan in any season" (seed: Int, drop: u8) {
+test "thermostats lead from an empty trailer to the best plan, in any season" (
+  seed: Int,
+  drop: u8,
+) {
   var job = colder(road_job(seed, kinds: 2, max_heat: 400), Degrees.units(drop))
   if each(false, true) { job = with_dial(job, seed) }
 
@@ -12,13 +15,13 @@ test "from an empty trailer, it reaches the best plan in any season" (seed: Int,
   expect (-pallets, running_time(found.duties)) == exhaustive.best_score(job, at_least: pallets)
 }
 
-test "it leaves a compartment empty where a buffer is needed" {
+test "a compartment is left empty where a buffer is needed" {
   job = carrying([goods("fish", 8, -25.0, -18.0), goods("bananas", 8, 13.0, 14.5, heat: 20.0)])
   found = improve(empty_plan(job), usual_work).plan
   expect found.loading.compartments.map(each => each.pallets.size) == [8, 0, 8]
 }
 
-test "it turns an evaporator off where the unit can't cool the whole trailer" {
+test "an evaporator is turned off where the unit can't cool the whole trailer" {
   var job = carrying([goods("lettuce", 2, 1.0, 4.0, heat: 20.0)])
   job.unit.running_time = 10.0
   expect improve(empty_plan(job), usual_work).plan.loading.left_behind == [0]

@@ -9,7 +9,7 @@ import ./unit
 
 fn printed(job: Job) -> Text { text(search.run(Frozen.of(job))) }
 
-test "lists what's left behind, with a reason for each compartment" {
+test "the page lists what's left behind, with a reason for each compartment" {
   var job = carrying([goods("fish", 4, -25.0, -18.0), goods("bananas", 3, 13.0, 14.5)])
   job.unit.evaporators = copy job.unit.evaporators[..2]
   job.forecast.min = 14.0
@@ -116,7 +116,7 @@ test "a rejected plan names all the goods in each compartment" {
   expect printed(job).contains("\nRejected: 3 pallets, as milk, cheese\n")
 }
 
-test "says so when the table ends before the unit gives out" {
+test "the weather's limits say so when the table ends before the unit gives out" {
   expect printed(carrying([goods("wine", 1, -80.0, 16.0)])).contains(
     "Hottest weather: at least 50.0 °C, where the capacity table ends.\n"
       + "Coldest weather: at least as low as -80.0 °C.\n"
@@ -148,12 +148,12 @@ test "a rejected plan shows its empty compartments, and which one is in trouble"
 const time_warning =
   "\nThere were too many plans to try them all, so another may need less running time.\n"
 
-test "it says so if less running time wasn't ruled out, though everything is loaded" {
+test "the page warns if less running time wasn't ruled out, though everything is loaded" {
   job = each(summer(), winter())
   expect text(search.run(Frozen.of(job), work: 0)) == printed(job) + time_warning
 }
 
-test "if more pallets weren't ruled out either, it only says that" {
+test "if neither more pallets nor less time was ruled out, the page only warns of more pallets" {
   warning = "\n\nThere were too many mixes of produce to try them all, so another plan may take more pallets.\n"
   var job = summer()
   job.forecast.max = 44.0

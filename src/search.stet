@@ -237,7 +237,7 @@ fn Search.rejected(self, more_than: Int) -> Rejected? {
 // `doubt` is what another plan may do better, if the search stopped before it ruled that out.
 pub data Found { outcome: Outcome, rejected: Rejected?, doubt: Aim? }
 
-fn Found.pallet_count(self) -> Int { @outcome.plan.loading.pallet_count() }
+pub fn Found.pallet_count(self) -> Int { @outcome.plan.loading.pallet_count() }
 
 // Tries each anchoring, with each order of loading.
 fn Search.new(job: Frozen<Job>) -> Search {
