@@ -95,8 +95,8 @@ fn Explorer.consider(edit self, layout: Layout, mix: Mix) {
 
   @work_left -= work_per_approval
   in_order = mix.aboard.sorted_by(pallet => @kinds[pallet.kind].lines[0])
-  found = plan.approve(mixes.loading(@job, @kinds, layout, in_order)) catch objection {
-    if objection is :weather(setback) { @dips.push(setback.outside) }
+  found = plan.approve(mixes.loading(@job, @kinds, layout, in_order)) catch obstacle {
+    if obstacle is :weather(_, outside) { @dips.push(outside) }
     return
   }
 

@@ -1,16 +1,15 @@
 // Tries each pallet that a plan leaves behind in each of its compartments. One that can go is
 // loaded, and for the rest the dispatcher learns what's in the way.
-import ./loading { Loading, Refusal, has_one_more, is_fair }
-import ./plan { Objection, Plan }
-
-pub type Obstacle = refused(Refusal) | trouble(Objection)
+import ./loading { Loading, has_one_more, is_fair }
+import ./obstacle { Obstacle }
+import ./plan { Plan }
 
 // For each of the job's goods, `obstacles` says why each compartment can't take one more pallet.
 // That list is empty if none are left behind.
 pub data Outcome { plan: Plan, obstacles: List<List<Obstacle>> }
 
 fn after_putting(take loading: Loading, goods: Size, compartment: Size) -> Loading {
-  claim if fails refusal { is_fair(refusal, old loading, goods, compartment) }
+  claim if fails obstacle { is_fair(obstacle, old loading, goods, compartment) }
   claim if succeeds { has_one_more(result, old loading, goods, compartment) }
 
   loading.put(goods, compartment)
@@ -24,20 +23,16 @@ fn with_one_more(current: Plan, goods: Size, compartment: Size) -> Plan {
   }
 
   // Nothing is in the way but the rules about slots and sharing, and the unit.
-  claim if fails :refused(given) {
-    after_putting(current.loading, goods, compartment) fails refusal and refusal == given
+  claim if fails given {
+    if after_putting(current.loading, goods, compartment) fails obstacle {
+      obstacle == given
+    } else {
+      plan.approve(after_putting(current.loading, goods, compartment)) fails obstacle
+        and obstacle == given
+    }
   }
 
-  claim if fails :trouble(given) {
-    plan.approve(after_putting(current.loading, goods, compartment)) fails objection
-      and objection == given
-  }
-
-  loading = after_putting(copy current.loading, goods, compartment) catch refusal {
-    fail Obstacle.refused(refusal)
-  }
-
-  plan.approve(loading) catch objection { fail Obstacle.trouble(objection) }
+  plan.approve(after_putting(copy current.loading, goods, compartment))
 }
 
 // Each compartment was tried for one more pallet of these goods, and that's what was in the way.

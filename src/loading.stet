@@ -3,6 +3,7 @@
 import ./balance { heat_per_watt }
 import ./cooling { Load, Zone }
 import ./job { Goods, Job }
+import ./obstacle { Obstacle }
 import ./temperature { Range }
 import ./trailer { Span }
 
@@ -76,8 +77,6 @@ pub proof fn only_overlapping_goods_share(loading: Loading) {
   }
 }
 
-pub type Refusal = no_free_slot | no_overlap
-
 // Returns an empty trailer, with this many rows in each compartment from front to rear.
 pub fn Loading.new(job: Frozen<Job>, rows: [Size]) -> Loading {
   require 1 <= rows.size <= job.unit.evaporators.size
@@ -100,15 +99,16 @@ pub fn with_pallets(zone: Zone, goods: Goods, count: Size) -> Zone? {
 }
 
 // The reason that's given for refusing a pallet is true.
-pub spec fn is_fair(refusal: Refusal, loading: Loading, goods: Size, index: Size) -> Bool {
+pub spec fn is_fair(obstacle: Obstacle, loading: Loading, goods: Size, index: Size) -> Bool {
   job = loading.job
   target = loading.compartments[index]
   is_full = target.pallets.size == target.rows * job.trailer.pallets_per_row
-  match refusal {
+  match obstacle {
     :no_free_slot => is_full
     :no_overlap => not is_full and any other in target.pallets {
       job.goods[other].range.overlap(job.goods[goods].range) is none
     }
+    :no_setting(_) | :weather(_, _) => false
   }
 }
 
@@ -129,16 +129,16 @@ pub fn Loading.put(edit self, goods: Size, index: Size) {
   require goods < @left_behind.size and @left_behind[goods] > 0 and index < @compartments.size
   claim identical(@job, old @job)
   claim if fails { identical(self, old self) }
-  claim if fails refusal { is_fair(refusal, old self, goods, index) }
+  claim if fails obstacle { is_fair(obstacle, old self, goods, index) }
   claim if succeeds { has_one_more(self, old self, goods, index) }
 
   edit compartment = @compartments[index]
   if compartment.pallets.size >= compartment.rows * @job.trailer.pallets_per_row {
-    fail Refusal.no_free_slot
+    fail Obstacle.no_free_slot
   }
 
   compartment.zone =
-    with_pallets(compartment.zone, @job.goods[goods], 1) else fail Refusal.no_overlap
+    with_pallets(compartment.zone, @job.goods[goods], 1) else fail Obstacle.no_overlap
   compartment.pallets.push(goods)
   @left_behind[goods] -= 1
 }

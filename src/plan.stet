@@ -6,6 +6,7 @@ import ./cooling {
   stays_in_range,
 }
 import ./loading { Loading }
+import ./obstacle { Obstacle }
 import ./temperature { Celsius, Degrees, Range }
 import ./unit { Percent, Unit, has_no_setting, is_on_the_dial }
 
@@ -111,20 +112,20 @@ pub proof fn thermostats_are_on_the_dial(plan: Plan, outside: Celsius, zone: Siz
   prove stays_in_range(load, unit, high, zone)
 }
 
-// What goes wrong, and in which weather.
-pub data Setback { trouble: Trouble, outside: Celsius }
+// The obstacle is trouble that's real in its weather. That's the forecast's high if that fails,
+// else its low, else the warmest weather between them that fails.
+spec fn is_the_first(obstacle: Obstacle, load: Load, unit: Unit, forecast: Range) -> Bool {
+  opaque
 
-// The trouble is real in that weather. It's the forecast's high if that fails, else its low, else
-// the warmest weather between them that fails.
-spec fn is_the_first(setback: Setback, load: Load, unit: Unit, forecast: Range) -> Bool {
-  forecast.has(setback.outside)
-    and is_real(setback.trouble, load, unit, setback.outside)
+  :weather(trouble, outside) = obstacle else return false
+  forecast.has(outside)
+    and is_real(trouble, load, unit, outside)
     and if not holds(load, unit, forecast.max) {
-      setback.outside == forecast.max
+      outside == forecast.max
     } else if not holds(load, unit, forecast.min) {
-      setback.outside == forecast.min
+      outside == forecast.min
     } else {
-      holds_throughout(load, unit, setback.outside + step, forecast.max)
+      holds_throughout(load, unit, outside + step, forecast.max)
     }
 }
 
@@ -133,11 +134,13 @@ pub fn check_weather(load: Load, unit: Unit, outside: Celsius) -> List<Duty> {
   require load.zones.size <= unit.evaporators.size
   claim succeeds == holds(load, unit, outside)
   claim if succeeds { result == load.hold(unit, outside) }
-  claim if fails setback {
-    setback.outside == outside and is_real(setback.trouble, load, unit, outside)
+  claim if fails obstacle {
+    obstacle is :weather(trouble, named)
+      and named == outside
+      and is_real(trouble, load, unit, outside)
   }
 
-  load.hold(unit, outside) catch trouble { fail Setback { trouble, outside } }
+  load.hold(unit, outside) catch trouble { fail Obstacle.weather(trouble, outside) }
 }
 
 // Fails with what goes wrong. It tries the two ends first, where the trouble is usually at its
@@ -145,7 +148,7 @@ pub fn check_weather(load: Load, unit: Unit, outside: Celsius) -> List<Duty> {
 pub fn check_forecast(load: Load, unit: Unit, forecast: Range) {
   require load.zones.size <= unit.evaporators.size
   claim succeeds == holds_throughout(load, unit, forecast.min, forecast.max)
-  claim if fails setback { is_the_first(setback, load, unit, forecast) }
+  claim if fails obstacle { is_the_first(obstacle, load, unit, forecast) }
 
   _ = check_weather(load, unit, forecast.max)
   _ = check_weather(load, unit, forecast.min)
@@ -183,36 +186,38 @@ spec fn can_be_dialed(zones: [Zone], unit: Unit) -> Bool {
   }
 }
 
-// Why a loading can't be approved: the dial has no setting in a safe range, or else the weather.
-pub type Objection = no_setting(Range) | weather(Setback)
-
 // The dial is named only for the frontmost safe range that has no setting, and the weather only if
 // there's no such range.
-spec fn is_the_cause(objection: Objection, load: Load, unit: Unit, forecast: Range) -> Bool {
-  match objection {
+spec fn is_the_cause(obstacle: Obstacle, load: Load, unit: Unit, forecast: Range) -> Bool {
+  match obstacle {
     :no_setting(range) => has_no_setting(unit, range) and any index, zone in load.zones {
       zone.range == range and can_be_dialed(load.zones[..index], unit)
     }
-    :weather(setback) =>
-      can_be_dialed(load.zones, unit) and is_the_first(setback, load, unit, forecast)
+    :weather(_, _) =>
+      can_be_dialed(load.zones, unit) and is_the_first(obstacle, load, unit, forecast)
+    :no_free_slot | :no_overlap => false
   }
 }
 
-// A range with no setting has a setback in any weather, but that isn't what's in its way.
-fn blame(load: Load, unit: Unit, forecast: Range, setback: Setback) -> Objection {
+// The dial comes first, since no weather would help a safe range that has no setting.
+fn check_load(load: Load, unit: Unit, forecast: Range) {
   require load.zones.size <= unit.evaporators.size
-  proved require is_the_first(setback, load, unit, forecast)
-  claim is_the_cause(result, load, unit, forecast)
+  claim succeeds == holds_throughout(load, unit, forecast.min, forecast.max)
+  claim if fails obstacle { is_the_cause(obstacle, load, unit, forecast) }
 
   for zone in load.zones {
-    if zone.range is some(range) and unit.setting_in(range) is none { return :no_setting(range) }
+    if zone.range is some(range) and unit.setting_in(range) is none {
+      prove not holds(load, unit, forecast.max)
+      fail Obstacle.no_setting(range)
+    }
   }
 
-  :weather(setback)
+  prove can_be_dialed(load.zones, unit)
+  check_forecast(load, unit, forecast)
 }
 
-// Fails if anything goes wrong in weather that the forecast allows.
-pub fn approve(loading: Loading) -> Plan fails Objection {
+// Fails if the dial can't be set, or anything goes wrong in weather that the forecast allows.
+pub fn approve(loading: Loading) -> Plan fails Obstacle {
   claim if succeeds { identical(result.loading, loading) }
   claim succeeds == holds_throughout(
     loading.load(),
@@ -220,20 +225,18 @@ pub fn approve(loading: Loading) -> Plan fails Objection {
     loading.job.forecast.min,
     loading.job.forecast.max,
   )
-  claim if fails objection {
-    is_the_cause(objection, loading.load(), loading.job.unit, loading.job.forecast)
+  claim if fails obstacle {
+    is_the_cause(obstacle, loading.load(), loading.job.unit, loading.job.forecast)
   }
 
   load = loading.load()
   unit = loading.job.unit
   forecast = loading.job.forecast
-  (duties, low_duties) = {
-    check_forecast(load, unit, forecast)
-    (check_weather(load, unit, forecast.max), check_weather(load, unit, forecast.min))
-  } catch setback {
-    fail blame(load, unit, forecast, setback)
-  }
+  check_load(load, unit, forecast)
 
+  prove holds(load, unit, forecast.max) and holds(load, unit, forecast.min)
+  duties = check_weather(load, unit, forecast.max)
+  low_duties = check_weather(load, unit, forecast.min)
   time = ranked_time(unit, running_time(duties), running_time(low_duties))
   Plan { loading, duties, low_duties, time, withstands: widen(load, unit, forecast) }
 }

@@ -35,15 +35,15 @@ test "a forecast may reach either limit, but not a tenth of a degree past it" {
   load = milk_run([3000, 3000, 3000]).load()
   unit = milk_run([3000, 3000, 3000]).job.unit
   expect check_forecast(load, unit, Range { min: 1.0, max: 43.0 }) succeeds
-  expect check_forecast(load, unit, Range { min: 0.9, max: 43.0 }) fails Setback {
-    trouble: :overchilled(0, 0.9),
-    outside: 0.9,
-  }
+  expect check_forecast(load, unit, Range { min: 0.9, max: 43.0 }) fails :weather(
+    :overchilled(0, 0.9),
+    0.9,
+  )
 
-  expect check_forecast(load, unit, Range { min: 1.0, max: 43.1 }) fails Setback {
-    trouble: :overloaded(100.09),
-    outside: 43.1,
-  }
+  expect check_forecast(load, unit, Range { min: 1.0, max: 43.1 }) fails :weather(
+    :overloaded(100.09),
+    43.1,
+  )
 }
 
 test "the hottest weather stops at a dip in capacity, though hotter weather would do" {
@@ -57,10 +57,7 @@ test "the hottest weather stops at a dip in capacity, though hotter weather woul
 
 test "a dip in capacity inside the forecast rejects the plan" {
   // At 16 °C and at 32 °C there's enough.
-  expect approve(milk_run([3000, 1900, 9000])) fails :weather(Setback {
-    trouble: :overloaded(_),
-    ..,
-  })
+  expect approve(milk_run([3000, 1900, 9000])) fails :weather(:overloaded(_), _)
 }
 
 test "the weather that's named is the high, else the low, else the warmest that fails" {
@@ -74,8 +71,8 @@ test "the weather that's named is the high, else the low, else the warmest that 
     (Range { min: 16.0, max: 35.0 }, 31.4),
   ]
   for (forecast, named) in cases {
-    check_forecast(loading.load(), loading.job.unit, forecast) catch setback {
-      expect setback.outside == named
+    check_forecast(loading.load(), loading.job.unit, forecast) catch obstacle {
+      expect obstacle is :weather(_, outside) and outside == named
       continue
     }
 
@@ -85,10 +82,7 @@ test "the weather that's named is the high, else the low, else the warmest that 
 
 test "milk between the fish and the bananas works, and bananas beside the fish don't" {
   expect approve(loaded(summer(), [5, 5, 3], [0, 1, 2])).withstands.max > 32.0
-  expect approve(loaded(summer(), [5, 3, 5], [0, 2, 1])) fails :weather(Setback {
-    trouble: :overchilled(1, _),
-    ..,
-  })
+  expect approve(loaded(summer(), [5, 3, 5], [0, 2, 1])) fails :weather(:overchilled(1, _), _)
 }
 
 test "the frontmost range with no setting is blamed, though there's other trouble ahead of it" {

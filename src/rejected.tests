@@ -1,5 +1,4 @@
 // The loading that the page shows as "Rejected:".
-import ./plan { Setback }
 import ./random_jobs { road_job }
 import ./samples { carrying, goods, summer }
 import ./search { run }
@@ -11,12 +10,10 @@ test "the loading with the most pallets that the unit can't hold is kept, with i
 
   job.forecast.max = 44.0
   expect run(Frozen.of(job)).rejected?.loading.pallet_count() == 24
-  expect run(Frozen.of(job)).rejected?.objection
-    is some(:weather(Setback { trouble: :overloaded(_), .. }))
+  expect run(Frozen.of(job)).rejected?.obstacle is some(:weather(:overloaded(_), _))
 
   job.forecast = Range { min: 4.0, max: 20.0 }
-  expect run(Frozen.of(job)).rejected?.objection
-    is some(:weather(Setback { trouble: :overchilled(_, _), .. }))
+  expect run(Frozen.of(job)).rejected?.obstacle is some(:weather(:overchilled(_, _), _))
 }
 
 test "the rejected loading has the most pallets, though that needs the beer to ride with the milk" {

@@ -2,9 +2,10 @@
 import unicode
 import ./cooling { Duty, Trouble, running_time }
 import ./job { empty_label }
-import ./leftovers { Obstacle, Outcome }
+import ./leftovers { Outcome }
 import ./loading { Loading }
-import ./plan { Objection, Plan }
+import ./obstacle { Obstacle }
+import ./plan { Plan }
 import ./search { Found, Rejected }
 import ./temperature { Celsius, Setting }
 import ./trailer { Meters }
@@ -28,10 +29,12 @@ fn describe_trouble(trouble: Trouble) -> Text {
   }
 }
 
-fn describe_objection(objection: Objection) -> Text {
-  match objection {
+fn describe_obstacle(obstacle: Obstacle) -> Text {
+  match obstacle {
+    :no_free_slot => "there's no free slot"
+    :no_overlap => "the temperature ranges don't overlap"
     :no_setting(range) => "the dial has no setting from {range.min} to {range.max} °C"
-    :weather(setback) => "{describe_trouble(setback.trouble)}, in weather of {setback.outside} °C"
+    :weather(trouble, outside) => "{describe_trouble(trouble)}, in weather of {outside} °C"
   }
 }
 
@@ -148,14 +151,6 @@ fn floor_plan(loading: Loading) -> Text {
   text + "=== Doors ===\n"
 }
 
-fn describe_obstacle(obstacle: Obstacle) -> Text {
-  match obstacle {
-    :refused(:no_free_slot) => "there's no free slot"
-    :refused(:no_overlap) => "the temperature ranges don't overlap"
-    :trouble(objection) => describe_objection(objection)
-  }
-}
-
 fn reasons(obstacles: [Obstacle]) -> Text {
   if obstacles.all(obstacle => obstacle == obstacles[0]) {
     return "    Not in any compartment: {describe_obstacle(obstacles[0])}.\n"
@@ -191,7 +186,7 @@ fn describe_rejected(rejected: Rejected) -> Text {
   })
 
   "\nRejected: {loading.pallet_count().with_noun("pallet", "pallets")}, as {contents.join(" | ")}\n"
-    + "  In that plan, {describe_objection(rejected.objection)}.\n"
+    + "  In that plan, {describe_obstacle(rejected.obstacle)}.\n"
 }
 
 fn caution(found: Found) -> Text {

@@ -2,7 +2,6 @@ import ./exhaustive
 import ./job { Job }
 import ./mixes
 import ./page
-import ./plan { Setback }
 import ./random_jobs { road_job, short_job, with_heaters }
 import ./samples { carrying, goods, summer, winter }
 import ./unit
@@ -32,7 +31,7 @@ test "a reason that every compartment has is given once" {
 test "reasons are given one by one if any compartment's differs" {
   odd_one = each(0..3)
   obstacles = List.filled_by(3, index => {
-    Obstacle.refused(if index == odd_one { :no_overlap } else { :no_free_slot })
+    if index == odd_one { Obstacle.no_overlap } else { Obstacle.no_free_slot }
   })
 
   expected = List.filled_by(3, index => {
@@ -49,14 +48,13 @@ test "reasons are given one by one if any compartment's differs" {
 }
 
 test "the same trouble with other numbers or in other weather isn't the same reason" {
-  first = Setback { trouble: :overloaded(90.0), outside: 32.0 }
-  second = each(Setback { ..first, trouble: :overloaded(91.5) }, Setback { ..first, outside: -5.0 })
-  :overloaded(time) = second.trouble else panic("both are overloaded")
-  expect reasons([:trouble(:weather(first)), :trouble(:weather(second))])
+  others: [(unit.Percent, Celsius); 2] = [(91.5, 32.0), (90.0, -5.0)]
+  (time, outside) = each(others)
+  expect reasons([:weather(:overloaded(90.0), 32.0), :weather(:overloaded(time), outside)])
     == "    Not in compartment 1: the unit would have to run 90.00% of the time, "
       + "in weather of 32.0 °C.\n"
       + "    Not in compartment 2: the unit would have to run {time}% of the time, "
-      + "in weather of {second.outside} °C.\n"
+      + "in weather of {outside} °C.\n"
 }
 
 test "goods that are colder than the table are left behind for that reason" {
@@ -138,8 +136,7 @@ test "a rejected plan shows its empty compartments, and which one is in trouble"
   var loading = Loading(Frozen.of(summer()), [5, 4, 4])
   loading.put(1, 0)
   loading.put(0, 2)
-  setback = Setback { trouble: :no_capacity(2), outside: 16.0 }
-  expect describe_rejected(Rejected { loading, objection: :weather(setback) })
+  expect describe_rejected(Rejected { loading, obstacle: :weather(:no_capacity(2), 16.0) })
     == "\nRejected: 2 pallets, as milk | (empty) | frozen fish\n"
       + "  In that plan, the table has no capacity for compartment 3 at that temperature, "
       + "in weather of 16.0 °C.\n"

@@ -12,7 +12,8 @@ import ./layout { Layout, layouts }
 import ./leftovers { Outcome }
 import ./loading { Loading, with_pallets }
 import ./mixes { Aim, Improved }
-import ./plan { Objection, Plan }
+import ./obstacle { Obstacle }
+import ./plan { Plan }
 import ./temperature { Celsius, Range }
 import ./unit { Percent }
 
@@ -137,8 +138,8 @@ fn Search.filled(self, rooms: [Room], order: [Size]) -> Draft {
 // When a room is overchilled, fills it again with only the goods that can stand that.
 fn Search.try_rooms(edit self, layout: Layout, take rooms: List<Room>, order: [Size]) {
   loop {
-    @trim(layout, @filled(rooms, order)) catch setback {
-      :overchilled(index, reached) = setback.trouble else return
+    @trim(layout, @filled(rooms, order)) catch obstacle {
+      :weather(:overchilled(index, reached), _) = obstacle else return
       edit room = rooms[index]
       room.temperatures.min = reached
       if room.admits(@job.goods[room.anchor else panic("an empty room is never too cold")]) {
@@ -214,13 +215,13 @@ fn Search.try_all(edit self, order: [Size]) {
 }
 
 // A loading with more pallets than the best plan, and why the unit can't hold it.
-pub data Rejected { loading: Loading, objection: Objection }
+pub data Rejected { loading: Loading, obstacle: Obstacle }
 
 spec fn is_rightly_rejected(rejected: Rejected, job: Frozen<Job>, more_than: Int) -> Bool {
   identical(rejected.loading.job, job)
     and rejected.loading.pallet_count() > more_than
-    and plan.approve(rejected.loading) fails objection
-    and objection == rejected.objection
+    and plan.approve(rejected.loading) fails obstacle
+    and obstacle == rejected.obstacle
 }
 
 fn Search.rejected(self, more_than: Int) -> Rejected? {
@@ -230,7 +231,7 @@ fn Search.rejected(self, more_than: Int) -> Rejected? {
   loading = @loading(fullest.layout, @filled(fullest.rooms, @coolest_first))
   if loading.pallet_count() <= more_than { return none }
 
-  _ = plan.approve(loading) catch objection { return Rejected { loading, objection } }
+  _ = plan.approve(loading) catch obstacle { return Rejected { loading, obstacle } }
   none
 }
 
