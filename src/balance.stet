@@ -15,7 +15,7 @@ pub const heat_per_watt = 10_000
 
 // These are above all that the trailer's own ranges allow, and keep every product within an i128.
 pub type Conductance = Int where 1 <= it <= 40_000_000
-pub type ProduceHeat = Int where 0 <= it <= 100_000_000_000
+pub type ProduceHeat = Int where 0 <= it <= 100_000_000_000  // In tenths of a mW.
 
 // A compartment. An empty one has no thermostat, and its evaporator is off.
 // `heats_at` is the temperature that its heater keeps it from sinking below, if one is on.

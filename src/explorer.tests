@@ -1,6 +1,6 @@
 import random
 import ./exhaustive
-import ./job { ProduceHeat }
+import ./job { ProduceWatts }
 import ./loading { Loading }
 import ./random_jobs { TableBytes, colder, road_job, with_dial, with_heaters, with_random_capacity }
 import ./samples { empty_plan, goods, summer, winter }
@@ -58,7 +58,7 @@ fn hard_frost(seed: Int) -> Job {
   job.goods = List.filled_by(14, index => {
     low = 10 * if index < 10 { rng.between(2, 13) } else { rng.between(-3, 0) }
     high = low + 10 * rng.between(2, 10)
-    heat = ProduceHeat.units(rng.between(0, 600))
+    heat = ProduceWatts.units(rng.between(0, 600))
     goods("goods {index}", rng.between(1, 4), Celsius.units(low), Celsius.units(high), heat)
   })
 
@@ -96,7 +96,7 @@ test "a dip in capacity between the low and the high is learned, and doesn't use
     ..winter(),
     goods: List.filled_by(
       6,
-      index => goods("lot {index}", 10, 1.0, 4.0, ProduceHeat.units(200 + 70 * index)),
+      index => goods("lot {index}", 10, 1.0, 4.0, ProduceWatts.units(200 + 70 * index)),
     ),
   }
 

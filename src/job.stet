@@ -2,6 +2,7 @@
 import json { Json }
 import printf
 import unicode
+import ./balance { heat_per_watt }
 import ./temperature { Range }
 import ./trailer { Trailer }
 import ./unit { Unit }
@@ -16,10 +17,10 @@ pub type Name = Text
 pub type PalletCount = Int where 0 <= it <= 1_000_000
 
 // The watts that one pallet of produce gives off.
-pub type ProduceHeat = Decimal(1) where 0.0 <= it <= 10_000.0
+pub type ProduceWatts = Decimal(1) where 0.0 <= it <= 10_000.0
 
 // Pallets that are all alike.
-pub data Goods { name: Name, pallets: PalletCount, range: Range, heat: ProduceHeat = 0.0 }
+pub data Goods { name: Name, pallets: PalletCount, range: Range, heat: ProduceWatts = 0.0 }
 
 pub type Manifest = List<Goods> where has_distinct_names(it), "has the same name twice"
 
@@ -37,6 +38,9 @@ pub Job is Json { forecast as "forecast_c" }
 pub fn Job.has_produce(self) -> Bool { @goods.any(goods => goods.heat > 0.0) }
 
 pub fn Job.without_heaters(self) -> Job { Job { ..self, unit: @unit.without_heaters() } }
+
+// Returns what one pallet gives off, in the units of a balance.ProduceHeat.
+pub fn Goods.pallet_heat(self) -> Int { @heat.units * (heat_per_watt / 10) }
 
 pub fn Goods.printed_name(self) -> Text { printf.replace_control_chars(@name) }
 

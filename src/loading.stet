@@ -95,7 +95,7 @@ pub fn Loading.new(job: Frozen<Job>, rows: [Size]) -> Loading {
 // Returns the zone with more pallets, or none if no temperature would suit all of them.
 pub fn with_pallets(zone: Zone, goods: Goods, count: Size) -> Zone? {
   range = if zone.range is some(shared) { try shared.overlap(goods.range) } else { goods.range }
-  Zone { ..zone, range, produce: zone.produce + count * goods.heat.units * (heat_per_watt / 10) }
+  Zone { ..zone, range, produce: zone.produce + count * goods.pallet_heat() }
 }
 
 // The reason that's given for refusing a pallet is true.

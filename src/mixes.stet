@@ -258,8 +258,8 @@ pub fn kinds(manifest: [Goods]) -> List<Kind> {
   List
     .filled_by(manifest.size, line => Size(line))
     .filter(line => manifest[line].pallets > 0)
-    .group_by(line => (manifest[line].range, manifest[line].heat))
-    .map((key, lines) => Kind { range: key.0, heat: key.1.units * (heat_per_watt / 10), lines })
+    .group_by(line => (manifest[line].range, manifest[line].pallet_heat()))
+    .map(((range, heat), lines) => Kind { range, heat, lines })
     .sorted_by(kind => kind.heat)
 }
 

@@ -2,7 +2,7 @@
 import random
 import ./cooling { running_time }
 import ./exhaustive { Score }
-import ./job { Job, ProduceHeat }
+import ./job { Job, ProduceWatts }
 import ./layout { layouts }
 import ./loading { Loading }
 import ./plan { Plan }
@@ -23,7 +23,7 @@ pub fn small_job(seed: Int, max_heat: Int) -> Job {
   job.goods = ["a", "b", "c"].map(name => {
     low = [-250, -10, 20, 60, 120][rng.below(5)]
     high = low + [20, 50, 150][rng.below(3)]
-    heat = ProduceHeat.units(rng.below(2) * rng.between(0, max_heat * 10))
+    heat = ProduceWatts.units(rng.below(2) * rng.between(0, max_heat * 10))
     goods(name, rng.between(1, 3), Degrees.units(low), Degrees.units(high), heat)
   })
 
@@ -57,7 +57,7 @@ pub fn road_job(seed: Int, kinds: Size, max_heat: Int) -> Job {
   given.goods = List.filled_by(kinds, index => {
     low = [-250, -10, 20, 60, 120][rng.below(5)] + rng.below(3) * 5
     width = [20, 50, 150][rng.below(3)]
-    heat = ProduceHeat.units(rng.below(2) * rng.between(0, max_heat * 10))
+    heat = ProduceWatts.units(rng.below(2) * rng.between(0, max_heat * 10))
     pallets = rng.between(1, 2 * slots / kinds + 1)
     goods("goods {index}", pallets, Celsius.units(low), Celsius.units(low + width), heat)
   })
@@ -87,7 +87,7 @@ pub fn cool_night(seed: Int) -> Job {
   job.goods = List.filled_by(6, index => {
     low = rng.between(0, 100)
     high = low + rng.between(20, 150)
-    heat = ProduceHeat.units(rng.between(0, 600))
+    heat = ProduceWatts.units(rng.between(0, 600))
     goods("goods {index}", rng.between(3, 9), Celsius.units(low), Celsius.units(high), heat)
   })
 

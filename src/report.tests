@@ -280,7 +280,7 @@ test "the page says just what the plan does, slot by slot and number by number" 
 // The trailer is kept to four rows for speed. test/largest.sh has the longest one.
 test "any trailer, goods, weather, dial and table get a plan" (
   any_trailer: trailer.Trailer,
-  loads: [(job.PalletCount, temperature.Range, job.ProduceHeat); 3],
+  loads: [(job.PalletCount, temperature.Range, job.ProduceWatts); 3],
   forecast: temperature.Range,
   capacities: [[unit.Capacity; 4]; 3],
   heaters: [unit.Capacity; 3],

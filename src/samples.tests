@@ -1,6 +1,6 @@
 // Jobs and plans that several modules' tests share.
 import ./exhaustive { Score }
-import ./job { Goods, Job, Manifest, PalletCount, ProduceHeat }
+import ./job { Goods, Job, Manifest, PalletCount, ProduceWatts }
 import ./loading { Loading }
 import ./plan { Plan }
 import ./search
@@ -24,7 +24,7 @@ pub fn goods(
   pallets: PalletCount,
   min: Celsius,
   max: Celsius,
-  heat: ProduceHeat = 0.0,
+  heat: ProduceWatts = 0.0,
 ) -> Goods {
   Goods { name, pallets, range: Range { min, max }, heat }
 }
