@@ -6,45 +6,55 @@
 import ./balance { Network, heat_per_watt }
 import ./cooling { Load }
 import ./draft { Supply }
+import ./rooms { RoomSet, all_rooms, every_set, only, sets_within, totals }
 import ./temperature { Celsius }
 import ./unit { Percent, Unit }
 
-// Entry s is for the rooms of the set s together, which has a bit for each room. The heat is in a
-// zone's units. It starts with no limit, so `fit_pallets` has to come before `fit_weather`.
+// Each table has an entry for each set of rooms, which is their heat together, in a zone's units.
+// It starts with no limit, so `fit_pallets` has to come before `fit_weather`.
 pub data Budget { least: [Int; 8] = [0; 8], most: [Int; 8] = [Int.max_value() / 2; 8] }
 
 // No loading is within the budget.
 pub data Unmet {}
 
 // Pallets that may still be loaded, in any room of the set `rooms`. `heat` is one pallet's.
-pub data Lot { pallets: Int, heat: Int, rooms: Int }
+pub data Lot { pallets: Int, heat: Int, rooms: RoomSet }
 
-fn has(set: Int, room: Int) -> Bool { (set & (1 << room)) != 0 }
+const front = only(0)
+const middle = only(1)
+const rear = only(2)
 
-// Returns the total for each set of rooms.
-fn by_set(amounts: [Int; 3]) -> [Int; 8] {
-  [a, b, c] = amounts
-  [0, a, b, a + b, c, a + c, b + c, a + b + c]
-}
+// Each two sets that have no room in common: those that leave a room out, and those that don't.
+const partial_splits = [(front, middle), (front, rear), (middle, rear)]
+
+const whole_splits = [
+  (front.union(middle), rear),
+  (front.union(rear), middle),
+  (middle.union(rear), front),
+]
 
 // Two sets with no room in common have as much heat as the set of them both.
 fn Budget.reconcile(edit self) {
-  for (one, other) in [(1, 2), (1, 4), (2, 4), (3, 4), (5, 2), (6, 1)] {
-    both = one | other
-    @least[both] = max(@least[both], @least[one] + @least[other])
-    @most[both] = min(@most[both], @most[one] + @most[other])
-  }
-
-  for (one, other) in [(3, 4), (5, 2), (6, 1), (1, 2), (1, 4), (2, 4)] {
-    both = one | other
-    for (part, rest) in [(one, other), (other, one)] {
-      @least[part] = max(@least[part], @least[both] - @most[rest])
-      @most[part] = min(@most[part], @most[both] - @least[rest])
+  for splits in [partial_splits, whole_splits] {
+    for (one, other) in splits {
+      both = one.union(other)
+      @least[both.index] = max(@least[both.index], @least[one.index] + @least[other.index])
+      @most[both.index] = min(@most[both.index], @most[one.index] + @most[other.index])
     }
   }
 
-  for set in 1..8 {
-    if @least[set] > @most[set] { fail Unmet {} }
+  for splits in [whole_splits, partial_splits] {
+    for (one, other) in splits {
+      both = one.union(other)
+      for (part, rest) in [(one, other), (other, one)] {
+        @least[part.index] = max(@least[part.index], @least[both.index] - @most[rest.index])
+        @most[part.index] = min(@most[part.index], @most[both.index] - @least[rest.index])
+      }
+    }
+  }
+
+  for set in sets_within(3) {
+    if @least[set.index] > @most[set.index] { fail Unmet {} }
   }
 }
 
@@ -57,31 +67,35 @@ pub fn Budget.fit_pallets(edit self, aboard: [Int; 3], lots: [Lot], free: [Int; 
 
   // Heat is counted in layers. Each is the step down to the next lot, for every pallet that's
   // hotter.
-  slots = by_set(free)
-  var least = by_set(aboard), most = copy least
+  slots = totals(free)
+  var least = totals(aboard), most = copy least
   for index, lot in reverse lots {
     hot.add(lot.rooms, lot.pallets)
     layer = lot.heat - (lots.get(index - 1)?.heat else 0)
     if layer == 0 { continue }
 
-    for set in 1..8 {
+    for set in sets_within(3) {
       // By Hall's theorem, these are the hot pallets that the set could take, and all the pallets
       // that could go if it took none of those.
       var inside = Int.max_value(), without = Int.max_value()
-      for short in 0..8 {
-        inside = min(inside, hot.admitted[short & set] + slots[set & ~short])
-        cool = all.admitted[short] - hot.admitted[short]
-        without = min(without, cool + hot.admitted[short & ~set] + slots[7 & ~short])
+      for short in every_set {
+        inside =
+          min(inside, hot.admitted[short.intersection(set).index] + slots[set.minus(short).index])
+        cool = all.admitted[short.index] - hot.admitted[short.index]
+        without = min(
+          without,
+          cool + hot.admitted[short.minus(set).index] + slots[all_rooms.minus(short).index],
+        )
       }
 
-      most[set] += layer * inside
-      least[set] += layer * max(wanted - without, 0)
+      most[set.index] += layer * inside
+      least[set.index] += layer * max(wanted - without, 0)
     }
   }
 
-  for set in 1..8 {
-    @least[set] = max(@least[set], least[set])
-    @most[set] = min(@most[set], most[set])
+  for set in sets_within(3) {
+    @least[set.index] = max(@least[set.index], least[set.index])
+    @most[set.index] = min(@most[set.index], most[set.index])
   }
 
   @reconcile()
@@ -91,7 +105,7 @@ pub fn Budget.fit_pallets(edit self, aboard: [Int; 3], lots: [Lot], free: [Int; 
 fn most_heat(lots: [Lot], room: Int, slots: Int) -> Int {
   var heat = 0, free = slots
   for lot in reverse lots {
-    if not has(lot.rooms, room) { continue }
+    if not lot.rooms.has(room) { continue }
 
     pallets = min(lot.pallets, free)
     heat += pallets * lot.heat
@@ -144,7 +158,7 @@ data State { degrees: F64 = 0.0, inflow: F64 = 0.0 }
 const float_error = 0.000000000001
 
 fn states(edit network: Network, produce: [Int; 8]) -> [State; 3] {
-  for room, edit cell in network.cells { cell.produce = produce[1 << room] }
+  for room, edit cell in network.cells { cell.produce = produce[only(room).index] }
 
   at = network.settle()
   scale = F64(at.scale)
@@ -167,14 +181,14 @@ fn margin(heat: F64, watts: Int) -> Margin {
 }
 
 // Returns the most that a set of evaporators can move in this time, with the strongest going first.
-fn most_moved(margins: [Margin; 3], set: Int, time: F64) -> F64 {
+fn most_moved(margins: [Margin; 3], set: RoomSet, time: F64) -> F64 {
   var moved = 0.0
   for room, own in margins {
-    if not has(set, room) or own.heat == 0.0 { continue }
+    if not set.has(room) or own.heat == 0.0 { continue }
 
     var left = time
     for other, rival in margins {
-      if has(set, other) and (rival.rate, other) > (own.rate, room) {
+      if set.has(other) and (rival.rate, other) > (own.rate, room) {
         left -= rival.heat / rival.rate
       }
     }
@@ -187,14 +201,14 @@ fn most_moved(margins: [Margin; 3], set: Int, time: F64) -> F64 {
 
 // Returns the most heat that a set of rooms loses, outside and through its walls, when they're as
 // warm as they can be and the others as cold. With the two the other way around, it's the least.
-fn loss(network: Network, set: Int, own: [State; 3], others: [State; 3]) -> F64 {
+fn loss(network: Network, set: RoomSet, own: [State; 3], others: [State; 3]) -> F64 {
   var lost = 0.0
   for room, cell in network.cells {
-    if not has(set, room) { continue }
+    if not set.has(room) { continue }
 
     lost += F64(cell.to_outside) * (own[room].degrees - F64(network.outside.units))
     for beside in [room - 1, room + 1] {
-      if 0 <= beside < network.cells.size and not has(set, beside) {
+      if 0 <= beside < network.cells.size and not set.has(beside) {
         lost += F64(network.wall) * (own[room].degrees - others[beside].degrees)
       }
     }
@@ -237,16 +251,16 @@ pub fn Budget.fit_weather(edit self, load: Load, unit: Unit, outside: Celsius, t
   if shares > F64(time.units) { fail Unmet {} }
 
   // A set's produce heat is what it loses, plus what's removed, less what its heaters add.
-  for set in 1..1 << load.zones.size {
+  for set in sets_within(load.zones.size) {
     var removed = 0.0
     for room, inflow in inflows {
-      if has(set, room) { removed += inflow }
+      if set.has(room) { removed += inflow }
     }
 
     least = loss(network, set, cool, warm) + removed - most_moved(heating, set, spare)
     most = loss(network, set, warm, cool) + removed + most_moved(cooling, set, spare)
-    @least[set] = max(@least[set], least.floor().to_int() else panic("heat is finite"))
-    @most[set] = min(@most[set], most.ceil().to_int() else panic("heat is finite"))
+    @least[set.index] = max(@least[set.index], least.floor().to_int() else panic("heat is finite"))
+    @most[set.index] = min(@most[set.index], most.ceil().to_int() else panic("heat is finite"))
   }
 
   @reconcile()

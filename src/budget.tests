@@ -15,7 +15,7 @@ fn unit_with(heaters: [Int]) -> Unit {
 fn roomy(rooms: Int) -> Budget {
   var most = [0; 3]
   for room in 0..rooms { most[room] = 2000 * watt }
-  Budget { most: by_set(most) }
+  Budget { most: totals(most) }
 }
 
 test "the night sets the least heat, and the day the most" {
@@ -25,7 +25,7 @@ test "the night sets the least heat, and the day the most" {
   load = Load { zones: [milk], wall: 10_000 }
   var budget = roomy(1)
   budget.fit_weather(load, unit_with([1000]), -10.0, 10.0)
-  expect (budget.least[1], budget.most[1]) == (120 * watt, 680 * watt)
+  expect (budget.least[front.index], budget.most[front.index]) == (120 * watt, 680 * watt)
   expect budget.fit_weather(load, unit_with([1000]), 20.0, 10.0) fails Unmet {}
 }
 
@@ -36,11 +36,14 @@ test "capacity is taken at the dial's setting, where a table may have more than 
   unit = Unit { thermostat_step: 1.0, outside: [80.0], inside: [4.0, 5.0], evaporators }
   var budget = roomy(1)
   budget.fit_weather(Load { zones: [milk], wall: 10_000 }, unit, 20.0, 10.0)
-  expect budget.most[1] >= 80 * watt
+  expect budget.most[front.index] >= 80 * watt
 }
 
 test "the hot pallets can't be in two rooms at once, and some have to go" {
-  lots = [Lot { pallets: 3, heat: 10, rooms: 0b11 }, Lot { pallets: 2, heat: 50, rooms: 0b11 }]
+  lots = [
+    Lot { pallets: 3, heat: 10, rooms: front.union(middle) },
+    Lot { pallets: 2, heat: 50, rooms: front.union(middle) },
+  ]
   var budget = Budget {}
   budget.fit_pallets([0; 3], lots, free: [2, 2, 0], wanted: 4)
   expect budget.least[1..4] == [20, 20, 80]
@@ -53,9 +56,9 @@ test "a load is too cold if its hottest pallets and its heater can't make up wha
   milk = Zone { to_outside: 20_000, produce: 0, range: Range { min: 1.0, max: 4.0 } }
   load = Load { zones: [milk], wall: 10_000 }
   lots = [
-    Lot { pallets: 5, heat: 20 * watt, rooms: 0b01 },
-    Lot { pallets: 1, heat: 50 * watt, rooms: 0b01 },
-    Lot { pallets: 5, heat: 90 * watt, rooms: 0b10 },
+    Lot { pallets: 5, heat: 20 * watt, rooms: front },
+    Lot { pallets: 1, heat: 50 * watt, rooms: front },
+    Lot { pallets: 5, heat: 90 * watt, rooms: middle },
   ]
   expect not is_too_cold(load, lots, [2, 0, 0], unit_with([1000]), -10.0, 15.0)
   expect is_too_cold(load, lots, [2, 0, 0], unit_with([1000]), -10.0, 14.99)
@@ -64,7 +67,7 @@ test "a load is too cold if its hottest pallets and its heater can't make up wha
 }
 
 fn expect_within(budget: Budget, heat: [Int; 3]) {
-  for set, total in by_set(heat) { expect budget.least[set] <= total <= budget.most[set] }
+  for set, total in totals(heat) { expect budget.least[set] <= total <= budget.most[set] }
 }
 
 test "no way of placing the pallets is ruled out" (seed: Int) {
@@ -72,11 +75,11 @@ test "no way of placing the pallets is ruled out" (seed: Int) {
   var placed = [0; 3], used = [0; 3]
   for _ in 0..rng.between(1, 5) {
     heat += rng.below(3) * 10
-    lot = Lot { pallets: rng.below(5), heat, rooms: rng.below(8) }
+    lot = Lot { pallets: rng.below(5), heat, rooms: every_set[rng.below(8)] }
     lots.push(lot)
     for _ in 0..lot.pallets {
       room = rng.below(3)
-      if has(lot.rooms, room) {
+      if lot.rooms.has(room) {
         placed[room] += heat
         used[room] += 1
       }
@@ -103,10 +106,10 @@ test "no load that holds is ruled out, though it has no time to spare" (seed: In
   })
 
   for room, zone in zones { heat[room] = zone.produce }
-  lots = List.filled_by(3, room => Lot { pallets: 1, heat: heat[room], rooms: 1 << room })
+  lots = List.filled_by(3, room => Lot { pallets: 1, heat: heat[room], rooms: only(room) })
   load = Load { zones, wall: rng.between(1000, 20_000) }
   unit = unit_with(zones.map(_ => [0, 700, 5000][rng.below(3)]))
-  var budget = each(roomy(zones.size), Budget { least: by_set(heat), most: by_set(heat) })
+  var budget = each(roomy(zones.size), Budget { least: totals(heat), most: totals(heat) })
   for degrees in -30..=30 by 5 {
     outside = Celsius.units(degrees * 10)
     duties = load.hold(unit, outside) catch _ { continue }

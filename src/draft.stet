@@ -1,6 +1,7 @@
 // Fills compartments with as many pallets as their slots and temperatures allow. A draft only
 // counts pallets, so that the search can make a great many.
 import ./job { Goods }
+import ./rooms { RoomSet, every_set, no_rooms, only }
 import ./temperature { Range }
 
 // A compartment to fill. The anchor is the goods whose range sets its thermostat, so one pallet of
@@ -92,14 +93,14 @@ pub fn Draft.fill(edit self, manifest: [Goods], order: [Size], by_preference: [S
   }
 }
 
-// Says how many pallets `fill` would load, without placing any. Entry s is the number of pallets
-// that are admitted by any room of the set s, which has a bit for each room.
+// Says how many pallets `fill` would load, without placing any. For each set of rooms, it has the
+// number of pallets that any of them admits.
 pub data Supply { admitted: [Int; 8] = [0; 8] }
 
 // Adds pallets that can go in any room of the set `rooms`.
-pub fn Supply.add(edit self, rooms: Int, pallets: Int) {
-  for set, edit admitted in @admitted {
-    if (set & rooms) != 0 { admitted += pallets }
+pub fn Supply.add(edit self, rooms: RoomSet, pallets: Int) {
+  for set in every_set {
+    if set.overlaps(rooms) { @admitted[set.index] += pallets }
   }
 }
 
@@ -107,11 +108,11 @@ pub fn Supply.add(edit self, rooms: Int, pallets: Int) {
 pub fn Supply.new(manifest: [Goods], rooms: [Room]) -> Supply {
   var supply = Supply {}
   for position, goods in manifest {
-    var admitting = 0, movable = goods.pallets
+    var admitting = no_rooms, movable = goods.pallets
     for index, room in rooms {
-      if room.admits(goods) { admitting |= 1 << index }
+      if room.admits(goods) { admitting.add(index) }
       if room.anchor == position {
-        supply.add(1 << index, 1)
+        supply.add(only(index), 1)
         movable -= 1
       }
     }
@@ -125,10 +126,10 @@ pub fn Supply.new(manifest: [Goods], rooms: [Room]) -> Supply {
 // Some set of rooms runs out of pallets, and the rest run out of slots (Hall's theorem).
 pub fn Supply.most_pallets(self, slots: [Int; 3]) -> Int {
   var most = Int.max_value()
-  for set, admitted in @admitted {
-    var pallets = admitted
-    for index, count in slots {
-      if (set & (1 << index)) == 0 { pallets += count }
+  for set in every_set {
+    var pallets = @admitted[set.index]
+    for room, count in slots {
+      if not set.has(room) { pallets += count }
     }
 
     most = min(most, pallets)

@@ -105,7 +105,7 @@ fn Explorer.consider(edit self, layout: Layout, mix: Mix) {
 
 fn Mix.can_add(self, pallet: Pallet) -> Bool {
   lot = @lots[pallet.kind]
-  lot.pallets > 0 and @free[pallet.room] > 0 and (lot.rooms & (1 << pallet.room)) != 0
+  lot.pallets > 0 and @free[pallet.room] > 0 and lot.rooms.has(pallet.room)
 }
 
 // Each room first needs goods that give it both ends of its range. After that the hottest go first,
@@ -156,7 +156,7 @@ fn Explorer.explore(edit self, layout: Layout, goal: Load, take mix: Mix) {
     next = @with_pallet(copy mix, pallet)
     @consider(layout, next)
     @explore(layout, goal, next)
-    mix.lots[pallet.kind].rooms &= ~(1 << pallet.room)
+    mix.lots[pallet.kind].rooms.remove(pallet.room)
   }
 }
 

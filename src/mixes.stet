@@ -11,6 +11,7 @@ import ./job { Goods, Job }
 import ./layout { Layout, layouts }
 import ./loading { Loading, with_pallets }
 import ./plan { Plan }
+import ./rooms { RoomSet, all_rooms, no_rooms, only }
 import ./temperature { Celsius, Degrees, Range }
 import ./unit { Percent }
 
@@ -41,11 +42,11 @@ fn Kind.stands(self, climate: Range?) -> Bool {
   climate is some(range) and @range.min <= range.min and range.max <= @range.max
 }
 
-// Returns the rooms that this kind can go in, with a bit for each.
-pub fn Kind.rooms(self, climates: Climates) -> Int {
-  var rooms = 0
+// Returns the rooms that this kind can go in.
+pub fn Kind.rooms(self, climates: Climates) -> RoomSet {
+  var rooms = no_rooms
   for room, climate in climates {
-    if @stands(climate) { rooms |= 1 << room }
+    if @stands(climate) { rooms.add(room) }
   }
 
   rooms
@@ -81,13 +82,13 @@ fn Mixer.supply(self, left: [Int], climates: Climates) -> Supply {
 type End = coolest | hottest
 
 // Returns the heat of this many pallets, from one end of those that some of `rooms` could take.
-fn Mixer.heat(self, mix: Mix, climates: Climates, rooms: Int, count: Int, end: End) -> Int {
+fn Mixer.heat(self, mix: Mix, climates: Climates, rooms: RoomSet, count: Int, end: End) -> Int {
   var heat = 0, wanted = count
   for step in 0..mix.left.size {
     if wanted <= 0 { break }
 
     index = if end is :coolest { step } else { mix.left.size - 1 - step }
-    if (@kinds[index].rooms(climates) & rooms) != 0 {
+    if @kinds[index].rooms(climates).overlaps(rooms) {
       pallets = min(wanted, mix.left[index])
       heat += pallets * @kinds[index].heat
       wanted -= pallets
@@ -125,7 +126,7 @@ fn Mixer.mildest(self, mix: Mix, settings: Climates) -> Climates? {
   headroom = try @headroom(mix.load)
   var warmest = copy mix.load
   for room, edit zone in warmest.zones {
-    zone.produce += min(headroom, @heat(mix, settings, 1 << room, mix.free[room], :hottest))
+    zone.produce += min(headroom, @heat(mix, settings, only(room), mix.free[room], :hottest))
   }
 
   night = warmest.network(@job.unit, @job.forecast.min).settle()
@@ -148,11 +149,11 @@ fn Mixer.is_promising(self, mix: Mix, settings: Climates) -> Bool {
   if supply.most_pallets(mix.free) < wanted { return false }
 
   // Each room has to take the pallets that the others can't, and the rest have to go somewhere.
-  var coolest = copy mix.load, rest = @heat(mix, climates, 0b111, wanted, :coolest)
+  var coolest = copy mix.load, rest = @heat(mix, climates, all_rooms, wanted, :coolest)
   for room, edit zone in coolest.zones {
     var elsewhere = mix.free
     elsewhere[room] = 0
-    heat = @heat(mix, climates, 1 << room, wanted - supply.most_pallets(elsewhere), :coolest)
+    heat = @heat(mix, climates, only(room), wanted - supply.most_pallets(elsewhere), :coolest)
     zone.produce += heat
     rest -= heat
   }
