@@ -2,16 +2,16 @@
 //
 // It tries every number of compartments, every order of the goods' ranges in them and every
 // position of the walls. Each of those is filled, and then trimmed until the unit can hold it.
-// With produce heat that's only a good start, which the mixes module then improves on. The explorer
-// module does if there's a heater, or if the mixes are too many.
+// With produce heat that's only a good start, which by_thermostats then improves on.
+// by_safe_ranges does if there's a heater, or if the mixes are too many.
 import ./cooling { Load, Zone, running_time }
 import ./draft { Draft, Room, Supply }
-import ./explorer
+import ./by_safe_ranges
 import ./job { Goods, Job }
 import ./layout { Layout, layouts }
 import ./leftovers { Outcome }
 import ./loading { Loading, with_pallets }
-import ./mixes { Aim, Improved }
+import ./by_thermostats { Aim, Improved }
 import ./obstacle { Obstacle }
 import ./plan { Plan }
 import ./temperature { Celsius, Range }
@@ -295,7 +295,7 @@ fn Search.try_mixes(self, work: Int) -> Found {
 
   @finish(
     if @job.has_produce() {
-      mixes.improve(leftovers.top_up(@best).plan, work)
+      by_thermostats.improve(leftovers.top_up(@best).plan, work)
     } else {
       Improved { plan: @best, is_fullest: true, is_quickest: true }
     }
@@ -309,7 +309,7 @@ fn Search.fill_up(self, mixed: Found, work: Int) -> Found {
   claim result.pallet_count() >= mixed.pallet_count()
 
   if mixed.doubt is not some(:more_pallets) { return mixed }
-  @finish(explorer.improve(mixed.outcome.plan, @most_pallets, work))
+  @finish(by_safe_ranges.improve(mixed.outcome.plan, @most_pallets, work))
 }
 
 // Takes a plan that's known to be the fullest, and looks for one that needs less running time.
@@ -317,7 +317,7 @@ fn Search.save_time(self, fullest: Found, work: Int) -> Found {
   proved require is_finished(fullest, @job)
   claim is_finished(result, @job) and result.pallet_count() == fullest.pallet_count()
 
-  found = @finish(explorer.improve(fullest.outcome.plan, fullest.pallet_count(), work))
+  found = @finish(by_safe_ranges.improve(fullest.outcome.plan, fullest.pallet_count(), work))
   if found.pallet_count() > fullest.pallet_count() { panic("more pallets were ruled out") }
   found
 }
@@ -345,8 +345,8 @@ fn with_heaters_idle(unheated: Found, job: Frozen<Job>) -> Plan {
   }
 }
 
-// Any search may stop early, so the plans for no heaters are the ones to beat. The explorer's is
-// only a last resort, so that it doesn't win a tie with a plan that uses the heaters.
+// Any search may stop early, so the plans for no heaters are the ones to beat. The one by safe
+// ranges is only a last resort, so that it doesn't win a tie with a plan that uses the heaters.
 fn run_heated(job: Frozen<Job>, work: Int) -> Found {
   claim is_finished(result, job)
   claim if run_unheated(Frozen.of(job.without_heaters()), work) returns without_them {
@@ -358,7 +358,7 @@ fn run_heated(job: Frozen<Job>, work: Int) -> Found {
   fallback = with_heaters_idle(mixed, job)
   var search = Search(job)
   if search.would_improve(fallback.loading.pallet_count(), fallback.time) { search.best = fallback }
-  found = search.finish(explorer.improve(search.best, search.most_pallets, work))
+  found = search.finish(by_safe_ranges.improve(search.best, search.most_pallets, work))
 
   fullest = unheated.fill_up(mixed, work)
   if found.pallet_count() >= fullest.pallet_count() { return found }
@@ -369,7 +369,7 @@ fn run_heated(job: Frozen<Job>, work: Int) -> Found {
   })
 }
 
-pub fn run(job: Frozen<Job>, work: Int = mixes.usual_work) -> Found {
+pub fn run(job: Frozen<Job>, work: Int = by_thermostats.usual_work) -> Found {
   claim is_finished(result, job)
   claim if job.unit.can_heat() {
     if run_unheated(Frozen.of(job.without_heaters()), work) returns without_them {

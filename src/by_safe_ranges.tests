@@ -7,7 +7,7 @@ import ./samples { empty_plan, goods, summer, winter }
 import ./temperature { Degrees }
 
 // With no good plan to start from, a mix that's wrongly given up on can't go unnoticed.
-fn from_empty(job: Job, work: Int = mixes.usual_work) -> Improved {
+fn from_empty(job: Job, work: Int = by_thermostats.usual_work) -> Improved {
   improve(empty_plan(job), most_pallets: job.goods.sum(each => each.pallets), work)
 }
 
@@ -117,7 +117,7 @@ test "a tie goes to the plan with fewer compartments, or with no heater to the o
   var loading = Loading(job, [5, 4, 4])
   loading.put(0, 0)
   loading.put(0, 2)
-  found = improve(plan.approve(loading), most_pallets: 2, mixes.usual_work)
+  found = improve(plan.approve(loading), most_pallets: 2, by_thermostats.usual_work)
   expect found.plan.loading.compartments.size == compartments
 }
 

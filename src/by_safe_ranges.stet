@@ -10,12 +10,12 @@ import ./draft { Supply }
 import ./job { Job }
 import ./layout { Layout, layouts }
 import ./loading { with_pallets }
-import ./mixes { Aim, Climates, Improved, Kind, Pallet }
+import ./by_thermostats { Aim, Climates, Improved, Kind, Pallet }
 import ./plan { Plan }
 import ./temperature { Celsius, Range }
 import ./unit { Percent }
 
-// These are in the units of mixes.usual_work.
+// These are in the units of by_thermostats.usual_work.
 const work_per_glance = 3
 const work_per_weather = 20
 const work_per_approval = 20_000
@@ -95,7 +95,7 @@ fn Explorer.consider(edit self, layout: Layout, mix: Mix) {
 
   @work_left -= work_per_approval
   in_order = mix.aboard.sorted_by(pallet => @kinds[pallet.kind].lines[0])
-  found = plan.approve(mixes.loading(@job, @kinds, layout, in_order)) catch obstacle {
+  found = plan.approve(by_thermostats.loading(@job, @kinds, layout, in_order)) catch obstacle {
     if obstacle is :weather(_, outside) { @dips.push(outside) }
     return
   }
@@ -223,7 +223,7 @@ pub fn improve(take start: Plan, most_pallets: Int, work: Int) -> Improved {
   job = start.loading.job
   var explorer = Explorer {
     job,
-    kinds: mixes.kinds(job.goods),
+    kinds: by_thermostats.kinds(job.goods),
     most_pallets,
     best: start,
     aim: :more_pallets,
