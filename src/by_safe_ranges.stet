@@ -9,8 +9,8 @@ import ./cooling { Load, running_time }
 import ./draft { Supply }
 import ./job { Job }
 import ./layout { Layout, layouts }
-import ./loading { with_pallets }
-import ./by_thermostats { Aim, Climates, Improved, Kind, Pallet }
+import ./by_thermostats { Aim, Improved }
+import ./mix { Kind, Mix, Pallet, kinds, loading }
 import ./plan { Plan }
 import ./temperature { Celsius, Range }
 import ./unit { Percent }
@@ -20,13 +20,10 @@ const work_per_glance = 3
 const work_per_weather = 20
 const work_per_approval = 20_000
 
-// A trailer that's partly loaded.
-data Mix {
-  load: Load,
-  free: [Int; 3],
-  aboard: List<Pallet>,
+// What may still be added to a mix.
+data Rest {
   lots: List<Lot>,  // What's left of each kind.
-  budget: Budget,
+  budget: Budget = Budget {},
 }
 
 type Explorer {
@@ -62,20 +59,20 @@ fn Explorer.most_time(self, compartments: Int, outside: Celsius) -> Percent {
 }
 
 // Fails only if no way of adding to the mix gives it the goal's ranges and meets the aim.
-fn Explorer.narrow(edit self, goal: Load, edit mix: Mix) {
+fn Explorer.narrow(edit self, goal: Load, mix: Mix, edit rest: Rest) {
   var aboard = [0; 3]
   for room, zone in mix.load.zones { aboard[room] = zone.produce }
 
-  @work_left -= mix.lots.size * 2
-  mix.budget.fit_pallets(aboard, mix.lots, mix.free, @least_pallets() - mix.aboard.size)
+  @work_left -= rest.lots.size * 2
+  rest.budget.fit_pallets(aboard, rest.lots, mix.free, @least_pallets() - mix.aboard.size)
   for outside in [@job.forecast.min, @job.forecast.max] {
     @work_left -= work_per_weather
-    mix.budget.fit_weather(goal, @job.unit, outside, @most_time(goal.zones.size, outside))
+    rest.budget.fit_weather(goal, @job.unit, outside, @most_time(goal.zones.size, outside))
   }
 
   for outside in @dips {
     @work_left -= work_per_weather
-    mix.budget.fit_weather(goal, @job.unit, outside, @job.unit.running_time)
+    rest.budget.fit_weather(goal, @job.unit, outside, @job.unit.running_time)
   }
 }
 
@@ -95,7 +92,7 @@ fn Explorer.consider(edit self, layout: Layout, mix: Mix) {
 
   @work_left -= work_per_approval
   in_order = mix.aboard.sorted_by(pallet => @kinds[pallet.kind].lines[0])
-  found = plan.approve(by_thermostats.loading(@job, @kinds, layout, in_order)) catch obstacle {
+  found = plan.approve(loading(@job, @kinds, layout, in_order)) catch obstacle {
     if obstacle is :weather(_, outside) { @dips.push(outside) }
     return
   }
@@ -103,14 +100,14 @@ fn Explorer.consider(edit self, layout: Layout, mix: Mix) {
   if found.loading.pallet_count() >= @least_pallets() { @best = found }
 }
 
-fn Mix.can_add(self, pallet: Pallet) -> Bool {
-  lot = @lots[pallet.kind]
-  lot.pallets > 0 and @free[pallet.room] > 0 and lot.rooms.has(pallet.room)
+fn can_add(mix: Mix, lots: [Lot], pallet: Pallet) -> Bool {
+  lot = lots[pallet.kind]
+  lot.pallets > 0 and mix.free[pallet.room] > 0 and lot.rooms.has(pallet.room)
 }
 
 // Each room first needs goods that give it both ends of its range. After that the hottest go first,
 // since they tell the most about the budget. It's none if the mix is at a dead end.
-fn Explorer.next_pallet(self, goal: Load, mix: Mix) -> Pallet? {
+fn Explorer.next_pallet(self, goal: Load, mix: Mix, lots: [Lot]) -> Pallet? {
   for room, zone in goal.zones {
     range = zone.range else continue
     so_far = mix.load.zones[room].range
@@ -123,7 +120,7 @@ fn Explorer.next_pallet(self, goal: Load, mix: Mix) -> Pallet? {
         each.range.min == range.min
       }
 
-      if has_end and mix.can_add(Pallet { kind, room }) { return Pallet { kind, room } }
+      if has_end and can_add(mix, lots, Pallet { kind, room }) { return Pallet { kind, room } }
     }
 
     return none
@@ -131,40 +128,32 @@ fn Explorer.next_pallet(self, goal: Load, mix: Mix) -> Pallet? {
 
   for kind in reverse 0..@kinds.size {
     for room in 0..goal.zones.size {
-      if mix.can_add(Pallet { kind, room }) { return Pallet { kind, room } }
+      if can_add(mix, lots, Pallet { kind, room }) { return Pallet { kind, room } }
     }
   }
 
   none
 }
 
-fn Explorer.with_pallet(self, take mix: Mix, pallet: Pallet) -> Mix {
-  edit zone = mix.load.zones[pallet.room]
-  zone = with_pallets(zone, @job.goods[@kinds[pallet.kind].lines[0]], 1)
-    else panic("a room's goods share its range")
-  mix.free[pallet.room] -= 1
-  mix.aboard.push(pallet)
-  mix.lots[pallet.kind].pallets -= 1
-  mix
-}
-
 // Tries each way of adding to the mix. `goal` has the safe ranges that it's to end up with.
-fn Explorer.explore(edit self, layout: Layout, goal: Load, take mix: Mix) {
+fn Explorer.explore(edit self, layout: Layout, goal: Load, mix: Mix, take rest: Rest) {
   while not @is_done() {
-    @narrow(goal, edit mix) catch _ { return }
-    pallet = @next_pallet(goal, mix) else return
-    next = @with_pallet(copy mix, pallet)
+    @narrow(goal, mix, edit rest) catch _ { return }
+    pallet = @next_pallet(goal, mix, rest.lots) else return
+    next = mix.with_pallet(pallet, @job.goods, @kinds)
     @consider(layout, next)
-    @explore(layout, goal, next)
-    mix.lots[pallet.kind].rooms.remove(pallet.room)
+
+    var next_rest = copy rest
+    next_rest.lots[pallet.kind].pallets -= 1
+    @explore(layout, goal, next, next_rest)
+    rest.lots[pallet.kind].rooms.remove(pallet.room)
   }
 }
 
-fn Explorer.try_ranges(edit self, ranges: Climates, walls: [Layout], pallets: [Int]) {
+fn Explorer.try_ranges(edit self, ranges: [Range?; 3], walls: [Layout]) {
   @work_left -= @kinds.size + walls.size / 4
-  lots = List.filled_by(@kinds.size, kind => {
-    Lot { pallets: pallets[kind], heat: @kinds[kind].heat, rooms: @kinds[kind].rooms(ranges) }
-  })
+  lots =
+    @kinds.map(kind => Lot { pallets: kind.pallets, heat: kind.heat, rooms: kind.rooms(ranges) })
 
   var supply = Supply {}
   for lot in lots { supply.add(lot.rooms, lot.pallets) }
@@ -182,14 +171,12 @@ fn Explorer.try_ranges(edit self, ranges: Climates, walls: [Layout], pallets: [I
       continue
     }
 
-    mix = Mix { load: layout.empty, free: layout.slots, aboard: [], lots, budget: Budget {} }
-    @explore(layout, goal, mix)
+    @explore(layout, goal, Mix { load: layout.empty, free: layout.slots }, Rest { lots })
   }
 }
 
 fn Explorer.try_all(edit self) {
   job = @job
-  pallets = @kinds.map(kind => kind.lines.sum(line => job.goods[line].pallets))
 
   // A safe range has the top of some goods' range, and the bottom of the same or other goods'. It
   // can only be held if the dial has a setting in it.
@@ -207,7 +194,7 @@ fn Explorer.try_all(edit self) {
       for middle in if count > 1 { choices } else { off } {
         for rear in if count > 2 { choices } else { off } {
           if @is_done() { return }
-          @try_ranges([front, middle, rear], walls, pallets)
+          @try_ranges([front, middle, rear], walls)
         }
       }
     }
@@ -223,7 +210,7 @@ pub fn improve(take start: Plan, most_pallets: Int, work: Int) -> Improved {
   job = start.loading.job
   var explorer = Explorer {
     job,
-    kinds: by_thermostats.kinds(job.goods),
+    kinds: kinds(job.goods),
     most_pallets,
     best: start,
     aim: :more_pallets,

@@ -1,4 +1,5 @@
 import ./exhaustive
+import ./loading { Loading }
 import ./random_jobs { colder, road_job, with_dial }
 import ./samples { carrying, empty_plan, goods }
 
