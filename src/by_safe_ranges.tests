@@ -1,13 +1,13 @@
 import random
 import ./exhaustive
-import ./job { ProduceWatts }
+import ./job { Job, ProduceWatts }
 import ./loading { Loading }
 import ./random_jobs { TableBytes, colder, road_job, with_dial, with_heaters, with_random_capacity }
 import ./samples { empty_plan, goods, summer, winter }
 import ./temperature { Degrees }
 
 // With no good plan to start from, a mix that's wrongly given up on can't go unnoticed.
-fn from_empty(job: Job, work: Int = by_thermostats.usual_work) -> Improved {
+fn from_empty(job: Job, work: Int = improver.usual_work) -> Improved {
   improve(empty_plan(job), most_pallets: job.goods.sum(each => each.pallets), work)
 }
 
@@ -117,7 +117,7 @@ test "a tie goes to the plan with fewer compartments, or with no heater to the o
   var loading = Loading(job, [5, 4, 4])
   loading.put(0, 0)
   loading.put(0, 2)
-  found = improve(plan.approve(loading), most_pallets: 2, by_thermostats.usual_work)
+  found = improve(plan.approve(loading), most_pallets: 2, improver.usual_work)
   expect found.plan.loading.compartments.size == compartments
 }
 

@@ -1,6 +1,6 @@
 import ./exhaustive
 import ./job { Job }
-import ./by_thermostats
+import ./improver
 import ./page
 import ./random_jobs { road_job, short_job, with_heaters }
 import ./samples { carrying, goods, summer, winter }
@@ -181,7 +181,7 @@ test "wherever the search stops, the page shows a best plan or says what another
   for seed in Int(batch) * 5..Int(batch) * 5 + 5 {
     job = if is_heated { with_heaters(short_job(seed), seed) } else { short_job(seed) }
     best = exhaustive.best_score(job, at_least: 0)
-    for work in [0, 300, 3000, 30_000, 100_000, by_thermostats.usual_work] {
+    for work in [0, 300, 3000, 30_000, 100_000, improver.usual_work] {
       found = search.run(Frozen.of(job), work)
       plan = found.outcome.plan
       shown = text(found)

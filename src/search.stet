@@ -11,7 +11,8 @@ import ./job { Goods, Job }
 import ./layout { Layout, layouts }
 import ./leftovers { Outcome }
 import ./loading { Loading, with_pallets }
-import ./by_thermostats { Aim, Improved }
+import ./by_thermostats
+import ./improver { Aim, Improved }
 import ./obstacle { Obstacle }
 import ./plan { Plan }
 import ./temperature { Celsius, Range }
@@ -295,7 +296,7 @@ fn Search.try_mixes(self, work: Int) -> Found {
 
   @finish(
     if @job.has_produce() {
-      by_thermostats.improve(leftovers.top_up(@best).plan, work)
+      by_thermostats.improve(leftovers.top_up(@best).plan, @most_pallets, work)
     } else {
       Improved { plan: @best, is_fullest: true, is_quickest: true }
     }
@@ -369,7 +370,7 @@ fn run_heated(job: Frozen<Job>, work: Int) -> Found {
   })
 }
 
-pub fn run(job: Frozen<Job>, work: Int = by_thermostats.usual_work) -> Found {
+pub fn run(job: Frozen<Job>, work: Int = improver.usual_work) -> Found {
   claim is_finished(result, job)
   claim if job.unit.can_heat() {
     if run_unheated(Frozen.of(job.without_heaters()), work) returns without_them {

@@ -141,7 +141,7 @@ test "heaters never cost a pallet, however weak they are and however little work
 test "six kinds of goods with no heater are searched to the end" {
   set_time_limit(120s)
   seed = each(0..30)
-  expect run(Frozen.of(cool_night(seed)), work: by_thermostats.usual_work / 5).doubt is none
+  expect run(Frozen.of(cool_night(seed)), work: improver.usual_work / 5).doubt is none
 }
 
 test "with no heater and little work, it loads as many as a known plan or says that more may fit" {
