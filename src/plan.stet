@@ -74,6 +74,11 @@ pub type Plan {
   claim @low_duties == @loading.load().hold(@loading.job.unit, @loading.job.forecast.min)
   claim @time == ranked_time(@loading.job.unit, running_time(@duties), running_time(@low_duties))
 
+// Returns true if a plan with these pallets and this running time would be the better one.
+pub fn Plan.is_beaten_by(self, pallets: Int, time: Percent) -> Bool {
+  (-pallets, time) < (-@loading.pallet_count(), @time)
+}
+
 // No pallet is ever outside its own range, in any weather that the plan says it withstands.
 pub proof fn nothing_spoils(plan: Plan, outside: Celsius, zone: Size, goods: Size) {
   require plan.withstands.has(outside)

@@ -6,7 +6,8 @@ import ./leftovers { Outcome }
 import ./loading { Loading }
 import ./obstacle { Obstacle }
 import ./plan { Plan }
-import ./search { Found, Rejected }
+import ./rejected { Rejected }
+import ./search { Found }
 import ./temperature { Celsius, Setting }
 import ./trailer { Meters }
 import ./unit { Unit }

@@ -4,6 +4,7 @@ import ./exhaustive
 import ./random_jobs { around_a_heated_plan, around_a_known_plan, cool_night }
 import ./samples { carrying, empty_plan, goods, planned, score, summer, winter }
 import ./unit { Evaporator }
+import ./temperature { Range }
 
 // The names of the goods in each compartment, from front to rear.
 fn contents(plan: Plan) -> List<Text> {
@@ -163,8 +164,12 @@ test "with heaters and little work, it loads as many as a known plan or says tha
 
 test "running time is in doubt again once topping up has added a pallet" {
   empty = empty_plan(summer(), [5, 4, 4])
-  found =
-    Search(empty.loading.job).finish(Improved { plan: empty, is_fullest: false, is_quickest: true })
+  found = finish(by_anchors.run(empty.loading.job), Improved {
+    plan: empty,
+    is_fullest: false,
+    is_quickest: true,
+  })
+
   expect found.pallet_count() == 24 and found.doubt is some(:less_time)
 }
 
