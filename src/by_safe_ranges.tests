@@ -14,7 +14,7 @@ fn from_empty(job: Job, work: Int = improver.usual_work) -> Improved {
 fn expect_the_best(job: Job) {
   found = from_empty(job)
   pallets = found.plan.loading.pallet_count()
-  expect found.is_fullest and found.is_quickest
+  expect found.doubt is none
   expect (-pallets, found.plan.time) == exhaustive.best_score(job, at_least: pallets)
 }
 
@@ -107,7 +107,7 @@ test "a dip in capacity between the low and the high is learned, and doesn't use
 
   // At 0 °C, 307 W are lost and 170 can be removed. Ten pallets of 20 W and ten of 27 give 470.
   found = from_empty(job, work: 2_000_000)
-  expect found.is_fullest and found.is_quickest
+  expect found.doubt is none
   expect found.plan.loading.pallet_count() == 20
 }
 

@@ -14,7 +14,7 @@ pub const usual_work = 60_000_000  // About a second.
 const work_per_approval = 20_000
 
 // What a mix has to do better than the best plan so far.
-pub type Aim = more_pallets | less_time
+type Aim = more_pallets | less_time
 
 pub type Improver {
   pub readonly job: Frozen<Job>,
@@ -100,12 +100,12 @@ fn try_all<Choice: Copy>(
   }
 }
 
-// The best plan that a search found, and what it had ruled out when it stopped.
-pub data Improved {
-  plan: Plan,
-  is_fullest: Bool,   // No plan has more pallets.
-  is_quickest: Bool,  // No plan with as many needs less running time.
-}
+// What another plan may do better, since the search stopped before it ruled that out. If more
+// pallets are in doubt, running time may be too.
+pub type Doubt = more_pallets | less_time
+
+// The best plan that a search found. If there's no doubt, no plan is better.
+pub data Improved { plan: Plan, doubt: Doubt? }
 
 // Spends up to this much work on more pallets, and then a quarter as much on less running time. If
 // it `saves_spare_work`, the second round also gets what the first didn't need.
@@ -118,11 +118,21 @@ pub fn run<Choice: Copy>(
 ) -> Improved {
   improver.work_left = work
   try_all(edit improver, choices, try_rooms)
-  is_fullest = not improver.is_out_of_work()
+  was_cut_short = improver.is_out_of_work()
 
   spare_work = if saves_spare_work { max(improver.work_left, 0) } else { 0 }
   improver.aim = :less_time
   improver.work_left = spare_work + work / 4
   try_all(edit improver, choices, try_rooms)
-  Improved { plan: improver.best, is_fullest, is_quickest: not improver.is_out_of_work() }
+
+  doubt: Doubt? = if was_cut_short
+      and improver.best.loading.pallet_count() < improver.most_pallets {
+    :more_pallets
+  } else if improver.is_out_of_work() {
+    :less_time
+  } else {
+    none
+  }
+
+  Improved { plan: improver.best, doubt }
 }

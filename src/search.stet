@@ -4,14 +4,14 @@
 import ./by_anchors { Anchored }
 import ./by_safe_ranges
 import ./by_thermostats
-import ./improver { Aim, Improved }
+import ./improver { Doubt, Improved }
 import ./job { Job }
 import ./leftovers { Outcome }
 import ./plan { Plan }
 import ./rejected { Rejected, is_rightly_rejected }
 
-// `doubt` is what another plan may do better, if the search stopped before it ruled that out.
-pub data Found { outcome: Outcome, rejected: Rejected?, doubt: Aim? }
+// All that the page shows.
+pub data Found { outcome: Outcome, rejected: Rejected?, doubt: Doubt? }
 
 pub fn Found.pallet_count(self) -> Int { @outcome.plan.loading.pallet_count() }
 
@@ -26,11 +26,13 @@ spec fn is_finished(found: Found, job: Frozen<Job>) -> Bool {
 
 // Topping up may have added pallets since the search stopped, and what it had ruled out for fewer
 // pallets says nothing about the running time of these.
-fn doubt(anchored: Anchored, improved: Improved, topped_up: Plan) -> Aim? {
+fn doubt(anchored: Anchored, improved: Improved, topped_up: Plan) -> Doubt? {
   loaded = topped_up.loading.pallet_count()
-  if not improved.is_fullest and loaded < anchored.most_pallets { return :more_pallets }
+  if improved.doubt is some(:more_pallets) and loaded < anchored.most_pallets {
+    return :more_pallets
+  }
 
-  is_quickest = improved.is_quickest and loaded == improved.plan.loading.pallet_count()
+  is_quickest = improved.doubt is none and loaded == improved.plan.loading.pallet_count()
   if is_quickest or topped_up.time == 0.0 { none } else { :less_time }
 }
 
@@ -61,7 +63,7 @@ fn try_mixes(anchored: Anchored, work: Int) -> Found {
     if anchored.job.has_produce() {
       by_thermostats.improve(leftovers.top_up(anchored.best).plan, anchored.most_pallets, work)
     } else {
-      Improved { plan: anchored.best, is_fullest: true, is_quickest: true }
+      Improved { plan: anchored.best, doubt: none }
     },
   )
 }
@@ -132,11 +134,7 @@ fn run_heated(job: Frozen<Job>, work: Int) -> Found {
 
   fullest = fill_up(unheated, mixed, work)
   if found.pallet_count() >= fullest.pallet_count() { return found }
-  finish(search, Improved {
-    plan: with_heaters_idle(fullest, job),
-    is_fullest: false,
-    is_quickest: false,
-  })
+  finish(search, Improved { plan: with_heaters_idle(fullest, job), doubt: :more_pallets })
 }
 
 pub fn run(job: Frozen<Job>, work: Int = improver.usual_work) -> Found {

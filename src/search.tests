@@ -166,8 +166,7 @@ test "running time is in doubt again once topping up has added a pallet" {
   empty = empty_plan(summer(), [5, 4, 4])
   found = finish(by_anchors.run(empty.loading.job), Improved {
     plan: empty,
-    is_fullest: false,
-    is_quickest: true,
+    doubt: each(none, :more_pallets),
   })
 
   expect found.pallet_count() == 24 and found.doubt is some(:less_time)
