@@ -13,10 +13,13 @@ pub spec fn is_rightly_rejected(rejected: Rejected, job: Frozen<Job>, more_than:
     and obstacle == rejected.obstacle
 }
 
-// It's none unless the loading has more than this many pallets, and can't be approved.
-pub fn explain(loading: Loading, more_than: Int) -> Rejected? {
-  claim if result is some(rejected) { is_rightly_rejected(rejected, loading.job, more_than) }
+// It's none unless there's a loading with more than this many pallets, which can't be approved.
+pub fn explain(largest: Loading?, more_than: Int) -> Rejected? {
+  claim if result is some(rejected) {
+    largest is some(loading) and is_rightly_rejected(rejected, loading.job, more_than)
+  }
 
+  loading = try largest
   if loading.pallet_count() <= more_than { return none }
 
   _ = plan.approve(loading) catch obstacle { return Rejected { loading, obstacle } }

@@ -1,13 +1,13 @@
 // Writes the loading plan for the dispatcher.
 import unicode
 import ./cooling { Duty, Trouble, running_time }
+import ./found { Found }
 import ./job { empty_label }
 import ./leftovers { Outcome }
 import ./loading { Loading }
 import ./obstacle { Obstacle }
 import ./plan { Plan }
 import ./rejected { Rejected }
-import ./search { Found }
 import ./temperature { Celsius, Setting }
 import ./trailer { Meters }
 import ./unit { Unit }

@@ -4,6 +4,7 @@ import ./improver
 import ./page
 import ./random_jobs { road_job, short_job, with_heaters }
 import ./samples { carrying, goods, summer, winter }
+import ./search
 import ./unit
 
 fn printed(job: Job) -> Text { text(search.run(Frozen.of(job))) }

@@ -1,105 +1,69 @@
 // Looks for the plan that loads the most pallets, and among those needs the least running time.
 //
-// It runs the searches in turn, each from the best plan of the one before.
+// This module only says which search runs when. Each starts from the best plan so far.
+//
+// Every job is first planned as if it had no heaters:
+// 1. by_anchors.
+// 2. by_thermostats, if there's produce.
+// 3. by_safe_ranges, if stage 2 left more pallets in doubt.
+//
+// A job with no heaters then ends with:
+// 4. by_safe_ranges, if stage 2 left just the running time in doubt.
+//
+// A job with heaters instead goes on with them:
+// 5. by_anchors.
+// 6. by_safe_ranges. If that loads fewer pallets than stage 3 did, stage 3's loading is used.
 import ./by_anchors { Anchored }
 import ./by_safe_ranges
 import ./by_thermostats
-import ./improver { Doubt, Improved }
+import ./found { Found, finish, is_finished }
+import ./improver { Improved }
 import ./job { Job }
-import ./leftovers { Outcome }
+import ./leftovers
 import ./plan { Plan }
-import ./rejected { Rejected, is_rightly_rejected }
 
-// All that the page shows.
-pub data Found { outcome: Outcome, rejected: Rejected?, doubt: Doubt? }
+// What stages 1, 2 and 3 each ended with. One that didn't run passes on the plan from before.
+data Unheated { anchored: Anchored, early: Found, fullest: Found }
 
-pub fn Found.pallet_count(self) -> Int { @outcome.plan.loading.pallet_count() }
+fn first_stages(job: Frozen<Job>, work: Int) -> Unheated {
+  claim identical(result.anchored.job, job)
+  claim is_finished(result.early, job) and is_finished(result.fullest, job)
+  claim result.fullest.pallet_count() >= result.early.pallet_count()
 
-// The plan is for this job and is topped up, and any loading that's rejected is fuller and fails.
-spec fn is_finished(found: Found, job: Frozen<Job>) -> Bool {
-  identical(found.outcome.plan.loading.job, job)
-    and leftovers.is_topped_up(found.outcome)
-    and if found.rejected is some(rejected) {
-      is_rightly_rejected(rejected, job, more_than: found.pallet_count())
-    }
-}
-
-// Topping up may have added pallets since the search stopped, and what it had ruled out for fewer
-// pallets says nothing about the running time of these.
-fn doubt(anchored: Anchored, improved: Improved, topped_up: Plan) -> Doubt? {
-  loaded = topped_up.loading.pallet_count()
-  if improved.doubt is some(:more_pallets) and loaded < anchored.most_pallets {
-    return :more_pallets
+  anchored = by_anchors.run(job)
+  improved = if job.has_produce() {
+    by_thermostats.improve(leftovers.top_up(anchored.best).plan, anchored.most_pallets, work)
+  } else {
+    Improved { plan: anchored.best, doubt: none }
   }
 
-  is_quickest = improved.doubt is none and loaded == improved.plan.loading.pallet_count()
-  if is_quickest or topped_up.time == 0.0 { none } else { :less_time }
-}
-
-fn finish(anchored: Anchored, improved: Improved) -> Found {
-  proved require identical(improved.plan.loading.job, anchored.job)
-  claim is_finished(result, anchored.job)
-  claim result.pallet_count() >= improved.plan.loading.pallet_count()
-
-  outcome = leftovers.top_up(improved.plan)
-  loaded = outcome.plan.loading.pallet_count()
-  Found {
-    outcome,
-    rejected: if anchored.largest is some(largest) {
-      rejected.explain(largest, more_than: loaded)
-    } else {
-      none
-    },
-    doubt: doubt(anchored, improved, outcome.plan),
+  early = finish(anchored, improved)
+  fullest = if early.doubt is some(:more_pallets) {
+    finish(anchored, by_safe_ranges.improve(early.outcome.plan, anchored.most_pallets, work))
+  } else {
+    early
   }
+
+  Unheated { anchored, early, fullest }
 }
 
-// With no heater and no produce, trying each anchoring has already found a best plan.
-fn try_mixes(anchored: Anchored, work: Int) -> Found {
-  claim is_finished(result, anchored.job)
-
-  finish(
-    anchored,
-    if anchored.job.has_produce() {
-      by_thermostats.improve(leftovers.top_up(anchored.best).plan, anchored.most_pallets, work)
-    } else {
-      Improved { plan: anchored.best, doubt: none }
-    },
-  )
-}
-
-// Goes on looking for more pallets, if the mixes left that in doubt.
-fn fill_up(anchored: Anchored, mixed: Found, work: Int) -> Found {
-  proved require is_finished(mixed, anchored.job)
-  claim is_finished(result, anchored.job)
-  claim result.pallet_count() >= mixed.pallet_count()
-
-  if mixed.doubt is not some(:more_pallets) { return mixed }
-  finish(anchored, by_safe_ranges.improve(mixed.outcome.plan, anchored.most_pallets, work))
-}
-
-// Takes a plan that's known to be the fullest, and looks for one that needs less running time.
-fn save_time(anchored: Anchored, fullest: Found, work: Int) -> Found {
-  proved require is_finished(fullest, anchored.job)
-  claim is_finished(result, anchored.job) and result.pallet_count() == fullest.pallet_count()
-
-  found =
-    finish(anchored, by_safe_ranges.improve(fullest.outcome.plan, fullest.pallet_count(), work))
-  if found.pallet_count() > fullest.pallet_count() { panic("more pallets were ruled out") }
-  found
-}
-
-// Mixes are the quicker to try for many different ranges, and safe ranges for many pallets of a
-// few.
+// Stages 1 to 4.
 fn run_unheated(job: Frozen<Job>, work: Int) -> Found {
   claim is_finished(result, job)
-  claim result.pallet_count()
-    == fill_up(by_anchors.run(job), try_mixes(by_anchors.run(job), work), work).pallet_count()
+  claim result.pallet_count() == first_stages(job, work).fullest.pallet_count()
 
-  search = by_anchors.run(job)
-  mixed = try_mixes(search, work)
-  fullest = fill_up(search, mixed, work)
-  if mixed.doubt is some(:less_time) { save_time(search, fullest, work) } else { fullest }
+  Unheated { anchored, early, fullest } = first_stages(job, work)
+  if early.doubt is not some(:less_time) { return fullest }
+
+  pallets = fullest.pallet_count()
+  quicker =
+    finish(anchored, by_safe_ranges.improve(fullest.outcome.plan, most_pallets: pallets, work))
+
+  // Stage 2 ruled out more pallets, so only a bug in a search could find one now. A job with
+  // heaters skips this stage and would go without that pallet, so `heaters_never_cost_a_pallet`
+  // rests on this check.
+  if quicker.pallet_count() > pallets { panic("more pallets were ruled out") }
+  quicker
 }
 
 // Takes what was found for the job without its heaters, and returns the same loading with them.
@@ -112,29 +76,28 @@ fn with_heaters_idle(unheated: Found, job: Frozen<Job>) -> Plan {
   }
 }
 
-// Any search may stop early, so the plans for no heaters are the ones to beat. The one by safe
-// ranges is only a last resort, so that it doesn't win a tie with a plan that uses the heaters.
+// Stages 1 to 3, 5 and 6. Any search may stop early, so the plans for no heaters are the ones to
+// beat.
 fn run_heated(job: Frozen<Job>, work: Int) -> Found {
   claim is_finished(result, job)
   claim if run_unheated(Frozen.of(job.without_heaters()), work) returns without_them {
     result.pallet_count() >= without_them.pallet_count()
   }
 
-  unheated = by_anchors.run(Frozen.of(job.without_heaters()))
-  mixed = try_mixes(unheated, work)
-  fallback = with_heaters_idle(mixed, job)
-  search = by_anchors.run(job)
-  start = if search.best.is_beaten_by(fallback.loading.pallet_count(), fallback.time) {
-    fallback
-  } else {
-    search.best
-  }
+  unheated = first_stages(Frozen.of(job.without_heaters()), work)
+  anchored = by_anchors.run(job)
+  early = with_heaters_idle(unheated.early, job)
+  is_early_better = anchored.best.is_beaten_by(early.loading.pallet_count(), early.time)
+  start = if is_early_better { early } else { anchored.best }
+  heated = finish(anchored, by_safe_ranges.improve(start, anchored.most_pallets, work))
+  if heated.pallet_count() >= unheated.fullest.pallet_count() { return heated }
 
-  found = finish(search, by_safe_ranges.improve(start, search.most_pallets, work))
-
-  fullest = fill_up(unheated, mixed, work)
-  if found.pallet_count() >= fullest.pallet_count() { return found }
-  finish(search, Improved { plan: with_heaters_idle(fullest, job), doubt: :more_pallets })
+  // Stage 3's loading is only a last resort, so that it doesn't win a tie with a plan that uses the
+  // heaters.
+  finish(anchored, Improved {
+    plan: with_heaters_idle(unheated.fullest, job),
+    doubt: :more_pallets,
+  })
 }
 
 pub fn run(job: Frozen<Job>, work: Int = improver.usual_work) -> Found {
