@@ -9,12 +9,11 @@
 import ./budget { Budget, Lot }
 import ./cooling { Load, running_time }
 import ./draft { Supply }
-import ./improver { Improved, Improver, has_kept_up }
-import ./layout { Layout, layouts }
+import ./improver { Improver, Tactic, has_kept_up }
+import ./layout { Layout }
 import ./mix { Mix, Pallet }
-import ./plan { Plan }
+import ./plan
 import ./temperature { Celsius, Range }
-import ./unit { Percent }
 
 // These are in the units of improver.usual_work.
 const work_per_glance = 3
@@ -26,11 +25,12 @@ data Rest {
   budget: Budget = Budget {},
 }
 
-// Weather between the forecast's low and its high in which some mix has failed.
-type Dips = List<Celsius>
+pub data BySafeRanges {
+  dips: List<Celsius> = [],  // Weather between the low and the high in which some mix has failed.
+}
 
 // Fails only if no way of adding to the mix gives it the goal's ranges and meets the aim.
-fn narrow(edit search: Improver, dips: Dips, goal: Load, mix: Mix, edit rest: Rest) {
+fn BySafeRanges.narrow(self, edit search: Improver, goal: Load, mix: Mix, edit rest: Rest) {
   var aboard = [0; 3]
   for room, zone in mix.load.zones { aboard[room] = zone.produce }
 
@@ -38,22 +38,18 @@ fn narrow(edit search: Improver, dips: Dips, goal: Load, mix: Mix, edit rest: Re
   rest.budget.fit_pallets(aboard, rest.lots, mix.free, search.least_pallets() - mix.aboard.size)
   for outside in [search.job.forecast.min, search.job.forecast.max] {
     search.spend(work_per_weather)
-    rest.budget.fit_weather(
-      goal,
-      search.job.unit,
-      outside,
-      search.most_time(goal.zones.size, outside),
-    )
+    time = search.most_time(goal.zones.size, outside)
+    rest.budget.fit_weather(goal, search.job.unit, outside, time)
   }
 
-  for outside in dips {
+  for outside in @dips {
     search.spend(work_per_weather)
     rest.budget.fit_weather(goal, search.job.unit, outside, search.job.unit.running_time)
   }
 }
 
 // Keeps the mix as it stands, if it's better than the best plan.
-fn consider(edit search: Improver, edit dips: Dips, layout: Layout, mix: Mix) {
+fn BySafeRanges.consider(edit self, edit search: Improver, layout: Layout, mix: Mix) {
   if mix.aboard.size < search.least_pallets() { return }
 
   search.spend(work_per_weather)
@@ -62,13 +58,13 @@ fn consider(edit search: Improver, edit dips: Dips, layout: Layout, mix: Mix) {
     if running_time(duties) > search.most_time(layout.rows.size, outside) { return }
   }
 
-  for outside in dips {
+  for outside in @dips {
     if not plan.holds(mix.load, search.job.unit, outside) { return }
   }
 
   in_order = mix.aboard.sorted_by(pallet => search.kinds[pallet.kind].lines[0])
   search.offer(layout, in_order) catch obstacle {
-    if obstacle is :weather(_, outside) { dips.push(outside) }
+    if obstacle is :weather(_, outside) { @dips.push(outside) }
   }
 }
 
@@ -108,9 +104,9 @@ fn next_pallet(search: Improver, goal: Load, mix: Mix, lots: [Lot]) -> Pallet? {
 }
 
 // Tries each way of adding to the mix. `goal` has the safe ranges that it's to end up with.
-fn explore(
+fn BySafeRanges.explore(
+  edit self,
   edit search: Improver,
-  edit dips: Dips,
   layout: Layout,
   goal: Load,
   mix: Mix,
@@ -119,72 +115,58 @@ fn explore(
   claim has_kept_up(search, old search)
 
   while not search.is_done() {
-    narrow(edit search, dips, goal, mix, edit rest) catch _ { return }
+    @narrow(edit search, goal, mix, edit rest) catch _ { return }
     pallet = next_pallet(search, goal, mix, rest.lots) else return
     next = mix.with_pallet(pallet, search.job.goods, search.kinds)
-    consider(edit search, edit dips, layout, next)
+    @consider(edit search, layout, next)
 
     var next_rest = copy rest
     next_rest.lots[pallet.kind].pallets -= 1
-    explore(edit search, edit dips, layout, goal, next, next_rest)
+    @explore(edit search, layout, goal, next, next_rest)
     rest.lots[pallet.kind].rooms.remove(pallet.room)
   }
 }
 
-fn try_ranges(edit search: Improver, edit dips: Dips, ranges: [Range?; 3], walls: [Layout]) {
-  search.spend(search.kinds.size + walls.size / 4)
-  lots = search.kinds.map(kind => Lot {
-    pallets: kind.pallets,
-    heat: kind.heat,
-    rooms: kind.rooms(ranges),
-  })
+pub BySafeRanges is Tactic {
+  Choice = Range
+  saves_spare_work = true
 
-  var supply = Supply {}
-  for lot in lots { supply.add(lot.rooms, lot.pallets) }
-  for layout in walls {
-    if supply.most_pallets(layout.slots) < search.least_pallets() { continue }
-
-    var goal = copy layout.empty
-    for room, edit zone in goal.zones { zone.range = ranges[room] }
-
-    // In frost nearly all goals end here, which leaves the work for those that can be held.
-    low = search.job.forecast.min
-    time = search.most_time(layout.rows.size, low)
-    if budget.is_too_cold(goal, lots, layout.slots, search.job.unit, low, time) {
-      search.spend(work_per_glance + lots.size / 4)
-      continue
-    }
-
-    explore(
-      edit search,
-      edit dips,
-      layout,
-      goal,
-      Mix { load: layout.empty, free: layout.slots },
-      Rest { lots },
-    )
+  // A safe range has the top of some goods' range, and the bottom of the same or other goods'. It
+  // can only be held if the dial has a setting in it.
+  fn choices(search: Improver) -> List<Range> {
+    ranges = Set.of(search.kinds.map(kind => kind.range)).keys()
+    overlaps = ranges
+      .flat_map(one => ranges.filter_map(other => one.overlap(other)))
+      .filter(range => search.job.unit.setting_in(range) is not none)
+    Set.of(overlaps).keys()
   }
-}
 
-// A safe range has the top of some goods' range, and the bottom of the same or other goods'. It can
-// only be held if the dial has a setting in it.
-fn safe_ranges(search: Improver) -> List<Range> {
-  ranges = Set.of(search.kinds.map(kind => kind.range)).keys()
-  overlaps = ranges
-    .flat_map(one => ranges.filter_map(other => one.overlap(other)))
-    .filter(range => search.job.unit.setting_in(range) is not none)
-  Set.of(overlaps).keys()
-}
+  fn try_rooms(edit self, edit search: Improver, ranges: [Range?; 3], walls: [Layout]) {
+    search.spend(search.kinds.size + walls.size / 4)
+    lots = search.kinds.map(kind => Lot {
+      pallets: kind.pallets,
+      heat: kind.heat,
+      rooms: kind.rooms(ranges),
+    })
 
-// `most_pallets` is as many as the slots and the ranges allow.
-pub fn improve(take start: Plan, most_pallets: Int, work: Int) -> Improved {
-  claim identical(result.plan.loading.job, old start.loading.job)
-  claim result.plan.loading.pallet_count() >= old start.loading.pallet_count()
+    var supply = Supply {}
+    for lot in lots { supply.add(lot.rooms, lot.pallets) }
+    for layout in walls {
+      if supply.most_pallets(layout.slots) < search.least_pallets() { continue }
 
-  first = Improver(start, most_pallets)
-  choices = safe_ranges(first)
-  var dips: Dips = []
-  improver.run(first, work, saves_spare_work: true, choices, (edit search, ranges, walls) => {
-    try_ranges(edit search, edit dips, ranges, walls)
-  })
+      var goal = copy layout.empty
+      for room, edit zone in goal.zones { zone.range = ranges[room] }
+
+      // In frost nearly all goals end here, which leaves the work for those that can be held.
+      low = search.job.forecast.min
+      time = search.most_time(layout.rows.size, low)
+      if budget.is_too_cold(goal, lots, layout.slots, search.job.unit, low, time) {
+        search.spend(work_per_glance + lots.size / 4)
+        continue
+      }
+
+      empty = Mix { load: layout.empty, free: layout.slots }
+      @explore(edit search, layout, goal, empty, Rest { lots })
+    }
+  }
 }

@@ -1,14 +1,16 @@
 import random
 import ./exhaustive
+import ./improver { Improved, improve }
 import ./job { Job, ProduceWatts }
 import ./loading { Loading }
 import ./random_jobs { TableBytes, colder, road_job, with_dial, with_heaters, with_random_capacity }
 import ./samples { empty_plan, goods, summer, winter }
 import ./temperature { Degrees }
+import ./unit { Evaporator, Unit }
 
 // With no good plan to start from, a mix that's wrongly given up on can't go unnoticed.
 fn from_empty(job: Job, work: Int = improver.usual_work) -> Improved {
-  improve(empty_plan(job), most_pallets: job.goods.sum(each => each.pallets), work)
+  improve(BySafeRanges {}, empty_plan(job), most_pallets: job.goods.sum(each => each.pallets), work)
 }
 
 fn expect_the_best(job: Job) {
@@ -117,7 +119,7 @@ test "a tie goes to the plan with fewer compartments, or with no heater to the o
   var loading = Loading(job, [5, 4, 4])
   loading.put(0, 0)
   loading.put(0, 2)
-  found = improve(plan.approve(loading), most_pallets: 2, improver.usual_work)
+  found = improve(BySafeRanges {}, plan.approve(loading), most_pallets: 2, improver.usual_work)
   expect found.plan.loading.compartments.size == compartments
 }
 
@@ -125,12 +127,12 @@ test "with no heater, a plan may need more running time at the low than it saves
   // The first evaporator is the stronger at the low, and the second at the high.
   var job = Job { ..summer(), goods: [goods("meat", 2, 0.0, 0.0)] }
   job.trailer.length = 2.1
-  job.unit = unit.Unit {
+  job.unit = Unit {
     outside: [16.0, 32.0],
     inside: [0.0],
     evaporators: [
-      unit.Evaporator { capacity: [[4000], [2000]] },
-      unit.Evaporator { capacity: [[500], [4000]] },
+      Evaporator { capacity: [[4000], [2000]] },
+      Evaporator { capacity: [[500], [4000]] },
     ],
   }
 

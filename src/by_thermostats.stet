@@ -12,13 +12,11 @@ import arrays
 import ./balance { heat_per_watt }
 import ./cooling { Load, running_time }
 import ./draft { Supply }
-import ./improver { Improved, Improver, has_kept_up }
-import ./layout { Layout, layouts }
+import ./improver { Improver, Tactic, has_kept_up }
+import ./layout { Layout }
 import ./mix { Exposures, Mix, Pallet }
-import ./plan { Plan }
-import ./rooms { RoomSet, all_rooms, no_rooms, only }
+import ./rooms { RoomSet, all_rooms, only }
 import ./temperature { Celsius, Degrees, Range }
-import ./unit { Percent }
 
 const work_per_mix = 50  // In the units of improver.usual_work.
 
@@ -82,10 +80,8 @@ fn mildest(search: Improver, mix: Mix, left: [Int], at_thermostats: Exposures) -
   spare_heat = try headroom(search, mix.load)
   var warmest = copy mix.load
   for room, edit zone in warmest.zones {
-    zone.produce += min(
-      spare_heat,
-      heat_of(search, left, at_thermostats, only(room), mix.free[room], :hottest),
-    )
+    most_heat = heat_of(search, left, at_thermostats, only(room), mix.free[room], :hottest)
+    zone.produce += min(spare_heat, most_heat)
   }
 
   night = warmest.network(search.job.unit, search.job.forecast.min).settle()
@@ -112,14 +108,8 @@ fn is_promising(search: Improver, mix: Mix, left: [Int], at_thermostats: Exposur
   for room, edit zone in coolest.zones {
     var elsewhere = mix.free
     elsewhere[room] = 0
-    heat = heat_of(
-      search,
-      left,
-      exposures,
-      only(room),
-      wanted - supply.most_pallets(elsewhere),
-      :coolest,
-    )
+    must_take = wanted - supply.most_pallets(elsewhere)
+    heat = heat_of(search, left, exposures, only(room), must_take, :coolest)
     zone.produce += heat
     rest -= heat
   }
@@ -157,52 +147,46 @@ fn explore(
       if pallets > 0 and mix.free[room] > 0 and search.kinds[kind].stands(at_thermostats[room]) {
         var still_left = copy left[..kind + 1]
         still_left[kind] -= 1
-        explore(
-          edit search,
-          layout,
-          at_thermostats,
-          mix.with_pallet(Pallet { kind, room }, search.job.goods, search.kinds),
-          still_left,
-        )
+        next = mix.with_pallet(Pallet { kind, room }, search.job.goods, search.kinds)
+        explore(edit search, layout, at_thermostats, next, still_left)
         if search.is_out_of_work() { return }
       }
     }
   }
 }
 
-// Each room's thermostat is at this setting, or is off if that's none.
-fn try_thermostats(edit search: Improver, thermostats: [Celsius?; 3], walls: [Layout]) {
-  search.spend(search.kinds.size)
-  pallets = search.kinds.map(kind => kind.pallets)
-  at_thermostats =
-    arrays.map(thermostats, each => each.map(setting => Range { min: setting, max: setting }))
-  supply = supply_of(search, pallets, at_thermostats)
-  for layout in walls {
-    if supply.most_pallets(layout.slots) < search.least_pallets() { continue }
+pub data ByThermostats {}
 
-    // Each zone's range ends at its thermostat, and its goods will raise the bottom.
-    var load = copy layout.empty
-    for room, edit zone in load.zones {
-      zone.range = thermostats[room].map(setting => Range { min: temperature.lowest, max: setting })
-    }
+pub ByThermostats is Tactic {
+  Choice = Celsius
+  saves_spare_work = false
 
-    explore(edit search, layout, at_thermostats, Mix { load, free: layout.slots }, pallets)
+  // Returns the warmest setting in each of the goods' ranges, from warm to cold.
+  fn choices(search: Improver) -> List<Celsius> {
+    Set.of(search.kinds.filter_map(kind => search.job.unit.setting_in(kind.range)))
+      .keys()
+      .sorted()
+      .reversed()
   }
-}
 
-// Returns the warmest setting in each of the goods' ranges, from warm to cold.
-fn settings(search: Improver) -> List<Celsius> {
-  Set.of(search.kinds.filter_map(kind => search.job.unit.setting_in(kind.range)))
-    .keys()
-    .sorted()
-    .reversed()
-}
+  // Each room's thermostat is at this setting, or is off if that's none.
+  fn try_rooms(edit self, edit search: Improver, thermostats: [Celsius?; 3], walls: [Layout]) {
+    search.spend(search.kinds.size)
+    pallets = search.kinds.map(kind => kind.pallets)
+    at_thermostats =
+      arrays.map(thermostats, each => each.map(setting => Range { min: setting, max: setting }))
+    supply = supply_of(search, pallets, at_thermostats)
+    for layout in walls {
+      if supply.most_pallets(layout.slots) < search.least_pallets() { continue }
 
-// `most_pallets` is as many as the slots and the ranges allow.
-pub fn improve(take start: Plan, most_pallets: Int, work: Int) -> Improved {
-  claim identical(result.plan.loading.job, old start.loading.job)
+      // Each zone's range ends at its thermostat, and its goods will raise the bottom.
+      var load = copy layout.empty
+      for room, edit zone in load.zones {
+        zone.range =
+          thermostats[room].map(setting => Range { min: temperature.lowest, max: setting })
+      }
 
-  search = Improver(start, most_pallets)
-  choices = settings(search)
-  improver.run(search, work, saves_spare_work: false, choices, try_thermostats)
+      explore(edit search, layout, at_thermostats, Mix { load, free: layout.slots }, pallets)
+    }
+  }
 }

@@ -1,12 +1,14 @@
 import ./exhaustive
 import ./job { Job }
 import ./loading { Loading }
+import ./plan { Plan }
 import ./random_jobs { colder, road_job, with_dial }
 import ./samples { carrying, empty_plan, goods }
 
 // With no good plan to start from, a mix that's wrongly given up on can't go unnoticed.
 fn from_empty(job: Job) -> Plan {
-  improve(
+  improver.improve(
+    ByThermostats {},
     empty_plan(job),
     most_pallets: job.goods.sum(each => each.pallets),
     improver.usual_work,
@@ -47,7 +49,7 @@ test "any more heat than the headroom is too much for the unit" {
   var load = loading.load()
   job.unit.running_time = running_time(load.duties(job.unit, job.forecast.max)) + each(0.0, 10.0)
 
-  spare_heat = headroom(Improver(empty_plan(job), most_pallets: 2), load)
+  spare_heat = headroom(Improver(empty_plan(job), most_pallets: 2, work: 0), load)
     else panic("the load is within the running time")
   load.zones[each(0, 2)].produce += spare_heat + 1
   expect load.duties(job.unit, job.forecast.max) fails :overloaded(_)

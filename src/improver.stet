@@ -1,6 +1,6 @@
 // What the searches by thermostats and by safe ranges have in common: the best plan so far, what it
-// takes to beat it, and the work that's left for that. Each supplies its own choices for a room,
-// and its own way to try the mixes of goods that those allow.
+// takes to beat it, the work that's left, and two rounds through all the rooms and walls. Each of
+// the two is a Tactic, which supplies the rest.
 import ./job { Job }
 import ./layout { Layout, layouts }
 import ./mix { Kind, Pallet }
@@ -20,9 +20,9 @@ pub type Improver {
   pub readonly job: Frozen<Job>,
   pub readonly kinds: List<Kind>,  // From the coolest to the hottest.
   pub readonly best: Plan,
-  most_pallets: Int,
+  most_pallets: Int,  // The slots and the ranges allow no more.
   aim: Aim = :more_pallets,
-  work_left: Int = 0,
+  work_left: Int,
 }
   claim identical(@best.loading.job, @job)
   claim every method { has_kept_up(self, old self) }
@@ -33,10 +33,9 @@ pub spec fn has_kept_up(now: Improver, before: Improver) -> Bool {
     and now.best.loading.pallet_count() >= before.best.loading.pallet_count()
 }
 
-// `most_pallets` is as many as the slots and the ranges allow.
-pub fn Improver.new(take start: Plan, most_pallets: Int) -> Improver {
+pub fn Improver.new(take start: Plan, most_pallets: Int, work: Int) -> Improver {
   job = start.loading.job
-  Improver { job, kinds: mix.kinds(job.goods), best: start, most_pallets }
+  Improver { job, kinds: mix.kinds(job.goods), best: start, most_pallets, work_left: work }
 }
 
 pub fn Improver.spend(edit self, work: Int) { @work_left -= work }
@@ -75,25 +74,38 @@ pub fn Improver.offer(edit self, layout: Layout, pallets: [Pallet]) {
   }
 }
 
-// Calls `try_rooms` with each way to give every room one of the choices or leave it empty, and with
-// the positions of the walls for that many rooms. Fewer rooms come first.
-fn try_all<Choice: Copy>(
-  edit improver: Improver,
-  choices: [Choice],
-  try_rooms: fn(edit Improver, [Choice?; 3], [Layout]),
-) {
-  job = improver.job
-  empty: List<Choice?> = [none]
-  options = choices.map(choice => some(choice)) + empty
+// All that differs between the two searches.
+pub trait Tactic {
+  // What it chooses for a room, such as a thermostat's setting.
+  type Choice: Plain + Copy
+
+  // Whether the round for less running time gets the work that the first round didn't need.
+  const saves_spare_work: Bool
+
+  // Returns the choices for a room that isn't empty, in the order that they're to be tried.
+  choices(search: Improver) -> List<Self.Choice>
+
+  // Offers the mixes that might meet the aim, with these choices and any of these walls.
+  try_rooms(edit self, edit search: Improver, chosen: [Self.Choice?; 3], walls: [Layout])
+    claim has_kept_up(search, old search)
+}
+
+// Tries each way to give every room one of the choices or leave it empty. Fewer rooms come first.
+fn try_all<T: Tactic>(edit search: Improver, edit tactic: T) {
+  claim has_kept_up(search, old search)
+
+  job = search.job
+  empty: List<T.Choice?> = [none]
+  options = T.choices(search).map(choice => some(choice)) + empty
   for count in 1..=job.unit.evaporators.size {
     walls = layouts(job, count)
-    if walls.all(layout => layout.slots.sum() < improver.least_pallets()) { continue }
+    if walls.all(layout => layout.slots.sum() < search.least_pallets()) { continue }
 
     for front in options {
       for middle in if count > 1 { options } else { empty } {
         for rear in if count > 2 { options } else { empty } {
-          if improver.is_done() { return }
-          try_rooms(edit improver, [front, middle, rear], walls)
+          if search.is_done() { return }
+          tactic.try_rooms(edit search, [front, middle, rear], walls)
         }
       }
     }
@@ -107,32 +119,33 @@ pub type Doubt = more_pallets | less_time
 // The best plan that a search found. If there's no doubt, no plan is better.
 pub data Improved { plan: Plan, doubt: Doubt? }
 
-// Spends up to this much work on more pallets, and then a quarter as much on less running time. If
-// it `saves_spare_work`, the second round also gets what the first didn't need.
-pub fn run<Choice: Copy>(
-  take improver: Improver,
+// Spends up to this much work on more pallets, and then a quarter as much on less running time.
+// `most_pallets` is as many as the slots and the ranges allow.
+pub fn improve<T: Tactic>(
+  take tactic: T,
+  take start: Plan,
+  most_pallets: Int,
   work: Int,
-  saves_spare_work: Bool,
-  choices: [Choice],
-  try_rooms: fn(edit Improver, [Choice?; 3], [Layout]),
 ) -> Improved {
-  improver.work_left = work
-  try_all(edit improver, choices, try_rooms)
-  was_cut_short = improver.is_out_of_work()
+  claim identical(result.plan.loading.job, old start.loading.job)
+  claim result.plan.loading.pallet_count() >= old start.loading.pallet_count()
 
-  spare_work = if saves_spare_work { max(improver.work_left, 0) } else { 0 }
-  improver.aim = :less_time
-  improver.work_left = spare_work + work / 4
-  try_all(edit improver, choices, try_rooms)
+  var search = Improver(start, most_pallets, work)
+  try_all(edit search, edit tactic)
+  was_cut_short = search.is_out_of_work()
 
-  doubt: Doubt? = if was_cut_short
-      and improver.best.loading.pallet_count() < improver.most_pallets {
+  spare_work = if T.saves_spare_work { max(search.work_left, 0) } else { 0 }
+  search.aim = :less_time
+  search.work_left = spare_work + work / 4
+  try_all(edit search, edit tactic)
+
+  doubt: Doubt? = if was_cut_short and search.best.loading.pallet_count() < search.most_pallets {
     :more_pallets
-  } else if improver.is_out_of_work() {
+  } else if search.is_out_of_work() {
     :less_time
   } else {
     none
   }
 
-  Improved { plan: improver.best, doubt }
+  Improved { plan: search.best, doubt }
 }

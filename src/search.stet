@@ -14,10 +14,10 @@
 // 5. by_anchors.
 // 6. by_safe_ranges. If that loads fewer pallets than stage 3 did, stage 3's loading is used.
 import ./by_anchors { Anchored }
-import ./by_safe_ranges
-import ./by_thermostats
+import ./by_safe_ranges { BySafeRanges }
+import ./by_thermostats { ByThermostats }
 import ./found { Found, finish, is_finished }
-import ./improver { Improved }
+import ./improver { Improved, improve }
 import ./job { Job }
 import ./leftovers
 import ./plan { Plan }
@@ -32,14 +32,14 @@ fn first_stages(job: Frozen<Job>, work: Int) -> Unheated {
 
   anchored = by_anchors.run(job)
   improved = if job.has_produce() {
-    by_thermostats.improve(leftovers.top_up(anchored.best).plan, anchored.most_pallets, work)
+    improve(ByThermostats {}, leftovers.top_up(anchored.best).plan, anchored.most_pallets, work)
   } else {
     Improved { plan: anchored.best, doubt: none }
   }
 
   early = finish(anchored, improved)
   fullest = if early.doubt is some(:more_pallets) {
-    finish(anchored, by_safe_ranges.improve(early.outcome.plan, anchored.most_pallets, work))
+    finish(anchored, improve(BySafeRanges {}, early.outcome.plan, anchored.most_pallets, work))
   } else {
     early
   }
@@ -57,7 +57,7 @@ fn run_unheated(job: Frozen<Job>, work: Int) -> Found {
 
   pallets = fullest.pallet_count()
   quicker =
-    finish(anchored, by_safe_ranges.improve(fullest.outcome.plan, most_pallets: pallets, work))
+    finish(anchored, improve(BySafeRanges {}, fullest.outcome.plan, most_pallets: pallets, work))
 
   // Stage 2 ruled out more pallets, so only a bug in a search could find one now. A job with
   // heaters skips this stage and would go without that pallet, so `heaters_never_cost_a_pallet`
@@ -89,7 +89,7 @@ fn run_heated(job: Frozen<Job>, work: Int) -> Found {
   early = with_heaters_idle(unheated.early, job)
   is_early_better = anchored.best.is_beaten_by(early.loading.pallet_count(), early.time)
   start = if is_early_better { early } else { anchored.best }
-  heated = finish(anchored, by_safe_ranges.improve(start, anchored.most_pallets, work))
+  heated = finish(anchored, improve(BySafeRanges {}, start, anchored.most_pallets, work))
   if heated.pallet_count() >= unheated.fullest.pallet_count() { return heated }
 
   // Stage 3's loading is only a last resort, so that it doesn't win a tie with a plan that uses the
