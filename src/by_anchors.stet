@@ -111,7 +111,7 @@ fn Search.trim(edit self, layout: Layout, take draft: Draft) {
 
     // This is much quicker than approval, and is where most drafts fail.
     low_duties = plan.check_weather(load, @job.unit, @job.forecast.min)
-    time = plan.ranked_time(@job.unit, running_time(duties), running_time(low_duties))
+    time = plan.ranked_time(@job.unit, running_time(duties), () => running_time(low_duties))
     if @best.is_beaten_by(draft.pallet_count(), time) {
       @best = plan.approve(@loading(layout, draft)) catch _ { return }
     }
@@ -149,30 +149,23 @@ fn Search.room(self, anchor: Size?) -> Room {
   Room { slots: 0, anchor, temperatures: Range { min: thermostat, max: thermostat } }
 }
 
-// Returns the running time that a load needs, though the unit may have less. It's none if no
-// running time would be enough.
-fn Search.time_needed(self, load: Load, outside: Celsius) -> Percent? {
-  duties = load.duties(@job.unit, outside) catch trouble {
-    return if trouble is :overloaded(time) { time } else { none }
-  }
-
+// Returns the running time that a load needs, though the unit may have less. It fails if no running
+// time would be enough.
+fn Search.time_needed(self, load: Load, outside: Celsius) -> Percent {
+  duties = load.duties(@job.unit, outside) catch :overloaded(time) { return time }
   running_time(duties)
 }
 
 // Returns the running time that the anchors need by themselves. With no heater, more pallets can
 // only add to it. With one it's a guess, since produce spares a heater.
-fn Search.anchors_time(self, layout: Layout, rooms: [Room]) -> Percent? {
+fn Search.anchors_time(self, layout: Layout, rooms: [Room]) -> Percent {
   var load = copy layout.empty
   for index, room in rooms {
     if room.anchor is some(goods) { @add_pallets(edit load.zones[index], goods, 1) }
   }
 
-  at_high = try @time_needed(load, @job.forecast.max)
-  if @job.unit.can_heat() {
-    max(at_high, try @time_needed(load, @job.forecast.min))
-  } else {
-    at_high
-  }
+  at_high = @time_needed(load, @job.forecast.max)
+  plan.ranked_time(@job.unit, at_high, () => @time_needed(load, @job.forecast.min))
 }
 
 // Most positions of the walls are ruled out before they're filled.
@@ -186,7 +179,7 @@ fn Search.try_anchors(edit self, anchors: [Size?], walls: [Layout], order: [Size
     if not @best.is_beaten_by(pallets, 0.0) { continue }
 
     @most_pallets = max(@most_pallets, pallets)
-    time = @anchors_time(layout, rooms) else continue
+    time = @anchors_time(layout, rooms) catch _ { continue }
     if @largest is not some(known) or (-pallets, time) < (-known.pallets, known.time) {
       @largest = Candidate { layout, rooms, pallets, time }
     }

@@ -52,9 +52,9 @@ spec fn is_the_coldest(load: Load, unit: Unit, coldest: Celsius) -> Bool {
 }
 
 // Takes the total running time at the forecast's high and at its low, and returns the one that
-// plans are compared by.
-pub fn ranked_time(unit: Unit, at_high: Percent, at_low: Percent) -> Percent {
-  if unit.can_heat() { max(at_high, at_low) } else { at_high }
+// plans are compared by. `at_low` is only called if it counts.
+pub fn ranked_time<E>(unit: Unit, at_high: Percent, at_low: fn() -> Percent fails E) -> Percent {
+  if unit.can_heat() { max(at_high, at_low()) } else { at_high }
 }
 
 pub type Plan {
@@ -72,7 +72,8 @@ pub type Plan {
   claim @withstands.max <= @loading.job.unit.hottest_rated()
   claim @duties == @loading.load().hold(@loading.job.unit, @loading.job.forecast.max)
   claim @low_duties == @loading.load().hold(@loading.job.unit, @loading.job.forecast.min)
-  claim @time == ranked_time(@loading.job.unit, running_time(@duties), running_time(@low_duties))
+  claim @time
+    == ranked_time(@loading.job.unit, running_time(@duties), () => running_time(@low_duties))
 
 // Returns true if a plan with these pallets and this running time would be the better one.
 pub fn Plan.is_beaten_by(self, pallets: Int, time: Percent) -> Bool {
@@ -242,6 +243,6 @@ pub fn approve(loading: Loading) -> Plan fails Obstacle {
   prove holds(load, unit, forecast.max) and holds(load, unit, forecast.min)
   duties = check_weather(load, unit, forecast.max)
   low_duties = check_weather(load, unit, forecast.min)
-  time = ranked_time(unit, running_time(duties), running_time(low_duties))
+  time = ranked_time(unit, running_time(duties), () => running_time(low_duties))
   Plan { loading, duties, low_duties, time, withstands: widen(load, unit, forecast) }
 }
