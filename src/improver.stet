@@ -52,15 +52,11 @@ pub fn Improver.least_pallets(self) -> Int {
 // Returns the running time that a plan may need at one end of the forecast. With no heater, plans
 // are only compared at the high. With one, a tie goes to the plan with fewer compartments.
 pub fn Improver.most_time(self, compartments: Int, outside: Celsius) -> Percent {
-  if @aim is :more_pallets { return @job.unit.running_time }
+  is_compared = @aim is :less_time and (outside == @job.forecast.max or @job.unit.can_heat())
+  if not is_compared { return @job.unit.running_time }
 
-  if @job.unit.can_heat() {
-    if compartments < @best.loading.compartments.size { return @best.time }
-  } else if outside != @job.forecast.max {
-    return @job.unit.running_time
-  }
-
-  @best.time - 0.01
+  wins_a_tie = compartments < @best.loading.compartments.size and @job.unit.can_heat()
+  if wins_a_tie { @best.time } else { @best.time - 0.01 }
 }
 
 // Loads the pallets in this order, and keeps that as the best plan if it meets the aim. It fails if
