@@ -17,8 +17,9 @@ pub const heat_per_watt = 10_000
 pub type Conductance = Int where 1 <= it <= 40_000_000
 pub type ProduceHeat = Int where 0 <= it <= 100_000_000_000  // In tenths of a mW.
 
-// A compartment. An empty one has no thermostat, and its evaporator is off.
-// `heats_at` is the temperature that its heater keeps it from sinking below, if one is on.
+// A compartment, as `Load.network` makes it from a cooling.Zone. An empty one has no thermostat,
+// and its evaporator is off. `heats_at` is the temperature that its heater keeps it from sinking
+// below, if one is on.
 pub data Cell {
   to_outside: Conductance,
   produce: ProduceHeat,

@@ -7,7 +7,8 @@ import ./unit { Percent, Unit }
 
 part proofs/cooling
 
-// A compartment, as the unit sees it. `range` suits all of its goods, and is none if it's empty.
+// A loading.Compartment, as the unit sees it. `range` is its safe range, which suits all of its
+// goods, and is none if it's empty.
 pub data Zone { to_outside: Conductance, produce: ProduceHeat, range: Range? }
 
 pub type Zones = List<Zone> where 1 <= it.size <= 3

@@ -4,8 +4,9 @@ import ./job { Goods }
 import ./rooms { RoomSet, every_set, no_rooms, only }
 import ./temperature { Range }
 
-// A compartment to fill. The anchor is the goods whose range sets its thermostat, so one pallet of
-// them always stays there. Any goods may join it that can stand all of `temperatures`.
+// A compartment for by_anchors to fill. The anchor is the goods whose range sets its thermostat, so
+// one pallet of them always stays there. Any goods may join it that can stand all of
+// `temperatures`.
 pub data Room { slots: Size, anchor: Size?, temperatures: Range }
 
 // A room with no anchor stays empty.

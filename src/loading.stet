@@ -7,6 +7,14 @@ import ./obstacle { Obstacle }
 import ./temperature { Range }
 import ./trailer { Span }
 
+// The space between two walls. Each layer of the program has its own view of it, and they all
+// number it alike, from 0 at the nose:
+// - A room is one that a search is still filling. Its pallets end up in a Compartment.
+// - A Compartment has real pallets in real slots, and is what the page shows.
+// - A cooling.Zone is all of a Compartment that matters to the unit: its insulation, its produce
+//   heat and its safe range.
+// - A balance.Cell is a Zone as the solver sees it, with settings in place of the safe range.
+//
 // `pallets` has the position in the job's goods of each slot's pallet, row by row from the front.
 // The slots past its end are empty.
 pub data Compartment { span: Span, rows: Size, pallets: List<Size>, zone: Zone }

@@ -1,9 +1,7 @@
 // A loading that the unit can hold through the forecast, and the weather that it withstands. Only
 // `approve` makes one, so no mistake in the search can put a bad plan in print.
-import ./balance { Temperatures }
 import ./cooling {
-  Duty, Load, Trouble, Zone, is_real, is_within, is_workable, keeps_up, running_time,
-  stays_in_range,
+  Duty, Load, Zone, is_real, is_within, is_workable, keeps_up, running_time, stays_in_range,
 }
 import ./loading { Loading }
 import ./obstacle { Obstacle }

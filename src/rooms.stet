@@ -1,5 +1,6 @@
 // Sets of rooms. A room is a compartment that a search is still filling, and is known by its
-// position: 0 at the nose, then 1 and 2.
+// position: 0 at the nose, then 1 and 2. loading.Compartment says how it relates to a zone and a
+// cell.
 
 import arrays
 
