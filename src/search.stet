@@ -1,6 +1,7 @@
 // Looks for the plan that loads the most pallets, and among those needs the least running time.
 //
-// This module only says which search runs when. Each starts from the best plan so far.
+// This module only says which search runs when. by_anchors starts from an empty trailer, and the
+// other two from the best plan so far.
 //
 // Every job is first planned as if it had no heaters:
 // 1. by_anchors.
