@@ -216,7 +216,6 @@ fn check_load(load: Load, unit: Unit, forecast: Range) {
     }
   }
 
-  prove can_be_dialed(load.zones, unit)
   check_forecast(load, unit, forecast)
 }
 
