@@ -8,7 +8,6 @@
 // For each setting of the thermostats and position of the walls, it adds pallets one by one, from
 // the hottest to the coolest. More heat never cools a compartment or saves running time, so it can
 // give up on a mix when the hottest pallets to come are too cool, or the coolest are too hot.
-import arrays
 import ./balance { heat_per_watt }
 import ./cooling { Load, running_time }
 import ./draft { Supply }
@@ -173,8 +172,11 @@ pub ByThermostats is Tactic {
   fn try_rooms(edit self, edit search: Improver, thermostats: [Celsius?; 3], walls: [Layout]) {
     search.spend(search.kinds.size)
     pallets = search.kinds.map(kind => kind.pallets)
-    at_thermostats =
-      arrays.map(thermostats, each => each.map(setting => Range { min: setting, max: setting }))
+    var at_thermostats: Exposures = [none; 3]
+    for room, thermostat in thermostats {
+      at_thermostats[room] = thermostat.map(setting => Range { min: setting, max: setting })
+    }
+
     supply = supply_of(search, pallets, at_thermostats)
     for layout in walls {
       if supply.most_pallets(layout.slots) < search.least_pallets() { continue }

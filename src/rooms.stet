@@ -2,15 +2,19 @@
 // position: 0 at the nose, then 1 and 2. loading.Compartment says how it relates to a zone and a
 // cell.
 
-import arrays
-
 // A table that has an entry for each set is an array of 8, and `index` is the set's place in it. It
 // has a bit for each room.
 pub type RoomSet { pub readonly index: Int } where 0 <= index < 8
 
 pub const no_rooms = RoomSet { index: 0 }
 pub const all_rooms = RoomSet { index: 7 }
-pub const every_set: [RoomSet; 8] = arrays.map([0, 1, 2, 3, 4, 5, 6, 7], index => RoomSet { index })
+pub const every_set: [RoomSet; 8] = make_every_set()
+
+fn make_every_set() -> [RoomSet; 8] {
+  var sets = [no_rooms; 8]
+  for index, edit set in sets { set = RoomSet { index } }
+  sets
+}
 
 // Returns the set that has just this room.
 pub fn only(room: Int) -> RoomSet { RoomSet { index: 1 << room } }
